@@ -1,0 +1,194 @@
+// Who knows what, how they feel about each other, and who speaks up when the conductor comes.
+// The brief's rules are all kept here. Other files can change a Web only through these methods.
+import ./seats { Seat, everyone, seat_count, you }
+
+// How much more annoyed an exposed person is with their accuser, and with everyone else.
+pub const outrage = 6
+pub const bitterness = 2
+
+pub type Points = Int where it >= 0
+
+// How one person stands toward another. To back someone is to promise to hit back for them.
+pub data Tie { knows: Bool = false, backs: Bool = false, grudge: Points = 0, loyalty: Points = 0 }
+
+// What one person weighs up before telling on another.
+pub data Scales { annoyance: Points, loyalty: Points, fear: Points }
+
+// How far the annoyance outweighs the rest, which is 0 or less for someone who keeps quiet.
+pub fn Scales.excess(self) -> Int { @annoyance - @loyalty - @fear }
+
+// The speaker told the conductor the owner's secret, with the scales as they stood just before.
+pub data Accusation { speaker: Seat, owner: Seat, scales: Scales }
+
+pub type Web {
+  shames: [Points; seat_count],
+  smells: [Points; seat_count],
+  ties: [[Tie; seat_count]; seat_count],
+  pub readonly accusations: List<Accusation>,
+}
+  // Passengers reveal only secrets that they have learned.
+  claim every said in @accusations { @ties[said.speaker][said.owner].knows }
+  // They speak up only when their annoyance outweighs their loyalty and their fear together.
+  claim every said in @accusations {
+    said.scales.annoyance > said.scales.loyalty + said.scales.fear
+  }
+  // A secret is exposed once at most.
+  claim every later in 0..@accusations.size {
+    every earlier in 0..later { @accusations[earlier].owner != @accusations[later].owner }
+  }
+  // Nobody tells on themselves.
+  claim every said in @accusations { said.speaker != said.owner }
+  // What has been said is never taken back, so a secret can't be hidden again and told twice.
+  claim every method { @accusations.starts_with(old @accusations) }
+
+// A busload of strangers. A person's shame is how much they fear having their secret told.
+pub fn Web.new(shames: [Points; seat_count]) -> Web {
+  claim result.accusations.is_empty()
+  claim every a: Seat {
+    every b: Seat { result.knows(a, b) == (a == b) }
+  }
+
+  Web { shames, smells: [0; seat_count], ties: [[Tie {}; seat_count]; seat_count], accusations: [] }
+}
+
+pub fn Web.tie(self, who: Seat, other: Seat) -> Tie { @ties[who][other] }
+
+pub fn Web.knows(self, who: Seat, owner: Seat) -> Bool { who == owner or @ties[who][owner].knows }
+
+pub fn Web.smell(self, who: Seat) -> Points { @smells[who] }
+
+pub fn Web.is_exposed(self, owner: Seat) -> Bool { @accusations.any(said => said.owner == owner) }
+
+// Whether the holder could answer for the owner, by exposing the speaker in return.
+pub fn Web.could_hit_back(self, holder: Seat, speaker: Seat, owner: Seat) -> Bool {
+  holder != speaker
+    and (holder == owner or @ties[holder][owner].backs)
+    and @knows(holder, speaker)
+    and not @is_exposed(speaker)
+}
+
+pub fn Web.scales(self, speaker: Seat, owner: Seat) -> Scales {
+  // An exposed secret protects nobody, and neither does one that nobody else has learned.
+  claim if @is_exposed(speaker) { result.fear == 0 }
+  claim if every other: Seat { other == speaker or not @knows(other, speaker) } { result.fear == 0 }
+
+  // Until then, it protects whoever has learned it.
+  claim if speaker != owner and @knows(owner, speaker) and not @is_exposed(speaker) {
+    result.fear >= @shames[speaker]
+  }
+
+  tie = @ties[speaker][owner]
+  threats = everyone.count(holder => @could_hit_back(holder, speaker, owner))
+  Scales {
+    annoyance: tie.grudge + (if owner == you { @smells[speaker] } else { 0 }),
+    loyalty: tie.loyalty,
+    fear: @shames[speaker] * threats,
+  }
+}
+
+// Whether the speaker has learned a secret of the owner's that would be news to the conductor.
+pub fn Web.could_tell_on(self, speaker: Seat, owner: Seat) -> Bool {
+  speaker != owner and @knows(speaker, owner) and not @is_exposed(owner)
+}
+
+pub fn Web.would_tell_on(self, speaker: Seat, owner: Seat) -> Bool {
+  @could_tell_on(speaker, owner) and @scales(speaker, owner).excess() > 0
+}
+
+// Someone finds a secret out with their own eyes or nose.
+pub fn Web.notice(edit self, who: Seat, owner: Seat) { @ties[who][owner].knows = true }
+
+// A secret is passed on in a whisper, which the conductor doesn't hear.
+pub fn Web.whisper(edit self, teller: Seat, listener: Seat, owner: Seat) {
+  proved require @knows(teller, owner)
+
+  @ties[listener][owner].knows = true
+}
+
+pub fn Web.change_grudge(edit self, who: Seat, other: Seat, change: Int) {
+  edit tie = @ties[who][other]
+  tie.grudge = max(0, tie.grudge + change)
+}
+
+pub fn Web.change_loyalty(edit self, who: Seat, other: Seat, change: Int) {
+  edit tie = @ties[who][other]
+  tie.loyalty = max(0, tie.loyalty + change)
+}
+
+pub fn Web.back(edit self, who: Seat, other: Seat) { @ties[who][other].backs = true }
+
+pub fn Web.set_smell(edit self, who: Seat, smell: Points) { @smells[who] = smell }
+
+// The conductor walks through, and people speak one at a time until nobody else would. Returns what
+// they said, in order.
+pub fn Web.inspect(edit self) -> List<Accusation> {
+  claim terminates
+  claim @accusations == old @accusations + result
+  claim every a: Seat {
+    every b: Seat { not @would_tell_on(a, b) }
+  }
+
+  // A quiet bus stays quiet: a chain never starts by itself.
+  claim if every a: Seat {
+    every b: Seat { not old @would_tell_on(a, b) }
+  } {
+    result.is_empty()
+  }
+
+  var chain = List<Accusation>()
+  loop {
+    decreases everyone.count(seat => not @is_exposed(seat))
+
+    said = @next_accusation() else return chain
+    @expose(said)
+    chain.push(said)
+  }
+}
+
+// Whoever is keenest speaks first, and a tie goes to the lower seat.
+fn Web.next_accusation(self) -> Accusation? {
+  claim (result is none) == every a: Seat {
+    every b: Seat { not @would_tell_on(a, b) }
+  }
+
+  claim if result is some(said) {
+    @would_tell_on(said.speaker, said.owner) and said.scales == @scales(said.speaker, said.owner)
+  }
+
+  var keenest: Accusation? = none
+  for speaker in 0..seat_count {
+    invariant keenest is not none or every a in 0..speaker {
+      every b: Seat { not @would_tell_on(a, b) }
+    }
+
+    for owner in 0..seat_count {
+      invariant keenest is not none or every b in 0..owner { not @would_tell_on(speaker, b) }
+
+      if not @would_tell_on(speaker, owner) { continue }
+      scales = @scales(speaker, owner)
+      if keenest is some(rival) and rival.scales.excess() >= scales.excess() { continue }
+      keenest = Accusation { speaker, owner, scales }
+    }
+  }
+
+  keenest
+}
+
+// This is the only way for a secret to come out, so what's recorded is how things really stood.
+fn Web.expose(edit self, said: Accusation) {
+  proved require @would_tell_on(said.speaker, said.owner)
+  proved require said.scales == @scales(said.speaker, said.owner)
+  claim @accusations == old @accusations + [said]
+
+  @accusations.push(said)
+  for other in 0..seat_count {
+    if other == said.owner { continue }
+    @change_grudge(said.owner, other, if other == said.speaker { outrage } else { bitterness })
+
+    // Onlookers take the owner's side, except for you, who keep your head down.
+    if other != said.speaker and other != you {
+      tie = @tie(other, said.owner)
+      @change_grudge(other, said.speaker, if tie.backs { outrage } else { tie.loyalty })
+    }
+  }
+}
