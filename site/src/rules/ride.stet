@@ -1,0 +1,243 @@
+// One night's ride: the moves that you make between stops, and what happens as the bus drives on.
+import ./cast { Person }
+import ./night { Leg, Night, leg_count }
+import ./seats {
+  Deck, Seat, deck_of, everyone, passengers, seat_behind, seat_count, steps_between, you,
+}
+import ./web { Accusation, Web, bitterness }
+
+pub const moves_per_leg = 3
+
+// The loyalty that each kind of move earns, and what a favor needs and uses up.
+pub const chat_warmth = 1
+pub const gossip_warmth = 1
+pub const confiding_warmth = 2
+pub const cover_warmth = 2
+pub const favor_needs = 2
+pub const favor_costs = 1
+
+// How much covering for someone takes off each grudge against them.
+pub const cover_relief = 2
+
+// An open window takes this off the smell on its deck, and its draft is resented as much.
+pub const fresh_air = 2
+
+// Anyone who smells this much works out what it is.
+pub const telltale_smell = 3
+
+pub type Favor = open_window | back_me | forgive(Seat)
+
+// To confide is to tell the first seat the secret of the second, which may be yours.
+pub type Move =
+  | chat(Seat)
+  | confide(Seat, Seat)
+  | cover(Seat)
+  | ask(Seat, Favor)
+  | face_conductor
+  | drive_on
+
+// Something that came of a move.
+pub type Event = gossiped(teller: Seat, owner: Seat) | confessed(Seat) | sniffed(Seat)
+
+// While the bus is stopped, it holds what was said to the conductor there.
+pub type Phase = rolling | stopped(List<Accusation>)
+pub type Ending = silent_arrival | awkward_arrival | picnic
+
+pub type Refusal =
+  | not_now
+  | no_moves_left
+  | not_a_passenger
+  | already_chatted
+  | secret_unknown
+  | secret_is_out
+  | already_knows
+  | already_covered
+  | not_loyal_enough
+  | window_is_open
+  | already_backing
+  | no_grudge
+
+// What has passed between you and one passenger.
+pub data Acquaintance { has_met: Bool = false, has_chatted: Bool = false, is_covered: Bool = false }
+
+pub type Ride {
+  pub readonly seating: [Person; seat_count],
+  ripeness: [Int; leg_count],
+  pub readonly web: Web,
+  pub readonly leg: Leg = 0,
+  pub readonly moves_left: Int = moves_per_leg,
+  pub readonly phase: Phase = :rolling,
+  pub readonly open_windows: List<Seat> = [],
+  pub readonly acquaintances: [Acquaintance; seat_count] = [Acquaintance {}; seat_count],
+}
+  claim 0 <= @moves_left <= moves_per_leg
+
+pub fn Ride.new(night: Night) -> Ride {
+  var web = night.first_web()
+
+  // You're too polite to tell on anyone out of mere bitterness.
+  for seat in passengers { web.change_loyalty(you, seat, bitterness) }
+  var ride = Ride { seating: night.seating, ripeness: night.ripeness, web }
+  _ = ride.spread_smell()
+  ride
+}
+
+pub fn Ride.ending(self) -> Ending? {
+  // The durian is found exactly when somebody tells on you, and a silent arrival is really silent.
+  claim (result == :picnic) == @web.is_exposed(you)
+  claim if result == :silent_arrival { @web.accusations.is_empty() and @leg == leg_count - 1 }
+
+  if @web.is_exposed(you) { return :picnic }
+  if @phase is :rolling or @leg < leg_count - 1 { return none }
+  if @web.accusations.is_empty() { :silent_arrival } else { :awkward_arrival }
+}
+
+pub fn Ride.is_aired(self, deck: Deck) -> Bool { @open_windows.any(seat => deck_of(seat) == deck) }
+
+// How much of the durian would reach a seat on some leg, with the windows as they are now.
+pub fn Ride.smell_on(self, leg: Leg, seat: Seat) -> web.Points {
+  draft = if @is_aired(deck_of(seat)) { fresh_air } else { 0 }
+  max(0, @ripeness[leg] - steps_between(seat, you) + @seating[seat].nose - draft)
+}
+
+// Why a move can't be made now, or none if it can.
+pub fn Ride.refusal(self, move: Move) -> Refusal? {
+  if @ending() is not none or (move is :drive_on) == (@phase is :rolling) { return :not_now }
+  seat = try move.partner()
+  if seat == you { return :not_a_passenger }
+  if @objection(move) is some(objection) { return objection }
+  if @moves_left == 0 { :no_moves_left } else { none }
+}
+
+// The passenger that a move is made with.
+pub fn Move.partner(self) -> Seat? {
+  match self {
+    :chat(seat) | :confide(seat, _) | :cover(seat) | :ask(seat, _) => seat
+    :face_conductor | :drive_on => none
+  }
+}
+
+fn Ride.objection(self, move: Move) -> Refusal? {
+  match move {
+    :chat(seat) if @acquaintances[seat].has_chatted => :already_chatted
+    :confide(_, owner) | :cover(owner) if not @web.knows(you, owner) => :secret_unknown
+    :confide(_, owner) | :cover(owner) if @web.is_exposed(owner) => :secret_is_out
+    :confide(seat, owner) if @web.knows(seat, owner) => :already_knows
+    :cover(seat) if @acquaintances[seat].is_covered => :already_covered
+    :ask(seat, :open_window) if @is_aired(deck_of(seat)) => :window_is_open
+    :ask(seat, :back_me) if @web.tie(seat, you).backs => :already_backing
+    :ask(seat, :forgive(other)) if @web.tie(seat, other).grudge == 0 => :no_grudge
+    :ask(seat, _) if @web.tie(seat, you).loyalty < favor_needs => :not_loyal_enough
+    else => none
+  }
+}
+
+// Makes a move, and returns what came of it.
+pub fn Ride.play(edit self, move: Move) -> List<Event> {
+  claim fails == (old @refusal(move) is not none)
+  claim if fails { identical(self, old self) }
+
+  // Secrets come out only in front of the conductor.
+  claim if move is not :face_conductor { @web.accusations == old @web.accusations }
+
+  if @refusal(move) is some(refusal) { fail refusal }
+  var events = List<Event>()
+  match move {
+    :chat(seat) => events = @chat(seat)
+    :confide(seat, owner) => @confide(seat, owner)
+    :cover(seat) => @cover(seat)
+    :ask(seat, favor) => @ask(seat, favor)
+    :face_conductor => @phase = :stopped(@web.inspect())
+    :drive_on => events = @drive_on()
+  }
+
+  seat = move.partner() else return events
+  @moves_left -= 1
+  @acquaintances[seat].has_met = true
+  if @would_confess(seat) {
+    @web.whisper(seat, you, seat)
+    events.push(:confessed(seat))
+  }
+
+  events
+}
+
+fn Ride.would_confess(self, seat: Seat) -> Bool {
+  not @web.knows(you, seat)
+    and not @web.is_exposed(seat)
+    and @web.tie(seat, you).loyalty >= @seating[seat].reserve
+}
+
+// In a chat, people let slip one secret that's new to you, but never a friend's.
+fn Ride.chat(edit self, seat: Seat) -> List<Event> {
+  @acquaintances[seat].has_chatted = true
+  @web.change_loyalty(seat, you, chat_warmth)
+  for owner in passengers {
+    if @web.could_tell_on(seat, owner)
+        and @web.tie(seat, owner).loyalty == 0
+        and not @web.knows(you, owner) {
+      @web.whisper(seat, you, owner)
+      return [:gossiped(seat, owner)]
+    }
+  }
+
+  []
+}
+
+fn Ride.confide(edit self, seat: Seat, owner: Seat) {
+  proved require @web.knows(you, owner)
+
+  @web.whisper(you, seat, owner)
+  @web.change_loyalty(seat, you, if owner == you { confiding_warmth } else { gossip_warmth })
+}
+
+fn Ride.cover(edit self, seat: Seat) {
+  @acquaintances[seat].is_covered = true
+  @web.change_loyalty(seat, you, cover_warmth)
+  for other in passengers { @web.change_grudge(other, seat, -cover_relief) }
+}
+
+fn Ride.ask(edit self, seat: Seat, favor: Favor) {
+  @web.change_loyalty(seat, you, -favor_costs)
+  match favor {
+    :back_me => @web.back(seat, you)
+    :forgive(other) => @web.change_grudge(seat, other, -@web.tie(seat, other).grudge)
+    :open_window => {
+      @open_windows.push(seat)
+      if seat_behind(seat) is some(behind) and behind != you {
+        @web.change_grudge(behind, seat, fresh_air)
+      }
+
+      _ = @spread_smell()
+    }
+  }
+}
+
+// On each new leg the durian is riper, and every passenger's grudges are one worse.
+fn Ride.drive_on(edit self) -> List<Event> {
+  @leg += 1
+  @phase = :rolling
+  @moves_left = moves_per_leg
+  for seat in passengers {
+    @acquaintances[seat].has_chatted = false
+    for other in everyone {
+      if @web.tie(seat, other).grudge > 0 { @web.change_grudge(seat, other, 1) }
+    }
+  }
+
+  @spread_smell()
+}
+
+fn Ride.spread_smell(edit self) -> List<Event> {
+  var events = List<Event>()
+  for seat in passengers {
+    smell = @smell_on(@leg, seat)
+    @web.set_smell(seat, smell)
+    if smell >= telltale_smell and not @web.knows(seat, you) {
+      @web.notice(seat, you)
+      events.push(:sniffed(seat))
+    }
+  }
+
+  events
+}
