@@ -241,3 +241,33 @@ fn Ride.spread_smell(edit self) -> List<Event> {
 
   events
 }
+
+// Every move that could be made with a passenger, whether or not it's allowed just now.
+pub fn moves_with(seat: Seat) -> List<Move> {
+  var moves: List<Move> = [
+    :chat(seat),
+    :cover(seat),
+    :ask(seat, :open_window),
+    :ask(seat, :back_me),
+  ]
+  for other in everyone {
+    moves.push(:confide(seat, other))
+    moves.push(:ask(seat, :forgive(other)))
+  }
+
+  moves
+}
+
+pub fn Ride.allowed_moves(self) -> List<Move> {
+  moves = passengers.flat_map(moves_with) + [Move.face_conductor, Move.drive_on]
+  moves.filter(move => @refusal(move) is none)
+}
+
+// The ride as it stands after these moves, or none if one of them isn't allowed.
+pub fn Ride.after(take self, moves: [Move]) -> Ride? {
+  for move in moves {
+    _ = @play(move) catch _ { return none }
+  }
+
+  self
+}

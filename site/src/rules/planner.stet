@@ -1,0 +1,83 @@
+// Looks for a way to get the durian home. It sees everything, including what you haven't learned.
+// The search keeps only the most promising rides at each move, so it can miss a way that exists.
+import ./night { leg_count }
+import ./ride { Ending, Move, Ride, telltale_smell }
+import ./seats { Seat, everyone, passengers, you }
+
+const rides_kept = 12
+const last_leg = leg_count - 1
+
+data Attempt { ride: Ride, moves: List<Move>, trouble: Int }
+
+// The rest of the moves to an arrival, which is a silent one if the search finds any.
+pub fn plan(from: Ride) -> List<Move>? {
+  var attempts: List<Attempt> = [Attempt { ride: from, moves: [], trouble: 0 }]
+  var best: Attempt? = none
+  while not attempts.is_empty() {
+    var next = List<Attempt>()
+    for attempt in attempts {
+      match attempt.ride.ending() {
+        some(:silent_arrival) => return attempt.moves
+        some(:awkward_arrival) => if best is none { best = attempt }
+        some(:picnic) => {}
+        none => next.append(branches(attempt))
+      }
+    }
+
+    attempts = most_promising(next)
+  }
+
+  best?.moves
+}
+
+// The conductor is faced only when there's nothing left to do, or nothing left to worry about.
+fn branches(attempt: Attempt) -> List<Attempt> {
+  var moves = attempt.ride.allowed_moves()
+  if moves.size > 1 {
+    is_calm = tension(attempt.ride) == 0
+    moves.retain(move => (move is :face_conductor) == is_calm)
+  }
+
+  moves.filter_map(move => {
+    ride = try (copy attempt.ride).after([move])
+    Attempt { trouble: trouble(ride), ride, moves: attempt.moves + [move] }
+  })
+}
+
+fn most_promising(take attempts: List<Attempt>) -> List<Attempt> {
+  attempts.sort_by(attempt => attempt.trouble)
+  var kept = List<Attempt>()
+  for attempt in take attempts {
+    if kept.size == rides_kept { break }
+
+    // The same moves in another order often lead to the same place.
+    if not kept.any(other => other.trouble == attempt.trouble and other.ride == attempt.ride) {
+      kept.push(attempt)
+    }
+  }
+
+  kept
+}
+
+// A guess at how badly a ride is going. Knowing a secret opens up moves, so it counts for a little.
+fn trouble(ride: Ride) -> Int {
+  learned = passengers.count(seat => ride.web.knows(you, seat))
+  1000 * ride.web.accusations.size + 3 * tension(ride) - learned
+}
+
+fn tension(ride: Ride) -> Int {
+  passengers.sum(speaker => everyone.sum(owner => threat(ride, speaker, owner)))
+}
+
+// How far someone is from keeping quiet, both at this stop and at the last one.
+fn threat(ride: Ride, speaker: Seat, owner: Seat) -> Int {
+  last_smell = if owner == you { ride.smell_on(last_leg, speaker) } else { 0 }
+  if not ride.web.could_tell_on(speaker, owner) and last_smell < telltale_smell { return 0 }
+
+  scales = ride.web.scales(speaker, owner)
+  grudge = ride.web.tie(speaker, owner).grudge
+  last_grudge = if grudge > 0 { grudge + last_leg - ride.leg } else { 0 }
+  at_the_end = last_grudge + last_smell - scales.loyalty - scales.fear
+  now = if ride.web.would_tell_on(speaker, owner) { 3 + scales.excess() } else { 0 }
+  now + (if at_the_end > 0 { 1 + at_the_end } else { 0 })
+}
