@@ -1,0 +1,2 @@
+.prop { fill: none; stroke: var(--ink); stroke-width: 2; stroke-linecap: round; stroke-linejoin: round }
+.dark { fill: var(--ink) }

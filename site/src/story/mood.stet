@@ -1,0 +1,2 @@
+// The faces that people pull.
+pub type Mood = calm | happy | queasy | nervous | cross | shouting | shocked | glum
