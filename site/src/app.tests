@@ -1,6 +1,13 @@
 import test_tabs { css, open_tab }
+import ./rules/seats { everyone }
 
-test "everyone is drawn, with what they're carrying" with test_tabs {
+with test_tabs
+
+test "the bus starts with only the durian showing, and its smell at the nearest seats" {
   tab = open_tab("/")
-  expect tab.count(css(".figure.mina")) == 2 and tab.count(css(".prop[data-owner]")) == 10
+  expect tab.texts(css(".plate"))
+    == ["Yusuf", "Anjali", "Mina", "Lena", "Edith", "Otto", "You", "Priya"]
+  expect tab.count(css(".pane .prop")) == 1 and tab.count(css(".pane [data-owner=you]")) == 1
+  wisps = everyone.map(seat => tab.count(css(".pane[data-seat='{seat}'] .wisp")))
+  expect wisps == [0, 1, 1, 0, 0, 1, 0, 1]
 }
