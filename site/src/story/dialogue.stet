@@ -1,0 +1,113 @@
+// Turns a move, and what came of it, into lines of dialogue.
+import ../rules/cast { Person }
+import ../rules/night { Leg, leg_count }
+import ../rules/ride { Event, Favor, Move, Ride }
+import ../rules/seats { Seat, passengers, you }
+import ./mood { Mood }
+import ./voices { voice_of }
+
+// A line with no speaker is narration.
+pub data Line { speaker: Person? = none, mood: Mood = :calm, text: Text }
+
+// Each leg ends at one of these.
+pub const stops: [Str; leg_count] = ["Gasworks", "Owl Bridge", "Nether Wallop", "Terminus"]
+
+table scenery(leg: Leg) -> Str {
+  0 => "The doors close. Pick a passenger, and get talking before the conductor comes through."
+  1 => "The bus pulls away from the gasworks, which can no longer be blamed for the smell."
+  2 => "Open country. The durian ripens, and so does every grudge on board."
+  3 => "The last stretch. The durian is at the height of its powers."
+}
+
+pub fn opening() -> List<Line> { [Line { text: scenery(0) }] }
+
+// "Ann", "Ann and Bob", or "Ann, Bob and Cat".
+pub fn listed(names: [Str]) -> Text {
+  last = names.last() else return ""
+  if names.size == 1 { last } else { "{names[..names.size - 1].join(", ")} and {last}" }
+}
+
+// A person's name for the middle of a sentence.
+pub fn name_of(person: Person) -> Str {
+  if person == :you { "you" } else { person.called }
+}
+
+pub fn secret_sentence(person: Person) -> Text { "{person.called} {voice_of(person).secret}." }
+
+// The ride is as it stands after the move.
+pub fn lines_for(ride: Ride, move: Move, events: [Event]) -> List<Line> {
+  opener: List<Line> = match move {
+    :chat(seat) => [said(ride, seat, :calm, small_talk(ride, seat))]
+    :confide(seat, owner) => confiding(ride, seat, owner)
+    :cover(seat) => [
+      Line { text: voice_of(ride.seating[seat]).cover_story },
+      said(ride, seat, :happy, "I won't forget that."),
+    ]
+    :ask(seat, favor) => [said(ride, seat, :calm, granting(ride, favor))]
+    :face_conductor => []
+    :drive_on => [Line { text: scenery(ride.leg) }]
+  }
+
+  opener + events.filter_map(event => disclosure(ride, event)) + sniffing(ride, events)
+}
+
+fn said(ride: Ride, seat: Seat, mood: Mood, text: Str) -> Line {
+  Line { speaker: ride.seating[seat], mood, text }
+}
+
+fn small_talk(ride: Ride, seat: Seat) -> Text {
+  remark = voice_of(ride.seating[seat]).small_talk[ride.leg]
+  other = passengers.first_where(other => ride.web.tie(seat, other).grudge > 0) else return remark
+  nuisance = ride.seating[other]
+  "{remark} And if {nuisance.called} doesn't stop {voice_of(nuisance).habit}…"
+}
+
+fn confiding(ride: Ride, seat: Seat, owner: Seat) -> List<Line> {
+  if owner == you {
+    return [
+      said(ride, you, :nervous, "Promise not to scream. I have a durian under my seat."),
+      said(ride, seat, :shocked, voice_of(ride.seating[seat]).on_the_durian),
+    ]
+  }
+
+  reply = if ride.web.would_tell_on(seat, owner) {
+    said(ride, seat, :cross, "Is that so? I think the conductor would like to hear that.")
+  } else {
+    said(ride, seat, :happy, "No! Well, I'll keep that up my sleeve.")
+  }
+
+  [
+    said(ride, you, :calm, "You didn't hear it from me. {secret_sentence(ride.seating[owner])}"),
+    reply,
+  ]
+}
+
+fn granting(ride: Ride, favor: Favor) -> Text {
+  match favor {
+    :open_window => "Open my window? Gladly. I can't think why I didn't before."
+    :back_me => "If anyone says a word about you, I have a few words of my own."
+    :forgive(other) => "Oh, all right. I suppose {ride.seating[other].called} can't help it."
+  }
+}
+
+fn disclosure(ride: Ride, event: Event) -> Line? {
+  match event {
+    :gossiped(teller, owner) =>
+      said(ride, teller, :happy, "Between us? {secret_sentence(ride.seating[owner])}")
+    :confessed(seat) => said(ride, seat, :nervous, voice_of(ride.seating[seat]).confession)
+    :sniffed(_) => none
+  }
+}
+
+// Several people often work it out at once, and they share a line.
+fn sniffing(ride: Ride, events: [Event]) -> List<Line> {
+  names = events.filter_map(event => if event is :sniffed(seat) {
+    ride.seating[seat].called
+  } else {
+    none
+  })
+
+  if names.is_empty() { return [] }
+  verb = if names.size == 1 { "has" } else { "have" }
+  [Line { text: "{listed(names)} {verb} traced the smell to your seat." }]
+}

@@ -1,0 +1,48 @@
+import ../rules/timetable { nights }
+
+const anjali: Seat = 1
+const mina: Seat = 2
+const otto: Seat = 5
+
+// The lines for the last of these moves on the first night.
+fn heard(moves: [Move]) -> List<Text> {
+  var ride = Ride(nights[0]), lines = List<Line>()
+  for move in moves {
+    events = ride.play(move)
+    lines = lines_for(ride, move, events)
+  }
+
+  lines.map(line => "{line.speaker?.called else "-"}: {line.text}")
+}
+
+test "a chat gives away a grudge, and then any gossip" {
+  expect heard([:chat(otto)]) == [
+    "Otto: Forty years a proofreader. Nothing gets past me. And if Mina doesn't stop squeaking…",
+  ]
+  expect heard([:chat(4)])[1] == "Edith: Between us? Otto is traveling on a ferry ticket."
+}
+
+test "a confidence is answered, and may be returned" {
+  expect heard([:confide(anjali, you)]).size == 2
+  expect heard([:confide(otto, you)])[2].starts_with("Otto: It's a ticket for the ferry.")
+  expect heard([:confide(otto, you), :confide(mina, otto)])[0]
+    == "You: You didn't hear it from me. Otto is traveling on a ferry ticket."
+}
+
+test "everyone who traces the smell on a leg is named, unless you'd told them" {
+  calm: List<Move> = [:confide(otto, you), :ask(otto, :forgive(mina))]
+  onward: List<Move> = [:face_conductor, :drive_on]
+  expect heard(calm + onward).size == 1
+  expect heard(calm + onward + onward)[1]
+    == "-: Anjali, Mina and Priya have traced the smell to your seat."
+}
+
+test "every passenger has all of their lines" {
+  for person in Person.all.filter(person => person != :you) {
+    voice = voice_of(person)
+    lines = [voice.habit, voice.confession, voice.on_the_durian, voice.cover_story]
+    expect not lines.has("") and not voice.small_talk.has("")
+  }
+}
+
+expect listed([]) == "" and listed(["A"]) == "A" and listed(["A", "B"]) == "A and B"
