@@ -16,7 +16,10 @@
   --durian: #b5d44a;
 }
 
-body { background: var(--night) }
+html, body { background: var(--night) }
+p, h1, h2, h3 { margin: 0 }
+h2 { font-family: var(--font-heading) }
+h3 { font: 700 .72rem/1.4 var(--font-sans); letter-spacing: .07em; text-transform: uppercase; color: var(--faded-ink) }
 
 @media (prefers-reduced-motion: reduce) {
   *, ::before, ::after { animation: none !important; transition: none !important }

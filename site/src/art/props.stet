@@ -19,6 +19,11 @@ pub view Prop(owner: Person) {
   </g>
 }
 
+// A prop as a picture of its own, to go beside some words.
+pub view PropIcon(owner: Person) {
+  <svg class="prop-icon" viewBox="-34 -35 68 68" aria-hidden="true"><Prop owner={owner}/></svg>
+}
+
 // The points of an oval with spikes, for a durian's husk or a comic's burst.
 pub fn spiky_oval(width: F64, height: F64, spikes: Int, depth: F64) -> Text {
   var points = List<Text>()

@@ -1,0 +1,13 @@
+.page { max-width: 84rem; margin: 0 auto; padding: .5rem 1rem 1rem; background: none; color: var(--paper) }
+
+.masthead { display: flex; flex-wrap: wrap; align-items: center; justify-content: space-between; gap: .25rem 1rem; margin-bottom: .5rem }
+h1 { font-size: clamp(1.25rem, 4.5vw, 1.7rem); font-style: italic; color: var(--lamp) }
+
+.road { display: grid; grid-template-columns: minmax(0, 1fr) 27rem; align-items: start; gap: 1rem }
+.scene { display: grid; gap: .6rem }
+.sheet { display: grid; gap: .6rem; padding: .9rem 1rem 1rem; border-radius: 14px; background: var(--paper); color: var(--ink); font-size: .9rem; line-height: 1.35 }
+
+@media (width < 62rem) {
+  .page { padding-inline: .5rem }
+  .road { grid-template-columns: minmax(0, 1fr) }
+}

@@ -1,0 +1,22 @@
+// The page's state.
+import ./rules/ride { Move }
+import ./rules/seats { Seat, you }
+import ./rules/timetable { nights }
+import ./story/playthrough { replay }
+
+var moves: List<Move> = []
+pub var chosen: Seat = you
+
+pub live night = nights[0]
+pub live played = replay(@night, @moves)
+pub live ride = @played.ride
+
+pub fn choose(seat: Seat) { @chosen = seat }
+
+pub fn play(move: Move) {
+  if @ride.refusal(move) is not none { return }
+  @moves.push(move)
+
+  // On a phone, the reply is above the buttons and may be off the screen.
+  Window.scroll_into_view("dialogue")
+}

@@ -1,0 +1,61 @@
+// Where a passenger stands toward everyone else, in words.
+import ../rules/insight { is_in_view, reason_for }
+import ../rules/ride { Ride, telltale_smell }
+import ../rules/seats { Seat, passengers, you }
+import ../rules/web { Scales, bitterness }
+import ./dialogue { name_of }
+
+pub data Stance { key toward: Seat, words: Text, scales: Scales, is_alarming: Bool }
+
+pub fn stance(ride: Ride, seat: Seat, toward: Seat) -> Stance {
+  Stance {
+    toward,
+    words: if toward == you { about_you(ride, seat) } else { about_passenger(ride, seat, toward) },
+    scales: ride.web.scales(seat, toward),
+    is_alarming: ride.web.would_tell_on(seat, toward),
+  }
+}
+
+// The passengers whom this one has any feelings about or hold over, as far as you can tell.
+pub fn stances_to_others(ride: Ride, seat: Seat) -> List<Stance> {
+  others = passengers.filter(other => {
+    tie = ride.web.tie(seat, other)
+    is_in_view(ride, seat, other)
+      and (ride.web.could_tell_on(seat, other) or tie.grudge > 0 or tie.loyalty > 0)
+  })
+
+  others.map(other => stance(ride, seat, other))
+}
+
+fn about_you(ride: Ride, seat: Seat) -> Text {
+  if ride.web.knows(seat, you) { return "Knows about the durian, {outlook(ride, seat, you)}." }
+  "Doesn't know about the durian, so can't tell. A smell of {telltale_smell} gives it away."
+}
+
+fn about_passenger(ride: Ride, seat: Seat, other: Seat) -> Text {
+  name = name_of(ride.seating[other])
+  if ride.web.could_tell_on(seat, other) {
+    return "Knows {name}'s secret, {outlook(ride, seat, other)}."
+  }
+
+  if ride.web.tie(seat, other).grudge > 0 { return "Resents {name}, but has nothing to tell." }
+  "Is fond of {name}."
+}
+
+fn outlook(ride: Ride, seat: Seat, owner: Seat) -> Str {
+  match reason_for(ride.web.scales(seat, owner)) {
+    :about_to_tell => "and will tell"
+    :afraid => "but is afraid to tell"
+    :loyal => "but is too loyal to tell"
+    :unbothered => "but has no reason to tell"
+  }
+}
+
+// Whether a passenger who's quiet now would tell on you after being exposed by somebody else.
+pub fn would_drag_you_down(ride: Ride, seat: Seat) -> Bool {
+  scales = ride.web.scales(seat, you)
+  ride.web.could_tell_on(seat, you)
+    and not ride.web.is_exposed(seat)
+    and scales.excess() <= 0
+    and scales.annoyance + bitterness > scales.loyalty
+}

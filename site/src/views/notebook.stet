@@ -1,0 +1,71 @@
+// The card for your own seat: the night, how to read the bus, and the secrets that you've learned.
+import ../art/props { PropIcon }
+import ../rules/insight { is_revealed }
+import ../rules/night { Night }
+import ../rules/ride { Ride }
+import ../rules/seats { passengers }
+import ../rules/web { Scales }
+import ../story/dialogue { secret_sentence }
+import ./balance { Balance }
+
+pub view Notebook(night: Night, ride: Ride) {
+  live learned = passengers.filter(seat => is_revealed(ride, seat))
+
+  <header>
+    <PropIcon owner={:you}/>
+    <div><h2>{night.title}</h2><p class="premise">{night.premise}</p></div>
+  </header>
+  <p>
+    "You have a durian under your seat, and it's forbidden on board. Get it to the terminus. "
+    <b>"Everyone else is carrying something too,"</b>
+    " so find out what, and give them all a reason to keep quiet."
+  </p>
+  <Key/>
+  <section>
+    <h3>"Secrets learned: {@learned.size} of {passengers.size}"</h3>
+    if @learned.is_empty() {
+      <p class="premise">"None yet. Pick a passenger, and try a chat."</p>
+    }
+    <ul class="secrets">
+      for seat in @learned {
+        <li>
+          <PropIcon owner={ride.seating[seat]}/>
+          if ride.web.is_exposed(seat) {
+            <s>{secret_sentence(ride.seating[seat])}</s>
+          } else {
+            {secret_sentence(ride.seating[seat])}
+          }
+        </li>
+      }
+    </ul>
+  </section>
+}
+
+view Key() {
+  <section>
+    <h3>"Who will speak up?"</h3>
+    <div class="example">
+      <Balance scales={Scales { annoyance: 6, loyalty: 2, fear: 3 }}/>
+      <p>
+        <b class="annoyance">"Annoyance"</b>
+        <br/>
+        <b class="loyalty">"Loyalty"</b>
+        " + "
+        <b class="fear">"fear"</b>
+      </p>
+    </div>
+    <p>
+      "Someone who knows a secret tells it when their top row is the longer. "
+      "They're afraid of anyone who knows theirs."
+    </p>
+  </section>
+  <section>
+    <h3>"A thread means “I know your secret”"</h3>
+    <ul class="threads">
+      <li class="about_to_tell">"and I'll tell"</li>
+      <li class="afraid">"but I daren't tell"</li>
+      <li class="loyal">"but I like you"</li>
+      <li class="unbothered">"but I don't care"</li>
+    </ul>
+  </section>
+}

@@ -1,0 +1,112 @@
+// Everything that you know about one passenger, and what you can say to them.
+import ../art/figure { Portrait }
+import ../art/props { PropIcon }
+import ../rules/insight { is_revealed }
+import ../rules/night { leg_count }
+import ../rules/ride { Move, Ride, favor_costs }
+import ../rules/seats { Seat, deck_of, row_of, you }
+import ../story/dialogue { secret_sentence }
+import ../story/mood { mood_of }
+import ../story/offers { Offer }
+import ../story/stances { Stance, stance, stances_to_others, would_drag_you_down }
+import ../story/voices { voice_of }
+import ./balance { Balance }
+
+pub view PassengerCard(ride: Ride, seat: Seat, on.play: Move) {
+  live person = ride.seating[seat]
+  live gossip = offers.gossip(ride, seat)
+
+  <header>
+    <Portrait person={@person} mood={mood_of(ride, seat)}/>
+    <div>
+      <h2>{@person.called} <small>"{deck_of(seat).name}, row {row_of(seat)}"</small></h2>
+      <p class="impression">{voice_of(@person).first_impression}</p>
+    </div>
+  </header>
+  <Secret ride={ride} seat={seat}/>
+  <Feelings ride={ride} seat={seat}/>
+  <Offers title="Win them over" offers={offers.overtures(ride, seat)} on.play={on.play(value)}/>
+  if not @gossip.is_empty() {
+    <Offers title="Pass on a secret" offers={@gossip} on.play={on.play(value)}/>
+  }
+  <Offers
+    title="Ask a favor, for {favor_costs} loyalty"
+    offers={offers.favors(ride, seat)}
+    on.play={on.play(value)}
+  />
+}
+
+view Secret(ride: Ride, seat: Seat) {
+  live person = ride.seating[seat]
+
+  <p class="secret" class.unknown={not is_revealed(ride, seat)}>
+    if is_revealed(ride, seat) {
+      <PropIcon owner={@person}/>
+      <span>
+        <b>{secret_sentence(@person)}</b>
+        if ride.web.is_exposed(seat) {
+          " Everyone has heard, so there's nothing left to fear."
+        } else {
+          " Knowing it is worth {@person.shame} fear."
+        }
+      </span>
+    } else {
+      "Carrying something, and will tell you what at loyalty {@person.reserve}."
+    }
+  </p>
+}
+
+view Feelings(ride: Ride, seat: Seat) {
+  <ul class="stances">
+    <StanceRow stance={stance(ride, seat, you)}>
+      <p class="smell">
+        "Smell here, stop by stop:"
+        for leg in ride.leg..leg_count {
+          " " <b class.now={leg == ride.leg}>{ride.smell_on(leg, seat)}</b>
+        }
+      </p>
+      if would_drag_you_down(ride, seat) {
+        <p class="caution">"If exposed, will take you down too."</p>
+      }
+    </StanceRow>
+    for other in stances_to_others(ride, seat) { <StanceRow stance={other}></StanceRow> }
+    if not ride.acquaintances[seat].has_met {
+      <li class="unmet">"Talk to them to learn how they get on with the others."</li>
+    }
+  </ul>
+}
+
+view StanceRow(stance: Stance, children: view()) {
+  live scales = stance.scales
+
+  <li class="stance" class.alarming={stance.is_alarming}>
+    <p class="words">{stance.words}</p>
+    <div class="weighing">
+      <Balance scales={@scales}/>
+      <span class="figures">
+        <span>"annoyance {@scales.annoyance}"</span>
+        <span>"loyalty {@scales.loyalty} + fear {@scales.fear}"</span>
+      </span>
+    </div>
+    children()
+  </li>
+}
+
+// A button that's refused keeps the focus, which it would lose if it were disabled outright.
+view Offers(title: Str, offers: [Offer], on.play: Move) {
+  <section class="offers">
+    <h3>{title}</h3>
+    for offer in offers {
+      <button
+        class="plain offer"
+        aria-label={offer.label}
+        aria-description={offer.detail}
+        aria-disabled={not offer.is_allowed}
+        on.click={on.play(offer.move)}
+      >
+        <b>{offer.label}</b>
+        <small>{offer.detail}</small>
+      </button>
+    }
+  </section>
+}
