@@ -24,3 +24,8 @@ h3 { font: 700 .72rem/1.4 var(--font-sans); letter-spacing: .07em; text-transfor
 @media (prefers-reduced-motion: reduce) {
   *, ::before, ::after { animation: none !important; transition: none !important }
 }
+
+/* The button that moves the story on, and its quieter form. */
+.call { flex: none; border: 2px solid var(--ink); border-radius: 10px; background: var(--durian); box-shadow: 0 2px 0 var(--ink); color: var(--ink); font-weight: 700 }
+.call:hover, .call.quiet:hover { background: #d3ec78 }
+.call.quiet { background: var(--paper) }

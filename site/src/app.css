@@ -7,6 +7,8 @@ h1 { font-size: clamp(1.25rem, 4.5vw, 1.7rem); font-style: italic; color: var(--
 .scene { display: grid; gap: .6rem }
 .sheet { display: grid; gap: .6rem; padding: .9rem 1rem 1rem; border-radius: 14px; background: var(--paper); color: var(--ink); font-size: .9rem; line-height: 1.35 }
 
+.onward { display: flex; flex-wrap: wrap; justify-content: center; gap: .6rem }
+
 @media (width < 62rem) {
   .page { padding-inline: .5rem }
   .road { grid-template-columns: minmax(0, 1fr) }

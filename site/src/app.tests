@@ -1,4 +1,5 @@
 import test_tabs { BrowserTab, css, open_tab }
+import ./steps { pass_a_stop, talk }
 import ./rules/seats { everyone }
 
 with test_tabs
@@ -54,4 +55,57 @@ test "a move that's refused says why, and only secrets that you've learned can b
   tab.click("Mina")
   tab.click("Mention the ferry ticket")
   expect tab.texts(css(".stance .words")).has("Knows Otto's secret, but is too loyal to tell.")
+}
+
+test "the route shows the next stop, and the moves run out and come back" {
+  tab = open_tab("/")
+  expect tab.texts(css("[aria-current=step]")) == ["Gasworks"] and tab.is_visible("3 moves left")
+  talk(tab, "Edith", "Chat")
+  talk(tab, "Yusuf", "Chat")
+  expect tab.is_visible("1 move left") and tab.count(css(".moves .spent")) == 2
+  talk(tab, "Lena", "Chat")
+  tab.click("Mina")
+  expect tab.is_visible("0 moves left") and tab.is_disabled("Chat")
+  pass_a_stop(tab)
+  expect tab.texts(css("[aria-current=step]")) == ["Owl Bridge"] and tab.is_visible("3 moves left")
+}
+
+test "the forecast names a target only once you've met the speaker, and the comic bears it out" {
+  tab = open_tab("/")
+  expect forecast(tab) == "As things stand, nobody will say a word."
+  pass_a_stop(tab)
+  expect forecast(tab) == "Otto will tell on somebody."
+  expect tab.count(css(".alarm")) == 1 and tab.count(css(".pane[data-seat='5'] .alarm")) == 1
+  talk(tab, "Otto", "Chat")
+  expect forecast(tab) == "Otto will tell on Mina."
+  expect tab.count(css(".yarn.about_to_tell[data-ends='5>2']")) == 1
+
+  tab.click("Face the conductor")
+  expect tab.texts(css(".caption")) == [
+    "Owl Bridge. The conductor walks through.",
+    "Otto tells on Mina: annoyance 2 beats loyalty 1 + fear 0.",
+    "In all the fuss, nobody mentions the durian.",
+  ]
+  expect tab.texts(css(".outburst .bubble"))
+    == ["Conductor! There's a KITTEN in that hoodie!", "He's under five! He rides free!"]
+
+  tab.click("Drive on")
+  expect tab.count(css(".stamp")) == 1 and tab.count(css(".pane[data-seat='2'] .stamp")) == 1
+  expect forecast(tab) == "Anjali, Mina, Otto and Priya will tell on you."
+}
+
+fn forecast(tab: BrowserTab) -> Text { tab.texts(css(".forecast p")).join("") }
+
+test "a quiet stop shows who came closest to speaking, and why they didn't" {
+  tab = open_tab("/")
+  talk(tab, "Otto", "Confide the durian")
+  talk(tab, "Mina", "Mention the ferry ticket")
+  pass_a_stop(tab)
+  tab.click("Face the conductor")
+  expect tab.texts(css(".held_tongue .caption")) == [
+    "Otto keeps quiet about Mina: annoyance 2 can't beat loyalty 1 + fear 3.",
+    "Otto keeps quiet about you: annoyance 2 can't beat loyalty 2 + fear 3.",
+  ]
+  expect tab.texts(css(".held_tongue .bubble"))[0].ends_with("about the ferry ticket.")
+  expect tab.is_visible("Nobody says a word.")
 }

@@ -16,7 +16,11 @@ pub fn choose(seat: Seat) { @chosen = seat }
 pub fn play(move: Move) {
   if @ride.refusal(move) is not none { return }
   @moves.push(move)
-
-  // On a phone, the reply is above the buttons and may be off the screen.
-  Window.scroll_into_view("dialogue")
+  if move.partner() is not none {
+    // On a phone, the reply is above the buttons and may be off the screen.
+    Window.scroll_into_view("dialogue")
+  } else {
+    @chosen = you
+    Window.scroll_to("top")
+  }
 }

@@ -1,0 +1,33 @@
+// The comic of one stop. Its panels appear one after another, and then whatever follows them.
+import ../art/vignette { Vignette }
+import ../rules/ride { Ride }
+import ../rules/web { Accusation }
+import ../story/comic { Panel }
+import ../story/dialogue { stops }
+
+const beat_ms = 550
+
+pub view ComicPage(ride: Ride, chain: [Accusation], children: view()) {
+  live panels = comic.panels(ride, chain)
+
+  <article class="comic">
+    <h2 tabindex="-1" autofocus>"Inspection at {stops[ride.leg]}"</h2>
+    <ol>
+      for i, panel in @panels key i {
+        <Frame panel={panel} style.animation-delay="{beat_ms * i}ms"/>
+      }
+    </ol>
+    <div class="afterward" style.animation-delay="{beat_ms * @panels.size}ms">children()</div>
+  </article>
+}
+
+view Frame(panel: Panel, ...li) {
+  <li class="frame {panel.tone.name}" ...>
+    <div class="drawing">
+      <p class="bubble">{panel.line}</p>
+      if not panel.reply.is_empty() { <p class="bubble reply">{panel.reply}</p> }
+      <Vignette panel={panel}/>
+    </div>
+    if not panel.caption.is_empty() { <p class="caption">{panel.caption}</p> }
+  </li>
+}

@@ -1,0 +1,40 @@
+// How far the bus has come, how many moves are left, and what would happen at the next stop.
+import ../rules/ride { Ride, moves_per_leg }
+import ../story/dialogue { stops }
+import ../story/forecast { warnings }
+
+pub view RouteBar(ride: Ride) {
+  <div class="route">
+    <ol aria-label="Stops">
+      for leg, stop in stops key leg {
+        <li
+          class.passed={leg < ride.leg}
+          aria-current={if leg == ride.leg { "step" } else { none }}
+        >
+          {stop}
+        </li>
+      }
+    </ol>
+    <p class="moves">
+      for i in 0..moves_per_leg { <i class.spent={i >= ride.moves_left}></i> }
+      <span>"{ride.moves_left.with_noun("move", "moves")} left"</span>
+    </p>
+  </div>
+}
+
+pub view Forecast(ride: Ride, on.face) {
+  live sentences = warnings(ride)
+
+  <div class="forecast" class.stormy={not @sentences.is_empty()}>
+    <p role="status">
+      if @sentences.is_empty() {
+        "As things stand, nobody will say a word."
+      } else {
+        {@sentences.join(" ")}
+      }
+    </p>
+    <button class="call" class.quiet={ride.moves_left > 0} on.click={on.face()}>
+      "Face the conductor"
+    </button>
+  </div>
+}
