@@ -1,5 +1,7 @@
 import ./game
 import ./rules/seats { you }
+import ./story/epilogue { epilogue }
+import ./views/finale { Finale }
 import ./views/bus { Bus }
 import ./views/comic_page { ComicPage }
 import ./views/route_bar { Forecast, RouteBar }
@@ -40,9 +42,14 @@ view OnTheRoad() {
 }
 
 view Onward() {
-  <div class="onward">
-    if game.ride.ending() is none {
+  if epilogue(game.ride) is some(ending) {
+    <Finale epilogue={ending}/>
+    <div class="onward">
+      <button class="call" on.click={game.start_over()}>"Ride again"</button>
+    </div>
+  } else {
+    <div class="onward">
       <button class="call" on.click={game.play(:drive_on)}>"Drive on"</button>
-    }
-  </div>
+    </div>
+  }
 }

@@ -82,7 +82,7 @@ test "the forecast names a target only once you've met the speaker, and the comi
 
   tab.click("Face the conductor")
   expect tab.texts(css(".caption")) == [
-    "Owl Bridge. The conductor walks through.",
+    "A mile from Owl Bridge, the conductor walks through.",
     "Otto tells on Mina: annoyance 2 beats loyalty 1 + fear 0.",
     "In all the fuss, nobody mentions the durian.",
   ]

@@ -20,7 +20,17 @@ pub fn play(move: Move) {
     // On a phone, the reply is above the buttons and may be off the screen.
     Window.scroll_into_view("dialogue")
   } else {
-    @chosen = you
-    Window.scroll_to("top")
+    look_around()
   }
+}
+
+pub fn start_over() {
+  @moves = []
+  look_around()
+}
+
+// A new scene starts at the top of the page, with nobody picked.
+fn look_around() {
+  @chosen = you
+  Window.scroll_to("top")
 }

@@ -63,7 +63,7 @@ fn entrance(leg: Leg) -> Panel {
   Panel {
     lead: :conductor(if leg == 0 { :calm } else { :queasy }),
     line: greeting(leg),
-    caption: "{stops[leg]}. The conductor walks through.",
+    caption: "A mile from {stops[leg]}, the conductor walks through.",
   }
 }
 

@@ -11,7 +11,7 @@ pub view ComicPage(ride: Ride, chain: [Accusation], children: view()) {
   live panels = comic.panels(ride, chain)
 
   <article class="comic">
-    <h2 tabindex="-1" autofocus>"Inspection at {stops[ride.leg]}"</h2>
+    <h2 tabindex="-1" autofocus>"Coming into {stops[ride.leg]}"</h2>
     <ol>
       for i, panel in @panels key i {
         <Frame panel={panel} style.animation-delay="{beat_ms * i}ms"/>
