@@ -1,4 +1,5 @@
-.page { max-width: 84rem; margin: 0 auto; padding: .5rem 1rem 1rem; background: none; color: var(--paper) }
+/* On a short screen the page narrows, so that the dialogue under the bus stays in sight. */
+.page { max-width: clamp(64rem, 160dvh, 96rem); margin: 0 auto; padding: .5rem 1rem 1rem; background: none; color: var(--paper) }
 
 .masthead { display: flex; flex-wrap: wrap; align-items: center; justify-content: space-between; gap: .25rem 1rem; margin-bottom: .5rem }
 h1 { font-size: clamp(1.25rem, 4.5vw, 1.7rem); font-style: italic; color: var(--lamp) }

@@ -25,7 +25,7 @@ test "one accusation sets off a chain, and only those who are exposed join the p
     "Otto tells on Mina: annoyance 2 beats loyalty 1 + fear 0.",
     "Mina tells on you: annoyance 4 beats loyalty 2 + fear 0.",
   ]
-  expect tab.texts(css(".outburst .bubble"))[2].starts_with("I've nothing left to lose!")
+  expect tab.texts(css(".outburst .bubble"))[2].starts_with("If Biscuit's in trouble, everyone is!")
   expect tab.texts(css(".finale h2")) == ["A roadside picnic for 2"]
   expect tab.count(css(".finale > svg .figure")) == 2 and tab.count(css(".finale > svg .mina")) == 1
   expect not tab.is_visible("Drive on")

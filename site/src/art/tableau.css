@@ -1,7 +1,7 @@
 svg { display: block; width: 100% }
 .far-road { fill: none; stroke: #4a4e8c; stroke-width: 9; stroke-linecap: round }
 .far-bus { stroke: var(--ink); stroke-width: 2 }
-.glow { fill: #ffd45e; opacity: .3; filter: blur(28px) }
+.glow { fill: #ffd45e; opacity: .22; filter: blur(24px) }
 .blanket { fill: #d94f45; stroke: var(--ink); stroke-width: 3; stroke-linejoin: round }
 .check { stroke: #fffdf7; stroke-width: 13; stroke-dasharray: 26 22; opacity: .55 }
 .wall { fill: #b9705a; stroke: var(--ink); stroke-width: 3 }

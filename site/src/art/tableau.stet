@@ -28,12 +28,13 @@ view Picnic(guests: [Fate]) {
   <circle fill="#191b45" cx="876" cy="54" r="30"/>
   <path fill="#2a3169" d="M0 110q160-40 330 40t340 10t330-10V360H0z"/>
   <path class="far-road" d="M60 103q120-6 240 56t200 70"/>
-  <g class="far-bus" transform="translate(112 76) rotate(9)">
+  <g class="far-bus" transform="translate(112 69) rotate(9)">
+    <path stroke-width="10" stroke-linecap="round" d="M11 32h.1M41 32h.1"/>
     <rect fill="#a8323e" width="52" height="32" rx="5"/>
     <path stroke="#ffe3a1" stroke-width="7" stroke-dasharray="8 4" d="M4 9h46M4 21h46"/>
   </g>
   <path fill="#27554a" d="M0 232q250-36 500-14t500-6V360H0z"/>
-  <ellipse class="glow" cx={width / 2} cy="250" rx={@reach + 110} ry="150"/>
+  <ellipse class="glow" cx={width / 2} cy="300" rx={@reach + 110} ry="80"/>
   <Row people={guests} y={184}/>
   <path class="blanket" d="M{width / 2 - @reach} 268h{2 * @reach}l34 78h{-2 * @reach - 68}z"/>
   <path

@@ -100,7 +100,7 @@ fn lead_in(ride: Ride, said: Accusation, earlier: [Accusation]) -> Text {
     return if downfall.speaker == said.owner {
       "Two can play at that!"
     } else {
-      "I've nothing left to lose!"
+      voice_of(ride.seating[said.speaker]).parting_shot
     }
   }
 

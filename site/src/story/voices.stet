@@ -18,6 +18,8 @@ pub data Voice {
   accusation: Str,
   excuse: Str,
   ruling: Str,
+  // How they begin an accusation once they have nothing left to hide.
+  parting_shot: Str,
   at_the_picnic: Str,
   at_the_terminus: Str,
 }
@@ -42,6 +44,7 @@ const you = Voice {
   accusation: "There's a DURIAN under that seat!",
   excuse: "It's a very spiky handbag.",
   ruling: "Driver! Stop the bus.",
+  parting_shot: "Well, since we're sharing!",
   at_the_picnic: "You open the durian with a door key. It is perfect.",
   at_the_terminus: "You carry the durian up your grandmother's stairs. She smelled you coming, and has the plates out.",
 }
@@ -63,6 +66,7 @@ const mina = Voice {
   accusation: "There's a KITTEN in that hoodie!",
   excuse: "He's under five! He rides free!",
   ruling: "Livestock. Bylaw nine.",
+  parting_shot: "If Biscuit's in trouble, everyone is!",
   at_the_picnic: "Mina's kitten sniffs the durian once, and tries to bury it.",
   at_the_terminus: "Mina walks home slowly, so as not to wake her hoodie.",
 }
@@ -84,6 +88,7 @@ const otto = Voice {
   accusation: "That man's ticket is for a FERRY!",
   excuse: "It has been raining a good deal.",
   ruling: "Not valid on land, sir.",
+  parting_shot: "I shall not go down with this ship alone!",
   at_the_picnic: "Otto serves the durian in slices, on his ticket.",
   at_the_terminus: "Otto thanks the driver for a very smooth crossing.",
 }
@@ -105,6 +110,7 @@ const priya = Voice {
   accusation: "SHE's hiding from her sister in row two!",
   excuse: "Olá. No hablo… oh, hello, Anjali.",
   ruling: "Traveling in disguise. Tut.",
+  parting_shot: "Oh, we're being honest now, are we?",
   at_the_picnic: "Priya takes off her sunglasses, and finds that there are stars.",
   at_the_terminus: "Priya gets off last, and walks away behind a newspaper.",
 }
@@ -126,6 +132,7 @@ const anjali = Voice {
   accusation: "She's got the family TEAPOT!",
   excuse: "It has only just turned up. In my bag.",
   ruling: "Undeclared crockery.",
+  parting_shot: "I wasn't going to mention it, BUT.",
   at_the_picnic: "Anjali makes tea for everyone. It seems a waste not to.",
   at_the_terminus: "Anjali clinks away into the dark.",
 }
@@ -147,6 +154,7 @@ const bruno = Voice {
   accusation: "HE ate your sandwich!",
   excuse: "I saved you the flag.",
   ruling: "My wife made that.",
+  parting_shot: "Why's everyone looking at me?",
   at_the_picnic: "Bruno has thirds, and asks whether the husk is spoken for.",
   at_the_terminus: "Bruno leaves a coin and a very small flag on the ledge.",
 }
@@ -168,6 +176,7 @@ const edith = Voice {
   accusation: "That woman is a SPY for the railway!",
   excuse: "You'll get nothing but my name and platform.",
   ruling: "On MY bus.",
+  parting_shot: "My cover's blown, so here's my report.",
   at_the_picnic: "Edith mentions that there's a train in twenty minutes.",
   at_the_terminus: "Edith murmurs into her brooch that there was nothing to report.",
 }
@@ -189,6 +198,7 @@ const tall = Voice {
   accusation: "That man is TWO CHILDREN!",
   excuse: "Run, Kevin!",
   ruling: "That's two half fares, gentlemen.",
+  parting_shot: "Not fair! I'm telling!",
   at_the_picnic: "Both halves of Mr. Tall dare each other to try it, while you call their mother.",
   at_the_terminus: "Mr. Tall is met by his mother, and sent to both of his beds.",
 }
@@ -210,6 +220,7 @@ const lena = Voice {
   accusation: "She's the runaway BRIDE! She's got the cake!",
   excuse: "I only popped out for some air.",
   ruling: "Cakes of three tiers need their own seat.",
+  parting_shot: "Speak now, is it? Fine!",
   at_the_picnic: "Lena cuts the cake. It's the best reception she could have had.",
   at_the_terminus: "Lena switches off her phone, and goes to look for a fork.",
 }
@@ -231,6 +242,7 @@ const yusuf = Voice {
   accusation: "HE broke the bell! It's in his scarf!",
   excuse: "Atchoo! (Ding.)",
   ruling: "Company property, that.",
+  parting_shot: "It's dot just be!",
   at_the_picnic: "Yusuf's nose clears for the first time in weeks. He wishes that it hadn't.",
   at_the_terminus: "Yusuf gets off at last, eleven miles from home.",
 }

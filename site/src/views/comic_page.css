@@ -19,6 +19,8 @@ ol { display: flex; flex-wrap: wrap; justify-content: center; gap: .9rem; margin
   background: radial-gradient(#241d3514 1.2px, transparent 1.6px) 0 0 / 7px 7px, var(--tint);
 }
 .outburst .drawing { --tint: #f2705e }
+.outburst:nth-child(3n) .drawing { --tint: #c77fd1 }
+.outburst:nth-child(3n + 1) .drawing { --tint: #f59a4a }
 .held_tongue .drawing { --tint: #bfe3df }
 
 .bubble {

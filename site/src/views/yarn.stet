@@ -45,7 +45,7 @@ fn pin(seat: Seat, other: Seat) -> Point {
   rows = (row_of(other) - row_of(seat)).abs()
   side = if row_of(other) > row_of(seat) { 1 } else { -1 }
   (across, down) = if deck_of(seat) == deck_of(other) {
-    (48, 82 + 18 * rows)
+    if rows == 1 { (54, 74) } else { (44, 80 + 16 * rows) }
   } else if deck_of(seat) == :upstairs {
     (if rows == 0 { 46 } else { 82 - 10 * rows }, 146)
   } else {
