@@ -29,3 +29,6 @@ h3 { font: 700 .72rem/1.4 var(--font-sans); letter-spacing: .07em; text-transfor
 .call { flex: none; border: 2px solid var(--ink); border-radius: 10px; background: var(--durian); box-shadow: 0 2px 0 var(--ink); color: var(--ink); font-weight: 700 }
 .call:hover, .call.quiet:hover { background: #d3ec78 }
 .call.quiet { background: var(--paper) }
+
+dialog { width: min(36rem, 100vw - 1rem); background: var(--paper); color: var(--ink) }
+dialog h2 { font-size: 1.6rem }

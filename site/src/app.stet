@@ -1,26 +1,51 @@
+// The page's layout: the bus while it's rolling, and the comic while it's stopped.
+import icons { Icon }
 import ./game
 import ./rules/seats { you }
 import ./story/epilogue { epilogue }
-import ./views/finale { Finale }
 import ./views/bus { Bus }
 import ./views/comic_page { ComicPage }
-import ./views/route_bar { Forecast, RouteBar }
 import ./views/conversation { Conversation }
+import ./views/departures { Departures }
+import ./views/finale { Finale }
 import ./views/notebook { Notebook }
 import ./views/passenger_card { PassengerCard }
+import ./views/route_bar { Forecast, RouteBar }
+
+var is_at_timetable = false
 
 view Page() {
   <div id="top" class="page light">
-    <header class="masthead">
-      <h1>"Everyone Is Carrying Something"</h1>
-    </header>
-    <main>
+    <Masthead/>
+    <main tabindex="-1">
       match game.ride.phase {
         :rolling => <OnTheRoad/>
         :stopped(chain) => <ComicPage ride={game.ride} chain={chain}><Onward/></ComicPage>
       }
     </main>
+    if @is_at_timetable {
+      <Departures
+        progress={game.progress}
+        on.board={
+          @is_at_timetable = false
+          game.board(value)
+        }
+        on.close={@is_at_timetable = false}
+      />
+    }
   </div>
+}
+
+view Masthead() {
+  <header class="masthead">
+    <h1>"Everyone Is Carrying Something"</h1>
+    <div class="tools">
+      <button aria-disabled={game.played.moves.is_empty()} on.click={game.undo()}>
+        <Icon name={icons.undo_2}/>"Undo"
+      </button>
+      <button on.click={@is_at_timetable = true}><Icon name={icons.bus}/>"Timetable"</button>
+    </div>
+  </header>
 }
 
 view OnTheRoad() {
@@ -41,15 +66,26 @@ view OnTheRoad() {
   </div>
 }
 
+// What follows the comic: the next leg, or the end of the night and the ways to try again.
 view Onward() {
-  if epilogue(game.ride) is some(ending) {
-    <Finale epilogue={ending}/>
-    <div class="onward">
-      <button class="call" on.click={game.start_over()}>"Ride again"</button>
-    </div>
-  } else {
-    <div class="onward">
+  live finale = epilogue(game.ride)
+  live has_arrived = @finale is some(finale) and finale.ending != :picnic
+
+  if @finale is some(finale) { <Finale epilogue={finale}/> }
+  <div class="onward">
+    if @finale is none {
       <button class="call" on.click={game.play(:drive_on)}>"Drive on"</button>
-    </div>
-  }
+    }
+    if @has_arrived and game.progress.route.next() is some(route) {
+      <button class="call" on.click={game.board(route)}>"Take the next bus"</button>
+    }
+    if game.ride.phase != :stopped([]) {
+      <button class="call quiet" on.click={game.rewind()}>"Try that stretch again"</button>
+    }
+    if @finale is not none {
+      <button class="call quiet" on.click={game.board(game.progress.route)}>
+        "Start the night over"
+      </button>
+    }
+  </div>
 }

@@ -1,21 +1,23 @@
 // The page's state.
+import storage
+import ./rules/progress { Progress, Route }
 import ./rules/ride { Move }
 import ./rules/seats { Seat, you }
-import ./rules/timetable { nights }
 import ./story/playthrough { replay }
 
-var moves: List<Move> = []
+live saved = storage.slot("night-bus", Progress {})
 pub var chosen: Seat = you
 
-pub live night = nights[0]
-pub live played = replay(@night, @moves)
+pub live progress = @saved.value
+pub live night = @progress.route.night()
+pub live played = replay(@night, @progress.moves)
 pub live ride = @played.ride
 
 pub fn choose(seat: Seat) { @chosen = seat }
 
 pub fn play(move: Move) {
   if @ride.refusal(move) is not none { return }
-  @moves.push(move)
+  @saved.change(it => it.play(move))
   if move.partner() is not none {
     // On a phone, the reply is above the buttons and may be off the screen.
     Window.scroll_into_view("dialogue")
@@ -24,8 +26,15 @@ pub fn play(move: Move) {
   }
 }
 
-pub fn start_over() {
-  @moves = []
+pub fn undo() { @saved.change(it => it.undo()) }
+
+pub fn rewind() {
+  @saved.change(it => it.rewind())
+  look_around()
+}
+
+pub fn board(route: Route) {
+  @saved.change(it => it.board(route))
   look_around()
 }
 

@@ -4,6 +4,7 @@ import ./night { Leg, Night, leg_count }
 import ./seats {
   Deck, Seat, deck_of, everyone, passengers, seat_behind, seat_count, steps_between, you,
 }
+import json { Json }
 import ./web { Accusation, Web, bitterness }
 
 pub const moves_per_leg = 3
@@ -26,6 +27,7 @@ pub const fresh_air = 2
 pub const telltale_smell = 3
 
 pub type Favor = open_window | back_me | forgive(Seat)
+pub Favor is Json
 
 // To confide is to tell the first seat the secret of the second, which may be yours.
 pub type Move =
@@ -35,6 +37,8 @@ pub type Move =
   | ask(Seat, Favor)
   | face_conductor
   | drive_on
+
+pub Move is Json
 
 // Something that came of a move.
 pub type Event = gossiped(teller: Seat, owner: Seat) | confessed(Seat) | sniffed(Seat)

@@ -1,0 +1,79 @@
+// What's kept in the browser: the night that you're on, your moves so far, and how nights ended.
+import json { Json }
+import ./night { Night }
+import ./ride { Move, Ride }
+import ./timetable { nights }
+
+pub type Route = timetabled(Int)
+pub Route is Json
+
+pub data Honors { has_arrived: Bool = false, was_silent: Bool = false, biggest_picnic: Int = 0 }
+pub Honors is Json
+
+// Honors are kept under each night's title.
+pub data Progress {
+  route: Route = :timetabled(0),
+  moves: List<Move> = [],
+  honors: Map<Text, Honors> = Map(),
+}
+
+pub Progress is Json
+
+// A saved route may name a night that this version of the page doesn't have.
+pub fn Route.night(self) -> Night {
+  match self {
+    :timetabled(number) => nights.get(number) else nights[0]
+  }
+}
+
+pub fn Route.next(self) -> Route? {
+  :timetabled(number) = self
+  if 0 <= number < nights.size - 1 { :timetabled(number + 1) } else { none }
+}
+
+pub fn Progress.honors_for(self, title: Str) -> Honors { @honors.get(title) else Honors {} }
+
+pub fn Progress.board(edit self, route: Route) {
+  @route = route
+  @moves = []
+}
+
+// Plays the saved moves, and drops the rest at any that the rules don't allow.
+fn Progress.resume(edit self) -> Ride {
+  var ride = Ride(@route.night())
+  for at in 0..@moves.size {
+    _ = ride.play(@moves[at]) catch _ {
+      @moves.truncate(at)
+      break
+    }
+  }
+
+  ride
+}
+
+// A move that isn't allowed does nothing.
+pub fn Progress.play(edit self, move: Move) {
+  var ride = @resume()
+  _ = ride.play(move) catch _ { return }
+  @moves.push(move)
+  ending = ride.ending() else return
+  edit honors = @honors.get_or_insert(@route.night().title, Honors {})
+  if ending == :picnic {
+    honors.biggest_picnic = max(honors.biggest_picnic, ride.web.accusations.size)
+  } else {
+    honors.has_arrived = true
+    if ending == :silent_arrival { honors.was_silent = true }
+  }
+}
+
+pub fn Progress.undo(edit self) {
+  _ = @resume()
+  _ = @moves.pop()
+}
+
+// Goes back to the start of the latest leg, with all of its moves to make again.
+pub fn Progress.rewind(edit self) {
+  _ = @resume()
+  departure = @moves.find_last_where(move => move is :drive_on) else -1
+  @moves.truncate(departure + 1)
+}

@@ -1,0 +1,42 @@
+import ./planner { plan }
+
+fn after(moves: [Move], take progress: Progress = Progress {}) -> Progress {
+  for move in moves { progress.play(move) }
+  progress
+}
+
+const sitting_still: List<Move> = [
+  :face_conductor, :drive_on, :face_conductor, :drive_on, :face_conductor,
+]
+
+test "a night's honors outlast worse rides, and belong to that night alone" {
+  var progress = after(sitting_still)
+  expect progress.honors_for(nights[0].title) == Honors { biggest_picnic: 2 }
+  progress.board(:timetabled(0))
+  progress = after(plan(Ride(nights[0])) else [], progress)
+  progress.board(:timetabled(0))
+  progress = after(sitting_still, progress)
+  expect progress.honors_for(nights[0].title)
+    == Honors { has_arrived: true, was_silent: true, biggest_picnic: 2 }
+  expect progress.honors_for(nights[1].title) == Honors {}
+}
+
+test "rewinding goes back to the latest departure, and undoing takes back one move" {
+  var progress = after([:chat(0), :face_conductor, :drive_on, :chat(1), :face_conductor])
+  progress.rewind()
+  expect progress.moves == [:chat(0), :face_conductor, :drive_on]
+  progress.undo()
+  expect progress.moves == [:chat(0), :face_conductor]
+  progress.rewind()
+  progress.undo()
+  expect progress.moves.is_empty()
+}
+
+test "whatever was saved, the moves that are kept make a lawful ride" (
+  saved: Progress,
+  move: Move,
+) {
+  progress = after([move], saved)
+  expect Ride(progress.route.night()).after(progress.moves) is not none
+  expect json.try_decode<Progress>(json.encode(progress)) == progress
+}

@@ -1,0 +1,76 @@
+import test_tabs { css, open_tab }
+import ./steps { arrive_in_silence, pass_a_stop, talk }
+
+with test_tabs
+
+test "a ride survives a reload, and two tabs share its moves" {
+  tab = open_tab("/")
+  talk(tab, "Mina", "Chat")
+  tab.reload()
+  expect tab.is_visible("2 moves left") and tab.is_visible("Secrets learned: 1 of 7")
+
+  other = open_tab("/")
+  talk(other, "Edith", "Chat")
+  talk(tab, "Yusuf", "Chat")
+  expect tab.is_visible("0 moves left") and other.is_visible("0 moves left")
+}
+
+test "Undo takes back a move with all that it taught you, and even an inspection" {
+  tab = open_tab("/")
+  expect tab.is_disabled("Undo")
+  talk(tab, "Mina", "Chat")
+  tab.click("Face the conductor")
+  tab.click("Undo")
+  expect tab.is_visible("2 moves left") and tab.count(css(".pane [data-owner=mina]")) == 1
+  tab.click("Undo")
+  expect tab.is_visible("3 moves left") and tab.count(css(".pane [data-owner=mina]")) == 0
+}
+
+test "a stretch that went badly can be tried again, and a quiet one needn't be" {
+  tab = open_tab("/")
+  talk(tab, "Mina", "Chat")
+  tab.click("Face the conductor")
+  expect not tab.is_visible("Try that stretch again")
+  tab.click("Drive on")
+  talk(tab, "Lena", "Chat")
+  tab.click("Face the conductor")
+  tab.click("Try that stretch again")
+  expect tab.texts(css("[aria-current=step]")) == ["Owl Bridge"] and tab.is_visible("3 moves left")
+  expect tab.count(css(".stamp")) == 0 and tab.is_visible("Mina has a kitten in her hoodie.")
+}
+
+test "the timetable stamps each ending on its own night, and closing it keeps the ride" {
+  tab = open_tab("/")
+  pass_a_stop(tab)
+  pass_a_stop(tab)
+  tab.click("Face the conductor")
+  expect not tab.is_visible("Take the next bus")
+  tab.click("Start the night over")
+  arrive_in_silence(tab)
+  tab.click("Take the next bus")
+  expect tab.is_visible("Family Matters")
+  talk(tab, "Otto", "Chat")
+
+  tab.click("Timetable")
+  expect tab.texts(css(".departure:first-child .honor"))
+    == ["Arrived", "Not a word", "Picnic for 2"]
+  expect tab.count(css(".honor")) == 3
+  tab.press("escape")
+  expect tab.is_visible("2 moves left")
+  tab.click("Timetable")
+  tab.click("Board Dominoes")
+  expect tab.texts(css("h2")) == ["Dominoes"] and tab.is_visible("3 moves left")
+}
+
+test "a save that's damaged, or breaks the rules, still leaves a ride to play" {
+  tab = open_tab("/")
+  tab.store(
+    :local,
+    "night-bus",
+    each("\{", `{"route":{"timetabled":99},"moves":[{"cover":0},{"chat":1}]}`),
+  )
+  tab.reload()
+  expect tab.is_visible("3 moves left")
+  talk(tab, "Mina", "Chat")
+  expect tab.is_visible("2 moves left")
+}
