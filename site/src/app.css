@@ -12,6 +12,7 @@ main { outline: none }
 .scene { display: grid; gap: .6rem }
 .sheet { display: grid; gap: .6rem; padding: .9rem 1rem 1rem; border-radius: 14px; background: var(--paper); color: var(--ink); font-size: .9rem; line-height: 1.35 }
 
+.waiting { padding: 25dvh 0; font: italic 1.4rem var(--font-heading); color: var(--lamp); text-align: center }
 .onward { display: flex; flex-wrap: wrap; justify-content: center; gap: .6rem }
 
 @media (width < 62rem) {

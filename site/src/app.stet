@@ -19,6 +19,9 @@ view Page() {
     <Masthead/>
     <main tabindex="-1">
       match game.ride.phase {
+        _ if game.board_mystery_bus.running => <p class="waiting" role="status">
+          "Waiting for the mystery bus…"
+        </p>
         :rolling => <OnTheRoad/>
         :stopped(chain) => <ComicPage ride={game.ride} chain={chain}><Onward/></ComicPage>
       }
@@ -29,6 +32,10 @@ view Page() {
         on.board={
           @is_at_timetable = false
           game.board(value)
+        }
+        on.mystery={
+          @is_at_timetable = false
+          game.board_mystery_bus()
         }
         on.close={@is_at_timetable = false}
       />
@@ -76,8 +83,8 @@ view Onward() {
     if @finale is none {
       <button class="call" on.click={game.play(:drive_on)}>"Drive on"</button>
     }
-    if @has_arrived and game.progress.route.next() is some(route) {
-      <button class="call" on.click={game.board(route)}>"Take the next bus"</button>
+    if @has_arrived {
+      <button class="call" on.click={game.board_next()}>"Take the next bus"</button>
     }
     if game.ride.phase != :stopped([]) {
       <button class="call quiet" on.click={game.rewind()}>"Try that stretch again"</button>

@@ -1,5 +1,6 @@
 // The page's state.
 import storage
+import ./rules/mystery
 import ./rules/progress { Progress, Route }
 import ./rules/ride { Move }
 import ./rules/seats { Seat, you }
@@ -34,8 +35,29 @@ pub fn rewind() {
 }
 
 pub fn board(route: Route) {
+  board_mystery_bus.stop()
+  change_bus(route)
+}
+
+fn change_bus(route: Route) {
   @saved.change(it => it.board(route))
   look_around()
+}
+
+// After the last night on the timetable, there's always the mystery bus.
+pub fn board_next() {
+  if @progress.route.next() is some(route) { board(route) } else { board_mystery_bus() }
+}
+
+// Deals nights until one is fair, and lets the page draw between them.
+pub action board_mystery_bus() {
+  skip if running
+
+  loop {
+    await sleep(20ms)
+    seed = Random.below(1_000_000_000)
+    if mystery.is_fair(mystery.deal(seed)) { return change_bus(:mystery(seed)) }
+  }
 }
 
 // A new scene starts at the top of the page, with nobody picked.

@@ -1,4 +1,4 @@
-import test_tabs { css, open_tab }
+import test_tabs { becomes_true, css, open_tab }
 import ./steps { arrive_in_silence, pass_a_stop, talk }
 
 with test_tabs
@@ -73,4 +73,15 @@ test "a save that's damaged, or breaks the rules, still leaves a ride to play" {
   expect tab.is_visible("3 moves left")
   talk(tab, "Mina", "Chat")
   expect tab.is_visible("2 moves left")
+}
+
+test "the mystery bus is dealt once, and is the same after a reload" {
+  set_time_limit(120s)
+  tab = open_tab("/")
+  tab.click("Timetable")
+  tab.click("Board The Mystery Bus")
+  expect becomes_true(10s, () => tab.texts(css("h2")) == ["The Mystery Bus"])
+  aboard = tab.texts(css(".plate"))
+  tab.reload()
+  expect tab.texts(css("h2")) == ["The Mystery Bus"] and tab.texts(css(".plate")) == aboard
 }

@@ -1,10 +1,11 @@
 // What's kept in the browser: the night that you're on, your moves so far, and how nights ended.
 import json { Json }
+import ./mystery
 import ./night { Night }
 import ./ride { Move, Ride }
 import ./timetable { nights }
 
-pub type Route = timetabled(Int)
+pub type Route = timetabled(Int) | mystery(seed: Int)
 pub Route is Json
 
 pub data Honors { has_arrived: Bool = false, was_silent: Bool = false, biggest_picnic: Int = 0 }
@@ -23,11 +24,13 @@ pub Progress is Json
 pub fn Route.night(self) -> Night {
   match self {
     :timetabled(number) => nights.get(number) else nights[0]
+    :mystery(seed) => mystery.deal(seed)
   }
 }
 
+// The next night on the timetable, if there is one.
 pub fn Route.next(self) -> Route? {
-  :timetabled(number) = self
+  :timetabled(number) = self else return none
   if 0 <= number < nights.size - 1 { :timetabled(number + 1) } else { none }
 }
 

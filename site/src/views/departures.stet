@@ -1,31 +1,38 @@
 // The list of nights, with how each has ended for you.
 import widgets/dialog
-import ../rules/night { Night }
+import ../rules/mystery
 import ../rules/progress { Honors, Progress, Route }
 import ../rules/timetable { nights }
 
-pub view Departures(progress: Progress, on.board: Route, on.close) {
+pub view Departures(progress: Progress, on.board: Route, on.mystery, on.close) {
   <dialog.Dialog aria-label="Timetable" on.close={on.close()}>
     <h2>"Timetable"</h2>
-    <p>"Each night is harder than the one before. Boarding one leaves the ride that you're on."</p>
+    <p>"The nights get harder as they go. Boarding one leaves the ride that you're on."</p>
     <ul>
       for number, night in nights key number {
         <Departure
-          night={night}
+          title={night.title}
+          premise={night.premise}
           honors={progress.honors_for(night.title)}
           on.board={on.board(:timetabled(number))}
         />
       }
+      <Departure
+        title={mystery.title}
+        premise={mystery.premise}
+        honors={progress.honors_for(mystery.title)}
+        on.board={on.mystery()}
+      />
     </ul>
     <footer><button on.click={on.close()}>"Stay on this bus"</button></footer>
   </dialog.Dialog>
 }
 
-view Departure(night: Night, honors: Honors, on.board) {
+view Departure(title: Str, premise: Str, honors: Honors, on.board) {
   <li class="departure">
     <div>
-      <h3>{night.title}</h3>
-      <p>{night.premise}</p>
+      <h3>{title}</h3>
+      <p>{premise}</p>
       <p class="honors">
         if honors.has_arrived { <span class="honor">"Arrived"</span> }
         if honors.was_silent { <span class="honor silent">"Not a word"</span> }
@@ -34,6 +41,6 @@ view Departure(night: Night, honors: Honors, on.board) {
         }
       </p>
     </div>
-    <button class="call" aria-label="Board {night.title}" on.click={on.board()}>"Board"</button>
+    <button class="call" aria-label="Board {title}" on.click={on.board()}>"Board"</button>
   </li>
 }

@@ -1,0 +1,62 @@
+// Nights that are dealt at random. A seed always deals the same night.
+import random { Rng }
+import ./cast { Person }
+import ./night { History, Night, leg_count }
+import ./planner { plan }
+import ./ride { Ride }
+import ./seats { Seat, passengers, seat_count, you }
+
+pub const title = "The Mystery Bus"
+pub const premise = "New seats, new grudges, and a different night every time."
+
+// A night that the planner wins in fewer moves than this is too dull to offer.
+const fewest_moves = 7
+
+const regulars: List<Person> = [:mina, :otto, :priya]
+const occasionals: List<Person> = [:bruno, :edith, :tall, :lena, :yusuf]
+const ripenings: List<[Int; leg_count]> = [[2, 3, 4, 6], [2, 3, 5, 6], [2, 4, 5, 6], [3, 4, 5, 6]]
+
+pub fn deal(seed: Int) -> Night {
+  var rng = random.new(seed)
+  seating = deal_seats(edit rng)
+  history = deal_history(passengers.map(seat => seating[seat]), edit rng)
+  Night { title, premise, seating, ripeness: ripenings[rng.below(ripenings.size)], history }
+}
+
+// Whether a night takes some thought, and can end in a silent arrival.
+pub fn is_fair(night: Night) -> Bool {
+  moves = plan(Ride(night)) else return false
+  Ride(night).after(moves)?.ending() == :silent_arrival
+    and moves.count(move => move.partner() is not none) >= fewest_moves
+}
+
+// Priya's secret is about her sister in row two, so that's where Anjali sits.
+fn deal_seats(edit rng: Rng) -> [Person; seat_count] {
+  sister: Seat = if rng.chance(0.5) { 1 } else { 5 }
+  var others = regulars + rng.sample(occasionals, 3)
+  rng.shuffle(edit others)
+
+  var seating = [Person.you; seat_count]
+  seating[sister] = :anjali
+  for at, seat in passengers.filter(seat => seat != sister) { seating[seat] = others[at] }
+  seating
+}
+
+// Each deal has a feud that's about to boil over, a friendship that's wearing thin and a grudge
+// with nothing behind it, among some idle knowledge and plain friendships.
+fn deal_history(people: [Person], edit rng: Rng) -> List<History> {
+  pairs = people.flat_map(a => people.filter(b => b != a).map(b => (a, b)))
+  var history = List<History>()
+  for at, (a, b) in rng.sample(pairs, 10) {
+    grudge = History.resents(a, b, rng.between(1, 2))
+    history.append(match at {
+      0 => [:knows(a, b), grudge]
+      1 => [:knows(a, b), grudge, :friends(a, b, 2)]
+      2 => [grudge]
+      3..=4 => [:friends(a, b, 2)]
+      else => [:knows(a, b)]
+    })
+  }
+
+  history
+}
