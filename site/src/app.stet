@@ -8,11 +8,13 @@ import ./views/comic_page { ComicPage }
 import ./views/conversation { Conversation }
 import ./views/departures { Departures }
 import ./views/finale { Finale }
+import ./views/help { Help }
 import ./views/notebook { Notebook }
 import ./views/passenger_card { PassengerCard }
 import ./views/route_bar { Forecast, RouteBar }
 
 var is_at_timetable = false
+var is_reading_help = false
 
 view Page() {
   <div id="top" class="page light">
@@ -26,6 +28,7 @@ view Page() {
         :stopped(chain) => <ComicPage ride={game.ride} chain={chain}><Onward/></ComicPage>
       }
     </main>
+    if @is_reading_help { <Help on.close={@is_reading_help = false}/> }
     if @is_at_timetable {
       <Departures
         progress={game.progress}
@@ -50,6 +53,10 @@ view Masthead() {
       <button aria-disabled={game.played.moves.is_empty()} on.click={game.undo()}>
         <Icon name={icons.undo_2}/>"Undo"
       </button>
+      <button aria-disabled={game.ride.phase is not :rolling} on.click={game.ask_for_hint()}>
+        <Icon name={icons.lightbulb}/>"Hint"
+      </button>
+      <button on.click={@is_reading_help = true}><Icon name={icons.book_open}/>"Rules"</button>
       <button on.click={@is_at_timetable = true}><Icon name={icons.bus}/>"Timetable"</button>
     </div>
   </header>
@@ -61,13 +68,22 @@ view OnTheRoad() {
       <RouteBar ride={game.ride}/>
       <Bus ride={game.ride} chosen={game.chosen} on.choose={game.choose(value)}/>
       <Forecast ride={game.ride} on.face={game.play(:face_conductor)}/>
-      <Conversation lines={game.played.lines} turn={game.played.moves.size}/>
+      <Conversation
+        lines={game.played.lines}
+        turn={game.played.moves.size}
+        hint={game.hint?.words(game.ride)}
+      />
     </div>
     <aside class="sheet" aria-label="Details">
       if game.chosen == you {
         <Notebook night={game.night} ride={game.ride}/>
       } else {
-        <PassengerCard ride={game.ride} seat={game.chosen} on.play={game.play(value)}/>
+        <PassengerCard
+          ride={game.ride}
+          seat={game.chosen}
+          hinted={game.hint?.moves.first()}
+          on.play={game.play(value)}
+        />
       }
     </aside>
   </div>

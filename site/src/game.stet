@@ -4,44 +4,52 @@ import ./rules/mystery
 import ./rules/progress { Progress, Route }
 import ./rules/ride { Move }
 import ./rules/seats { Seat, you }
+import ./story/advice { Advice, advise }
 import ./story/playthrough { replay }
 
-live saved = storage.slot("night-bus", Progress {})
+live saved = storage.slot("night-bus", Progress {}, on.outside_change: forget_advice())
 pub var chosen: Seat = you
+var advice: Advice? = none
+var is_hint_showing = false
 
 pub live progress = @saved.value
 pub live night = @progress.route.night()
 pub live played = replay(@night, @progress.moves)
 pub live ride = @played.ride
+pub live hint = if @is_hint_showing { @advice } else { none }
 
 pub fn choose(seat: Seat) { @chosen = seat }
 
 pub fn play(move: Move) {
   if @ride.refusal(move) is not none { return }
   @saved.change(it => it.play(move))
-  if move.partner() is not none {
-    // On a phone, the reply is above the buttons and may be off the screen.
-    Window.scroll_into_view("dialogue")
-  } else {
-    look_around()
-  }
+  @advice = @advice?.after(move)
+  @is_hint_showing = false
+  if move.partner() is not none { show_dialogue() } else { look_around() }
 }
 
-pub fn undo() { @saved.change(it => it.undo()) }
+pub fn ask_for_hint() {
+  if @ride.phase is not :rolling { return }
+  if @advice is none { @advice = advise(@ride) }
+  @is_hint_showing = true
+  @chosen = @advice?.moves.first()?.partner() else you
+  show_dialogue()
+}
+
+pub fn undo() {
+  @saved.change(it => it.undo())
+  forget_advice()
+}
 
 pub fn rewind() {
   @saved.change(it => it.rewind())
+  forget_advice()
   look_around()
 }
 
 pub fn board(route: Route) {
   board_mystery_bus.stop()
   change_bus(route)
-}
-
-fn change_bus(route: Route) {
-  @saved.change(it => it.board(route))
-  look_around()
 }
 
 // After the last night on the timetable, there's always the mystery bus.
@@ -59,6 +67,20 @@ pub action board_mystery_bus() {
     if mystery.is_fair(mystery.deal(seed)) { return change_bus(:mystery(seed)) }
   }
 }
+
+fn change_bus(route: Route) {
+  @saved.change(it => it.board(route))
+  forget_advice()
+  look_around()
+}
+
+fn forget_advice() {
+  @advice = none
+  @is_hint_showing = false
+}
+
+// On a phone, the dialogue is above the buttons and may be off the screen.
+fn show_dialogue() { Window.scroll_into_view("dialogue") }
 
 // A new scene starts at the top of the page, with nobody picked.
 fn look_around() {

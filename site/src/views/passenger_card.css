@@ -40,4 +40,6 @@ h2 small { margin-left: .5rem; font: .8rem var(--font-sans); color: var(--faded-
 .offer b { font-size: .84rem }
 .offer small { font-size: .74rem; color: var(--faded-ink) }
 .offer:hover { background: #eef7c8 }
+.offer.hinted { background: var(--durian) }
+.offer.hinted small { color: var(--ink) }
 .offer[aria-disabled=true] { border-color: #ddd0b4; background: none; box-shadow: none; color: var(--faded-ink); opacity: 1; cursor: not-allowed }

@@ -12,7 +12,7 @@ import ../story/stances { Stance, stance, stances_to_others, would_drag_you_down
 import ../story/voices { voice_of }
 import ./balance { Balance }
 
-pub view PassengerCard(ride: Ride, seat: Seat, on.play: Move) {
+pub view PassengerCard(ride: Ride, seat: Seat, hinted: Move?, on.play: Move) {
   live person = ride.seating[seat]
   live gossip = offers.gossip(ride, seat)
 
@@ -25,13 +25,19 @@ pub view PassengerCard(ride: Ride, seat: Seat, on.play: Move) {
   </header>
   <Secret ride={ride} seat={seat}/>
   <Feelings ride={ride} seat={seat}/>
-  <Offers title="Win them over" offers={offers.overtures(ride, seat)} on.play={on.play(value)}/>
+  <Offers
+    title="Win them over"
+    offers={offers.overtures(ride, seat)}
+    hinted={hinted}
+    on.play={on.play(value)}
+  />
   if not @gossip.is_empty() {
-    <Offers title="Pass on a secret" offers={@gossip} on.play={on.play(value)}/>
+    <Offers title="Pass on a secret" offers={@gossip} hinted={hinted} on.play={on.play(value)}/>
   }
   <Offers
     title="Ask a favor, for {favor_costs} loyalty"
     offers={offers.favors(ride, seat)}
+    hinted={hinted}
     on.play={on.play(value)}
   />
 }
@@ -93,12 +99,13 @@ view StanceRow(stance: Stance, children: view()) {
 }
 
 // A button that's refused keeps the focus, which it would lose if it were disabled outright.
-view Offers(title: Str, offers: [Offer], on.play: Move) {
+view Offers(title: Str, offers: [Offer], hinted: Move?, on.play: Move) {
   <section class="offers">
     <h3>{title}</h3>
     for offer in offers {
       <button
         class="plain offer"
+        class.hinted={offer.move == hinted}
         aria-label={offer.label}
         aria-description={offer.detail}
         aria-disabled={not offer.is_allowed}

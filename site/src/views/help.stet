@@ -1,0 +1,40 @@
+// The rules in full.
+import widgets/dialog
+import ../rules/night { leg_count }
+import ../rules/ride { moves_per_leg, telltale_smell }
+import ../rules/web { bitterness, outrage }
+
+pub view Help(on.close) {
+  <dialog.Dialog aria-label="How to play" on.close={on.close()}>
+    <h2 tabindex="-1" autofocus>"How to smuggle a durian"</h2>
+    <p>
+      "The conductor walks through before each of {leg_count} stops, and you have {moves_per_leg} moves before each walk. "
+      "If anyone tells on you, the night ends in a picnic. The best ending is the one in which nobody tells on anybody."
+    </p>
+    <dl>
+      <dt>"Knowing"</dt>
+      <dd>
+        "People can tell only the secrets that they've learned. They learn yours if you confide it, or when the smell at their seat reaches {telltale_smell}. "
+        "You learn theirs from gossip, or when they're loyal enough to confess."
+      </dd>
+      <dt>"Speaking up"</dt>
+      <dd>
+        "They tell when their annoyance is more than their loyalty and fear together. The keenest speaks first."
+      </dd>
+      <dt>"Annoyance"</dt>
+      <dd>
+        "It comes from the smell, which gets stronger, and from grudges, which grow by 1 at every stop."
+      </dd>
+      <dt>"Fear"</dt>
+      <dd>
+        "They fear anyone who knows their secret, or who has a backer who knows it. To protect a passenger, give them something on their accuser."
+      </dd>
+      <dt>"Chains"</dt>
+      <dd>
+        "A secret is exposed only once, and then its owner fears nobody. They gain a grudge of {outrage} against their accuser, and {bitterness} against everyone else. "
+        "Their friends and backers turn on the accuser too."
+      </dd>
+    </dl>
+    <footer><button on.click={on.close()}>"Back to the bus"</button></footer>
+  </dialog.Dialog>
+}
