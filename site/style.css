@@ -32,3 +32,4 @@ h3 { font: 700 .72rem/1.4 var(--font-sans); letter-spacing: .07em; text-transfor
 
 dialog { width: min(36rem, 100vw - 1rem); background: var(--paper); color: var(--ink) }
 dialog h2 { font-size: 1.6rem }
+dialog > p { margin: .3rem 0 1rem }

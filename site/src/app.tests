@@ -27,7 +27,7 @@ test "a confidence shows on the card, on the bus and in the notebook" {
     "Knows Mina's secret, but is too loyal to tell.",
   ]
   expect tab.texts(css(".figures span"))
-    == ["annoyance 1", "loyalty 2 + fear 3", "annoyance 1", "loyalty 1 + fear 0"]
+    == ["annoyance 1", "loyalty 2 + fear 3", "annoyance 1, a growing grudge", "loyalty 1 + fear 0"]
   expect tab.is_visible("If exposed, will take you down too.")
   expect beads(tab, 5) == [1, 2, 3]
   expect tab.count(css(".yarn")) == 2 and tab.count(css(".yarn.loyal[data-ends='5>2']")) == 1
@@ -66,6 +66,7 @@ test "the route shows the next stop, and the moves run out and come back" {
   talk(tab, "Lena", "Chat")
   tab.click("Mina")
   expect tab.is_visible("0 moves left") and tab.is_disabled("Chat")
+  expect tab.is_visible("There's no more time to talk before this stop.")
   pass_a_stop(tab)
   expect tab.texts(css("[aria-current=step]")) == ["Owl Bridge"] and tab.is_visible("3 moves left")
 }
@@ -108,4 +109,55 @@ test "a quiet stop shows who came closest to speaking, and why they didn't" {
   ]
   expect tab.texts(css(".held_tongue .bubble"))[0].ends_with("about the ferry ticket.")
   expect tab.is_visible("Nobody says a word.")
+}
+
+test "favors show on the bus and on the card" {
+  tab = open_tab("/")
+  talk(tab, "Lena", "Confide the durian")
+  tab.click("Back me up")
+  expect tab.is_visible("Has promised to back you up.")
+
+  // Lena knows Priya's secret, which is worth 4, and has used up one of her 2 loyalty.
+  expect beads(tab, 7) == [1, 0, 4] and beads(tab, 3) == [0, 1, 2]
+  pass_a_stop(tab)
+  talk(tab, "Mina", "Confide the durian")
+  expect tab.is_visible("Smell −2 upstairs. Lena will resent the draft")
+  tab.click("Open your window")
+  expect tab.count(css(".opening")) == 1 and tab.count(css(".pane[data-seat='2'] .opening")) == 1
+  expect tab.texts(css(".smell b")) == ["0", "1", "2"]
+  tab.click("Lena")
+  expect tab.texts(css(".figures span")).has("annoyance 2, a growing grudge")
+}
+
+test "a frightened passenger's thoughts don't give away a secret that you haven't learned" {
+  tab = open_tab("/")
+  talk(tab, "Lena", "Confide the durian")
+  tab.click("Back me up")
+  talk(tab, "Otto", "Confide the durian")
+  pass_a_stop(tab)
+  talk(tab, "Otto", "Forgive Mina")
+  tab.click("Chat")
+  talk(tab, "Mina", "Confide the durian")
+  pass_a_stop(tab)
+  talk(tab, "Lena", "Cover for them")
+  talk(tab, "Yusuf", "Chat")
+  talk(tab, "Anjali", "Cover for them")
+  expect tab.count(css(".yarn.afraid[data-ends='7>6']")) == 1
+  tab.click("Face the conductor")
+  expect tab.is_visible("One word from me… and then they'd all hear about me.")
+}
+
+test "the bus, the card and the comic all fit a phone" {
+  tab = open_tab("/")
+  tab.resize(360, 740)
+  talk(tab, "Otto", "Confide the durian")
+  expect not tab.overflows_horizontally(css("html"))
+  pass_a_stop(tab)
+  tab.click("Face the conductor")
+  expect not tab.overflows_horizontally(css("html"))
+}
+
+test "pressing things at random never breaks the page" {
+  set_time_limit(120s)
+  open_tab("/").run_random_steps(120)
 }

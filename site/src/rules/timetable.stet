@@ -20,7 +20,7 @@ pub const nights: List<Night> = [
   },
   Night {
     title: "Family Matters",
-    premise: "Both sisters have something on the other, and only one of them knows it.",
+    premise: "Priya has seen what's in her sister's handbag, and is trying to rise above it.",
     seating: [:tall, :otto, :mina, :priya, :lena, :anjali, :you, :bruno],
     ripeness: [2, 3, 5, 5],
     history: [

@@ -1,6 +1,6 @@
 // Turns the conductor's walk through the bus into the panels of a comic.
 import ../rules/cast { Person }
-import ../rules/insight { Thread, threads }
+import ../rules/insight { Thread, is_revealed, threads }
 import ../rules/night { Leg }
 import ../rules/ride { Ride }
 import ../rules/seats { Seat, you }
@@ -146,11 +146,14 @@ fn held_tongue(ride: Ride, thread: Thread) -> Panel {
   speaker = ride.seating[thread.speaker]
   owner = ride.seating[thread.owner]
   is_afraid = thread.reason == :afraid
+
+  // A thought mustn't give away a secret that you haven't learned.
+  at_stake = if is_revealed(ride, thread.speaker) { voice_of(speaker).item } else { "me" }
   Panel {
     tone: :held_tongue,
     lead: :rider(speaker, if is_afraid { :nervous } else { :calm }),
     line: if is_afraid {
-      "One word from me… and then they'd all hear about {voice_of(speaker).item}."
+      "One word from me… and then they'd all hear about {at_stake}."
     } else {
       "I could say something. But one doesn't, about a friend."
     },

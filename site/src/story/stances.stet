@@ -5,13 +5,20 @@ import ../rules/seats { Seat, passengers, you }
 import ../rules/web { Scales, bitterness }
 import ./dialogue { name_of }
 
-pub data Stance { key toward: Seat, words: Text, scales: Scales, is_alarming: Bool }
+pub data Stance {
+  key toward: Seat,
+  words: Text,
+  scales: Scales,
+  has_grudge: Bool,
+  is_alarming: Bool,
+}
 
 pub fn stance(ride: Ride, seat: Seat, toward: Seat) -> Stance {
   Stance {
     toward,
     words: if toward == you { about_you(ride, seat) } else { about_passenger(ride, seat, toward) },
     scales: ride.web.scales(seat, toward),
+    has_grudge: ride.web.tie(seat, toward).grudge > 0,
     is_alarming: ride.web.would_tell_on(seat, toward),
   }
 }

@@ -134,7 +134,7 @@ const anjali = Voice {
   ruling: "Undeclared crockery.",
   parting_shot: "I wasn't going to mention it, BUT.",
   at_the_picnic: "Anjali makes tea for everyone. It seems a waste not to.",
-  at_the_terminus: "Anjali clinks away into the dark.",
+  at_the_terminus: "Anjali clinks away into the dawn.",
 }
 
 const bruno = Voice {

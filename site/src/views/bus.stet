@@ -7,6 +7,7 @@ import ../rules/insight { is_fuming, is_revealed }
 import ../rules/ride { Ride }
 import ../rules/seats { Seat, deck_of, everyone, passengers, you }
 import ../story/mood { mood_of }
+import ../story/stances { stance }
 import ./balance { Balance }
 
 pub view Bus(ride: Ride, chosen: Seat, on.choose: Seat) {
@@ -18,7 +19,9 @@ pub view Bus(ride: Ride, chosen: Seat, on.choose: Seat) {
     >
       <coach.Countryside/>
       <coach.Bodywork/>
-      <g transform="translate(107 364)"><Conductor mood={:calm}/></g>
+      <g transform="translate(107 364)">
+        <Conductor mood={if ride.leg < 2 { :calm } else { :queasy }}/>
+      </g>
       for seat in everyone { <Pane ride={ride} seat={seat}/> }
       for thread in insight.threads(ride) key (thread.speaker, thread.owner) {
         <Yarn
@@ -45,6 +48,10 @@ view Pane(ride: Ride, seat: Seat) {
       rx="10"
       opacity={min(0.8, 0.11 * F64(@smell))}
     />
+    if ride.open_windows.has(seat) {
+      <path class="opening" d="M2 2h174v26H2z"/>
+      <path class="breeze" d="M14 10h50M40 20h60M112 12h50"/>
+    }
     <path class="seat-back" d="M32 158V100q0-16 16-16h82q16 0 16 16v58z"/>
     for i in 0..@smell { <Wisp number={i}/> }
     <g transform="translate(89 66)">
@@ -52,10 +59,6 @@ view Pane(ride: Ride, seat: Seat) {
     </g>
     if is_revealed(ride, seat) {
       <g transform="translate(143 127)"><g class="pop"><Prop owner={ride.seating[seat]}/></g></g>
-    }
-    if ride.open_windows.has(seat) {
-      <path class="opening" d="M2 2h174v26H2z"/>
-      <path class="breeze" d="M14 10h50M40 20h60M112 12h50"/>
     }
     <rect class="frame" width={window_width} height={window_height} rx="10"/>
     if ride.web.is_exposed(seat) {
@@ -93,6 +96,7 @@ view SeatButton(ride: Ride, seat: Seat, is_chosen: Bool, ...button) {
     class="plain seat"
     data-seat={seat}
     aria-label={ride.seating[seat].called}
+    aria-description={if seat == you { none } else { stance(ride, seat, you).words }}
     aria-pressed={is_chosen}
     style.left="{percent(window_left(seat), coach.width)}%"
     style.top="{percent(window_top(seat), coach.height)}%"

@@ -1,6 +1,6 @@
 h2 { outline: none }
 dl { display: grid; grid-template-columns: auto 1fr; gap: .5rem 1rem; margin: 0 }
-dt { font-weight: 700; color: var(--ink) }
+dt { font: inherit; font-weight: 700; color: var(--ink) }
 dd { margin: 0 }
 
 @media (width < 30rem) {

@@ -32,7 +32,7 @@ pub view Help(on.close) {
       <dt>"Chains"</dt>
       <dd>
         "A secret is exposed only once, and then its owner fears nobody. They gain a grudge of {outrage} against their accuser, and {bitterness} against everyone else. "
-        "Their friends and backers turn on the accuser too."
+        "Their friends and backers turn on the accuser too. If it's you who's exposed, you'll blurt out whatever you know about your accuser."
       </dd>
     </dl>
     <footer><button on.click={on.close()}>"Back to the bus"</button></footer>

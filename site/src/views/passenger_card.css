@@ -13,12 +13,14 @@ h2 small { margin-left: .5rem; font: .8rem var(--font-sans); color: var(--faded-
 .alarming .words, .caution { color: #b3261e }
 .weighing { --balance-width: 7.6rem; display: flex; align-items: center; gap: .6rem }
 .figures { display: grid; font-size: .78rem; line-height: .95rem; color: var(--faded-ink) }
-.smell, .caution, .unmet { font-size: .8rem }
+.promise { color: #0b7568 }
+.smell, .caution, .promise, .unmet { font-size: .8rem }
 .smell, .unmet { color: var(--faded-ink) }
 .smell b { display: inline-block; min-width: 1.2rem; border-radius: 4px; background: #e9e6c4; text-align: center; font-weight: 400 }
 .smell b.now { background: var(--durian); color: var(--ink); font-weight: 700 }
 
-.offers { display: grid; grid-template-columns: repeat(auto-fit, minmax(7.2rem, 1fr)); gap: .3rem .4rem }
+.spent { padding: .3rem; border-radius: 8px; background: #eee3c8; text-align: center }
+.offers { display: grid; grid-template-columns: repeat(auto-fit, minmax(6.6rem, 1fr)); gap: .3rem .4rem }
 .offers h3 { grid-column: 1 / -1 }
 .offer {
   display: flex;

@@ -25,6 +25,9 @@ pub view PassengerCard(ride: Ride, seat: Seat, hinted: Move?, on.play: Move) {
   </header>
   <Secret ride={ride} seat={seat}/>
   <Feelings ride={ride} seat={seat}/>
+  if ride.moves_left == 0 {
+    <p class="spent">"There's no more time to talk before this stop."</p>
+  }
   <Offers
     title="Win them over"
     offers={offers.overtures(ride, seat)}
@@ -71,6 +74,7 @@ view Feelings(ride: Ride, seat: Seat) {
           " " <b class.now={leg == ride.leg}>{ride.smell_on(leg, seat)}</b>
         }
       </p>
+      if ride.web.tie(seat, you).backs { <p class="promise">"Has promised to back you up."</p> }
       if would_drag_you_down(ride, seat) {
         <p class="caution">"If exposed, will take you down too."</p>
       }
@@ -87,13 +91,17 @@ view StanceRow(stance: Stance, children: view()) {
 
   <li class="stance" class.alarming={stance.is_alarming}>
     <p class="words">{stance.words}</p>
-    <div class="weighing">
-      <Balance scales={@scales}/>
-      <span class="figures">
-        <span>"annoyance {@scales.annoyance}"</span>
-        <span>"loyalty {@scales.loyalty} + fear {@scales.fear}"</span>
-      </span>
-    </div>
+    if stance.toward == you or stance.has_grudge {
+      <div class="weighing">
+        <Balance scales={@scales}/>
+        <span class="figures">
+          <span>
+            "annoyance {@scales.annoyance}" if stance.has_grudge { ", a growing grudge" }
+          </span>
+          <span>"loyalty {@scales.loyalty} + fear {@scales.fear}"</span>
+        </span>
+      </div>
+    }
     children()
   </li>
 }

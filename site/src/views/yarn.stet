@@ -20,11 +20,11 @@ pub view Yarn(thread: Thread, is_faint: Bool) {
   >
     <path class="outline" d={@curve}/>
     <path class="wool" d={@curve}/>
-    <circle class="knot" cx={@from.x} cy={@from.y} r="6"/>
+    <circle class="knot" cx={@from.x} cy={@from.y} r="5"/>
     <path
       class="knot"
       transform="translate({@to.x} {@to.y}) rotate({@heading.to_fixed(0)})"
-      d="M6 0l-18-9v18z"
+      d="M6 0l-15-7v14z"
     />
   </g>
 }
