@@ -141,7 +141,8 @@ pub fn Ride.play(edit self, move: Move) -> List<Event> {
   claim fails == (old @refusal(move) is not none)
   claim if fails { identical(self, old self) }
 
-  // Secrets come out only in front of the conductor.
+  // Secrets come out only in front of the conductor, and no move hides one again.
+  claim @web.accusations.starts_with(old @web.accusations)
   claim if move is not :face_conductor { @web.accusations == old @web.accusations }
 
   if @refusal(move) is some(refusal) { fail refusal }

@@ -69,7 +69,7 @@ pub fn Web.could_hit_back(self, holder: Seat, speaker: Seat, owner: Seat) -> Boo
 
 pub fn Web.scales(self, speaker: Seat, owner: Seat) -> Scales {
   // An exposed secret protects nobody, and neither does one that nobody else has learned.
-  claim if @is_exposed(speaker) { result.fear == 0 }
+  claim every said in @accusations { said.owner != speaker or result.fear == 0 }
   claim if every other: Seat { other == speaker or not @knows(other, speaker) } { result.fear == 0 }
 
   // Until then, it protects whoever has learned it.
@@ -92,6 +92,13 @@ pub fn Web.could_tell_on(self, speaker: Seat, owner: Seat) -> Bool {
 }
 
 pub fn Web.would_tell_on(self, speaker: Seat, owner: Seat) -> Bool {
+  spec weights = @scales(speaker, owner)
+  spec is_news = speaker != owner and every said in @accusations { said.owner != owner }
+  claim result
+    == (is_news
+      and @ties[speaker][owner].knows
+      and weights.annoyance > weights.loyalty + weights.fear)
+
   @could_tell_on(speaker, owner) and @scales(speaker, owner).excess() > 0
 }
 
