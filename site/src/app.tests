@@ -161,3 +161,38 @@ test "pressing things at random never breaks the page" {
   set_time_limit(120s)
   open_tab("/").run_random_steps(120)
 }
+
+// The knot at a thread's start, and the tip of its arrow, as distances across the picture.
+fn ends_of(tab: BrowserTab, thread: Str) -> (Int?, Int?) {
+  knot = tab.attribute(css(".yarn[data-ends='{thread}'] circle"), "cx") else ""
+  arrow = tab.attribute(css(".yarn[data-ends='{thread}'] path.knot"), "transform") else ""
+  (knot.to_int(), arrow.strip_prefix("translate(")?.cut(' ').0.to_int())
+}
+
+test "a thread points from the one who knows to the one who's known about" {
+  tab = open_tab("/")
+  talk(tab, "Edith", "Chat")
+
+  // Edith's window runs from 182 to 360, and Otto's from 376 to 554.
+  (some(knot), some(arrow)) = ends_of(tab, "4>5") else panic("the thread has no ends")
+  expect 182 < knot < 360 and 376 < arrow < 554
+}
+
+test "faces, and the warning about being taken down, follow the scales" {
+  tab = open_tab("/")
+  mood = "data-mood"
+  expect tab.attribute(css(".pane .mina"), mood) == "queasy"
+  expect tab.attribute(css(".pane .you"), mood) == "calm"
+  talk(tab, "Mina", "Confide the durian")
+  expect tab.texts(css(".secret"))
+    == ["Mina has a kitten in her hoodie. Knowing it is worth 3 fear."]
+  expect tab.attribute(css(".pane .mina"), mood) == "happy"
+
+  // Bitterness would bring her annoyance to 3, which beats a loyalty of 2 but not of 3.
+  expect tab.is_visible("If exposed, will take you down too.")
+  tab.click("Chat")
+  expect not tab.is_visible("If exposed, will take you down too.")
+  pass_a_stop(tab)
+  expect tab.attribute(css(".pane .otto"), mood) == "cross"
+  expect tab.attribute(css(".pane .you"), mood) == "nervous"
+}

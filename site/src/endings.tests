@@ -48,4 +48,6 @@ test "the durian can arrive at somebody else's expense" {
   expect tab.texts(css(".finale header p"))[0]
     .starts_with("The durian made it, but Mina paid for it.")
   expect tab.is_visible("Mina stays behind to fill in a form about the kitten.")
+  expect tab.count(css(".fates [data-mood=glum]")) == 1
+    and tab.count(css(".fates .mina[data-mood=glum]")) == 1
 }

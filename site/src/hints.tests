@@ -57,3 +57,15 @@ test "the rules open over the ride, and close again" {
   tab.click("Back to the bus")
   expect not tab.is_visible("How to smuggle a durian")
 }
+
+test "going your own way gets you a fresh hint" {
+  tab = open_tab("/")
+  tab.click("Hint")
+  expect tab.count(css(".hinted")) == 1
+    and tab.count(css(".seat[aria-pressed=true][aria-label=Yusuf]")) == 0
+  talk(tab, "Yusuf", "Chat")
+  talk(tab, "Edith", "Chat")
+  talk(tab, "Lena", "Chat")
+  tab.click("Hint")
+  expect tab.has_text(css(".hint"), "Face the conductor.")
+}

@@ -1,0 +1,42 @@
+import ../rules/night { History, Night }
+import ../rules/ride { Move }
+
+// What the accusers shout at the first stop of an odorless night.
+fn outbursts(history: [History], moves: [Move] = []) -> List<Text> {
+  night = Night {
+    title: "",
+    premise: "",
+    seating: [:priya, :anjali, :mina, :edith, :yusuf, :otto, :you, :bruno],
+    ripeness: [0; 4],
+    history,
+  }
+
+  ride = Ride(night).after(moves + [Move.face_conductor]) else panic("a move was refused")
+  panels(ride, ride.web.accusations)
+    .filter(panel => panel.tone == :outburst)
+    .map(panel => panel.line)
+}
+
+const feud: List<History> = [:knows(:otto, :mina), :resents(:otto, :mina, 4)]
+
+test "someone who hits back, and someone who lashes out, begin differently" {
+  grievances: List<History> = [:knows(:mina, :otto), :knows(:mina, :bruno)]
+  expect outbursts(feud + grievances) == [
+    "Conductor! There's a KITTEN in that hoodie!",
+    "Two can play at that! That man's ticket is for a FERRY!",
+    "If Biscuit's in trouble, everyone is! HE ate your sandwich!",
+  ]
+}
+
+test "a friend names the one whom they're sticking up for" {
+  friendship: List<History> = [:friends(:edith, :mina, 2), :knows(:edith, :otto)]
+  expect outbursts(feud + friendship)[1] == "Leave Mina alone! That man's ticket is for a FERRY!"
+}
+
+test "you hit back at your accuser, and keep the other secrets that you know" {
+  hostility: List<History> = [:resents(:otto, :you, 9)]
+  expect outbursts(hostility, [:chat(2), :confide(5, you)]) == [
+    "Conductor! There's a DURIAN under that seat!",
+    "Two can play at that! That man's ticket is for a FERRY!",
+  ]
+}
