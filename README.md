@@ -24,8 +24,8 @@ Then face the conductor, and read the comic of what happened. One accusation can
 If it reaches you, everyone who has been exposed is put off for a roadside picnic. If it never does
 you arrive, and the best arrival is a silent one, with nobody exposed.
 
-There are four written nights, and a mystery bus that's dealt at random. Rules has the details, Hint
-asks the durian for a move, and Undo takes one back. The ride is saved in the browser.
+There are four written nights, and a mystery bus that's dealt at random. The Rules button has the
+details, Hint asks the durian for a move, and Undo takes one back. The ride is saved in the browser.
 
 ## The rules that it keeps
 
@@ -36,8 +36,8 @@ site/src/rules/web.stet, which is the only file that can record an accusation.
 - Somebody speaks up only when their annoyance is more than their loyalty and fear added together,
   as those stand at that moment. An inspection always ends, and not while anyone would still speak.
 - A secret is exposed once at most, and an accusation is never taken back within a ride.
-- Once a secret is exposed, its owner fears nobody, so it protects nobody. Until then its owner fears
-  anyone who has learned it, and has no fear if nobody has.
+- Once a secret is exposed, its owner fears nobody, so it protects nobody. Until then its owner's fear
+  of anyone who has learned it is at least what the secret is worth, and is 0 if nobody has.
 
 It's also proved that secrets are exposed only when you face the conductor, that a refused move
 changes nothing, that a night ends in a picnic exactly when you're exposed, and that an arrival is

@@ -1,5 +1,5 @@
 /* On a short screen the page narrows, so that the dialogue under the bus stays in sight. */
-.page { max-width: clamp(64rem, 160dvh, 96rem); margin: 0 auto; padding: .5rem 1rem 1rem; background: none; color: var(--paper) }
+.page { max-width: clamp(70rem, 165dvh, 96rem); margin: 0 auto; padding: .5rem 1rem 1rem; background: none; color: var(--paper) }
 
 .masthead { display: flex; flex-wrap: wrap; align-items: center; justify-content: space-between; gap: .25rem 1rem; margin-bottom: .5rem }
 h1 { font-size: clamp(1.25rem, 4.5vw, 1.7rem); font-style: italic; color: var(--lamp) }
@@ -9,7 +9,7 @@ h1 { font-size: clamp(1.25rem, 4.5vw, 1.7rem); font-style: italic; color: var(--
 main { outline: none }
 
 .road { display: grid; grid-template-columns: minmax(0, 1fr) 27rem; align-items: start; gap: 1rem }
-.scene { display: grid; gap: .6rem }
+.scene { position: sticky; top: .5rem; display: grid; gap: .6rem }
 .sheet { display: grid; gap: .6rem; padding: .9rem 1rem 1rem; border-radius: 14px; background: var(--paper); color: var(--ink); font-size: .9rem; line-height: 1.35 }
 
 .waiting { padding: 25dvh 0; font: italic 1.4rem var(--font-heading); color: var(--lamp); text-align: center }
@@ -18,4 +18,5 @@ main { outline: none }
 @media (width < 62rem) {
   .page { padding-inline: .5rem }
   .road { grid-template-columns: minmax(0, 1fr) }
+  .scene { position: static }
 }

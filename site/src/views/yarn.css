@@ -1,5 +1,5 @@
 .yarn { --thickness: 3.5px; stroke-linecap: round; stroke-linejoin: round; transition: opacity .2s }
-.yarn.faint { opacity: .3 }
+.yarn.faint:not(.about_to_tell) { opacity: .3 }
 .yarn.about_to_tell { --thickness: 5px; color: var(--annoyance) }
 .yarn.afraid { color: var(--fear) }
 .yarn.loyal { color: var(--loyalty) }
