@@ -55,6 +55,8 @@ pub fn Web.tie(self, who: Seat, other: Seat) -> Tie { @ties[who][other] }
 
 pub fn Web.knows(self, who: Seat, owner: Seat) -> Bool { who == owner or @ties[who][owner].knows }
 
+pub fn Web.shame(self, who: Seat) -> Points { @shames[who] }
+
 pub fn Web.smell(self, who: Seat) -> Points { @smells[who] }
 
 pub fn Web.is_exposed(self, owner: Seat) -> Bool { @accusations.any(said => said.owner == owner) }
@@ -68,6 +70,11 @@ pub fn Web.could_hit_back(self, holder: Seat, speaker: Seat, owner: Seat) -> Boo
 }
 
 pub fn Web.scales(self, speaker: Seat, owner: Seat) -> Scales {
+  // The feelings are the speaker's own, toward this owner. The smell is held only against you.
+  claim result.annoyance
+    == @tie(speaker, owner).grudge + (if owner == you { @smell(speaker) } else { 0 })
+  claim result.loyalty == @tie(speaker, owner).loyalty
+
   // An exposed secret protects nobody, and neither does one that nobody else has learned.
   claim every said in @accusations { said.owner != speaker or result.fear == 0 }
   claim if every other: Seat { other == speaker or not @knows(other, speaker) } { result.fear == 0 }
@@ -76,6 +83,23 @@ pub fn Web.scales(self, speaker: Seat, owner: Seat) -> Scales {
   claim if speaker != owner and @knows(owner, speaker) and not @is_exposed(speaker) {
     result.fear >= @shames[speaker]
   }
+
+  // A bystander who knows the speaker's secret is no threat, unless they back the owner.
+  claim if every other: Seat {
+    other == speaker
+      or not @knows(other, speaker)
+      or (other != owner and not @tie(other, owner).backs)
+  } {
+    result.fear == 0
+  }
+
+  // The speaker's shame counts once for the owner, and once for each backer, who has learned it.
+  spec holders = range_list(0, seat_count).count(
+    other => other != speaker
+      and @tie(other, speaker).knows
+      and (other == owner or @tie(other, owner).backs)
+  )
+  claim @is_exposed(speaker) or result.fear == @shame(speaker) * holders
 
   tie = @ties[speaker][owner]
   threats = everyone.count(holder => @could_hit_back(holder, speaker, owner))
@@ -162,14 +186,37 @@ fn Web.next_accusation(self) -> Accusation? {
     @would_tell_on(said.speaker, said.owner) and said.scales == @scales(said.speaker, said.owner)
   }
 
+  claim if result is some(said) {
+    every a: Seat {
+      every b: Seat { not @would_tell_on(a, b) or @goes_before(said, a, b) }
+    }
+  }
+
   var keenest: Accusation? = none
   for speaker in 0..seat_count {
     invariant keenest is not none or every a in 0..speaker {
       every b: Seat { not @would_tell_on(a, b) }
     }
 
+    invariant if keenest is some(best) {
+      best.speaker < speaker and every a in 0..speaker {
+        every b: Seat { not @would_tell_on(a, b) or @goes_before(best, a, b) }
+      }
+    }
+
     for owner in 0..seat_count {
       invariant keenest is not none or every b in 0..owner { not @would_tell_on(speaker, b) }
+      invariant if keenest is some(best) {
+        best.speaker <= speaker and every a in 0..speaker {
+          every b: Seat { not @would_tell_on(a, b) or @goes_before(best, a, b) }
+        }
+      }
+
+      invariant if keenest is some(best) {
+        every b in 0..owner {
+          not @would_tell_on(speaker, b) or @goes_before(best, speaker, b)
+        }
+      }
 
       if not @would_tell_on(speaker, owner) { continue }
       scales = @scales(speaker, owner)
@@ -179,6 +226,14 @@ fn Web.next_accusation(self) -> Accusation? {
   }
 
   keenest
+}
+
+// Whether an accusation is keener than a's of b would be, or as keen and from no higher a seat.
+spec fn Web.goes_before(self, said: Accusation, a: Seat, b: Seat) -> Bool {
+  rival = @scales(a, b)
+  lead = (said.scales.annoyance - said.scales.loyalty - said.scales.fear)
+    - (rival.annoyance - rival.loyalty - rival.fear)
+  lead > 0 or (lead == 0 and said.speaker <= a)
 }
 
 // This is the only way for a secret to come out, so what's recorded is how things really stood.
