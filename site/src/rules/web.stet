@@ -40,6 +40,8 @@ pub type Web {
   claim every said in @accusations { said.speaker != said.owner }
   // What has been said is never taken back, so a secret can't be hidden again and told twice.
   claim every method { @accusations.starts_with(old @accusations) }
+  // A secret is always worth what it was at the start.
+  claim every method { @shames == old @shames }
 
 // A busload of strangers. A person's shame is how much they fear having their secret told.
 pub fn Web.new(shames: [Points; seat_count]) -> Web {
@@ -159,6 +161,9 @@ pub fn Web.inspect(edit self) -> List<Accusation> {
     every b: Seat { not @would_tell_on(a, b) }
   }
 
+  // Nobody learns anything from it, and all that changes besides is that grudges may grow.
+  claim @has_only_soured(old self)
+
   // A quiet bus stays quiet: a chain never starts by itself.
   claim if every a: Seat {
     every b: Seat { not old @would_tell_on(a, b) }
@@ -169,10 +174,24 @@ pub fn Web.inspect(edit self) -> List<Accusation> {
   var chain = List<Accusation>()
   loop {
     decreases everyone.count(seat => not @is_exposed(seat))
+    invariant @has_only_soured(old self)
 
     said = @next_accusation() else return chain
     @expose(said)
     chain.push(said)
+  }
+}
+
+pub spec fn Web.has_only_soured(self, before: Web) -> Bool {
+  every a: Seat {
+    @smell(a) == before.smell(a) and every b: Seat {
+      now = @tie(a, b)
+      was = before.tie(a, b)
+      now.knows == was.knows
+        and now.backs == was.backs
+        and now.loyalty == was.loyalty
+        and now.grudge >= was.grudge
+    }
   }
 }
 
@@ -241,9 +260,26 @@ fn Web.expose(edit self, said: Accusation) {
   proved require @would_tell_on(said.speaker, said.owner)
   proved require said.scales == @scales(said.speaker, said.owner)
   claim @accusations == old @accusations + [said]
+  claim @smells == old @smells
+  claim every a: Seat {
+    every b: Seat {
+      is_raised(old @tie(a, b), @tie(a, b), offense(old self, said, a, b))
+    }
+  }
 
   @accusations.push(said)
   for other in 0..seat_count {
+    invariant every a: Seat {
+      every b: Seat {
+        is_done = if a == said.owner { b < other } else { a < other }
+        is_raised(
+          old @tie(a, b),
+          @tie(a, b),
+          if is_done { offense(old self, said, a, b) } else { 0 },
+        )
+      }
+    }
+
     if other == said.owner { continue }
     @change_grudge(said.owner, other, if other == said.speaker { outrage } else { bitterness })
 
@@ -253,4 +289,19 @@ fn Web.expose(edit self, said: Accusation) {
       @change_grudge(other, said.speaker, if tie.backs { outrage } else { tie.loyalty })
     }
   }
+}
+
+// What an accusation adds to a's grudge against b.
+spec fn offense(before: Web, said: Accusation, a: Seat, b: Seat) -> Int {
+  if a == b { return 0 }
+  if a == said.owner {
+    return if b == said.speaker { outrage } else { bitterness }
+  }
+
+  if a == you or b != said.speaker { return 0 }
+  if before.tie(a, said.owner).backs { outrage } else { before.tie(a, said.owner).loyalty }
+}
+
+spec fn is_raised(was: Tie, now: Tie, amount: Int) -> Bool {
+  now.grudge == was.grudge + amount and now == Tie { ..was, grudge: now.grudge }
 }
