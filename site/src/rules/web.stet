@@ -2,6 +2,8 @@
 // The brief's rules are all kept here. Other files can change a Web only through these methods.
 import ./seats { Seat, everyone, seat_count, you }
 
+part proofs/web
+
 // How much more annoyed an exposed person is with their accuser, and with everyone else.
 pub const outrage = 6
 pub const bitterness = 2
@@ -73,8 +75,7 @@ pub fn Web.could_hit_back(self, holder: Seat, speaker: Seat, owner: Seat) -> Boo
 
 pub fn Web.scales(self, speaker: Seat, owner: Seat) -> Scales {
   // The feelings are the speaker's own, toward this owner. The smell is held only against you.
-  claim result.annoyance
-    == @tie(speaker, owner).grudge + (if owner == you { @smell(speaker) } else { 0 })
+  claim result.annoyance == @annoyance_in(speaker, owner)
   claim result.loyalty == @tie(speaker, owner).loyalty
 
   // An exposed secret protects nobody, and neither does one that nobody else has learned.
@@ -95,13 +96,7 @@ pub fn Web.scales(self, speaker: Seat, owner: Seat) -> Scales {
     result.fear == 0
   }
 
-  // The speaker's shame counts once for the owner, and once for each backer, who has learned it.
-  spec holders = range_list(0, seat_count).count(
-    other => other != speaker
-      and @tie(other, speaker).knows
-      and (other == owner or @tie(other, owner).backs)
-  )
-  claim @is_exposed(speaker) or result.fear == @shame(speaker) * holders
+  claim result.fear == @fear_in(speaker, owner)
 
   tie = @ties[speaker][owner]
   threats = everyone.count(holder => @could_hit_back(holder, speaker, owner))
@@ -110,6 +105,33 @@ pub fn Web.scales(self, speaker: Seat, owner: Seat) -> Scales {
     loyalty: tie.loyalty,
     fear: @shames[speaker] * threats,
   }
+}
+
+// The speaker's shame counts once for the owner, and once for each backer, who has learned it.
+pub spec fn Web.fear_in(self, speaker: Seat, owner: Seat) -> Int {
+  holders = range_list(0, seat_count).count(
+    other => other != speaker
+      and @tie(other, speaker).knows
+      and (other == owner or @tie(other, owner).backs)
+  )
+
+  if @is_exposed(speaker) { 0 } else { @shame(speaker) * holders }
+}
+
+pub spec fn Web.annoyance_in(self, speaker: Seat, owner: Seat) -> Int {
+  @tie(speaker, owner).grudge + (if owner == you { @smell(speaker) } else { 0 })
+}
+
+pub spec fn Web.urge_in(self, speaker: Seat, owner: Seat) -> Int {
+  @annoyance_in(speaker, owner) - @tie(speaker, owner).loyalty - @fear_in(speaker, owner)
+}
+
+// The brief's rule for speaking up, in numbers that can't overflow.
+pub spec fn Web.speaks(self, speaker: Seat, owner: Seat) -> Bool {
+  speaker != owner
+    and @tie(speaker, owner).knows
+    and not @is_exposed(owner)
+    and @urge_in(speaker, owner) > 0
 }
 
 // Whether the speaker has learned a secret of the owner's that would be news to the conductor.
@@ -124,8 +146,31 @@ pub fn Web.would_tell_on(self, speaker: Seat, owner: Seat) -> Bool {
     == (is_news
       and @ties[speaker][owner].knows
       and weights.annoyance > weights.loyalty + weights.fear)
+  claim result == @speaks(speaker, owner)
 
   @could_tell_on(speaker, owner) and @scales(speaker, owner).excess() > 0
+}
+
+// Whether a passenger who's quiet now would tell on you after being exposed by somebody else.
+// The claims of `inspect` hold this to what a chain really does.
+pub fn Web.would_drag_you_down(self, seat: Seat) -> Bool {
+  claim result == @earns_a_warning(seat)
+
+  scales = @scales(seat, you)
+  @could_tell_on(seat, you)
+    and not @is_exposed(seat)
+    and scales.excess() <= 0
+    and scales.annoyance + bitterness > scales.loyalty
+}
+
+pub spec fn Web.earns_a_warning(self, seat: Seat) -> Bool {
+  tie = @tie(seat, you)
+  seat != you
+    and tie.knows
+    and not @is_exposed(you)
+    and not @is_exposed(seat)
+    and not @speaks(seat, you)
+    and @annoyance_in(seat, you) + bitterness > tie.loyalty
 }
 
 // Someone finds a secret out with their own eyes or nose.
@@ -157,28 +202,46 @@ pub fn Web.set_smell(edit self, who: Seat, smell: Points) { @smells[who] = smell
 pub fn Web.inspect(edit self) -> List<Accusation> {
   claim terminates
   claim @accusations == old @accusations + result
-  claim every a: Seat {
-    every b: Seat { not @would_tell_on(a, b) }
-  }
+  claim @is_quiet()
 
   // Nobody learns anything from it, and all that changes besides is that grudges may grow.
   claim @has_only_soured(old self)
 
-  // A quiet bus stays quiet: a chain never starts by itself.
-  claim if every a: Seat {
-    every b: Seat { not old @would_tell_on(a, b) }
-  } {
-    result.is_empty()
+  // A chain never starts by itself, and never fails to start.
+  claim result.is_empty() == old @is_quiet()
+
+  // The warning is never a false alarm: if that passenger is exposed, so are you.
+  claim every seat: Seat {
+    if old @earns_a_warning(seat) and @is_exposed(seat) { @is_exposed(you) }
+  }
+
+  // Nor is it ever missing. Whoever tells on you was about to already, or had the warning and has
+  // been exposed.
+  claim if old @bears_no_grudge(you) {
+    every said in result { said.owner != you or @was_foreseen(old self, said.speaker) }
   }
 
   var chain = List<Accusation>()
   loop {
     decreases everyone.count(seat => not @is_exposed(seat))
-    invariant @has_only_soured(old self)
+    invariant @is_midway(old self, chain)
+    invariant if chain.is_empty() { identical(self, old self) } else { not old @is_quiet() }
 
-    said = @next_accusation() else return chain
+    said = @next_accusation() else {
+      proof at_the_end(old self, self, chain)
+      return chain
+    }
+
+    spec before = self
     @expose(said)
+    proof one_more_link(old self, before, self, chain, said)
     chain.push(said)
+  }
+}
+
+pub spec fn Web.is_quiet(self) -> Bool {
+  every a in 0..seat_count {
+    every b in 0..seat_count { not @speaks(a, b) }
   }
 }
 
@@ -195,46 +258,50 @@ pub spec fn Web.has_only_soured(self, before: Web) -> Bool {
   }
 }
 
+pub spec fn Web.bears_no_grudge(self, who: Seat) -> Bool {
+  every other: Seat { @tie(who, other).grudge == 0 }
+}
+
+spec fn Web.was_foreseen(self, before: Web, accuser: Seat) -> Bool {
+  before.speaks(accuser, you) or (before.earns_a_warning(accuser) and @is_exposed(accuser))
+}
+
 // Whoever is keenest speaks first, and a tie goes to the lower seat.
 fn Web.next_accusation(self) -> Accusation? {
-  claim (result is none) == every a: Seat {
-    every b: Seat { not @would_tell_on(a, b) }
-  }
+  claim (result is none) == @is_quiet()
 
   claim if result is some(said) {
-    @would_tell_on(said.speaker, said.owner) and said.scales == @scales(said.speaker, said.owner)
+    @speaks(said.speaker, said.owner) and @is_weighed_truly(said)
   }
 
   claim if result is some(said) {
     every a: Seat {
-      every b: Seat { not @would_tell_on(a, b) or @goes_before(said, a, b) }
+      every b: Seat { not @speaks(a, b) or @goes_before(said, a, b) }
     }
   }
 
   var keenest: Accusation? = none
   for speaker in 0..seat_count {
     invariant keenest is not none or every a in 0..speaker {
-      every b: Seat { not @would_tell_on(a, b) }
+      every b: Seat { not @speaks(a, b) }
     }
 
     invariant if keenest is some(best) {
       best.speaker < speaker and every a in 0..speaker {
-        every b: Seat { not @would_tell_on(a, b) or @goes_before(best, a, b) }
+        every b: Seat { not @speaks(a, b) or @goes_before(best, a, b) }
       }
     }
 
     for owner in 0..seat_count {
-      invariant keenest is not none or every b in 0..owner { not @would_tell_on(speaker, b) }
+      invariant keenest is not none or every b in 0..owner { not @speaks(speaker, b) }
       invariant if keenest is some(best) {
         best.speaker <= speaker and every a in 0..speaker {
-          every b: Seat { not @would_tell_on(a, b) or @goes_before(best, a, b) }
+          every b: Seat { not @speaks(a, b) or @goes_before(best, a, b) }
         }
       }
 
       invariant if keenest is some(best) {
-        every b in 0..owner {
-          not @would_tell_on(speaker, b) or @goes_before(best, speaker, b)
-        }
+        every b in 0..owner { not @speaks(speaker, b) or @goes_before(best, speaker, b) }
       }
 
       if not @would_tell_on(speaker, owner) { continue }
@@ -247,25 +314,24 @@ fn Web.next_accusation(self) -> Accusation? {
   keenest
 }
 
+spec fn Web.is_weighed_truly(self, said: Accusation) -> Bool {
+  said.scales.annoyance == @annoyance_in(said.speaker, said.owner)
+    and said.scales.loyalty == @tie(said.speaker, said.owner).loyalty
+    and said.scales.fear == @fear_in(said.speaker, said.owner)
+}
+
 // Whether an accusation is keener than a's of b would be, or as keen and from no higher a seat.
 spec fn Web.goes_before(self, said: Accusation, a: Seat, b: Seat) -> Bool {
-  rival = @scales(a, b)
-  lead = (said.scales.annoyance - said.scales.loyalty - said.scales.fear)
-    - (rival.annoyance - rival.loyalty - rival.fear)
+  lead = @urge_in(said.speaker, said.owner) - @urge_in(a, b)
   lead > 0 or (lead == 0 and said.speaker <= a)
 }
 
 // This is the only way for a secret to come out, so what's recorded is how things really stood.
 fn Web.expose(edit self, said: Accusation) {
-  proved require @would_tell_on(said.speaker, said.owner)
-  proved require said.scales == @scales(said.speaker, said.owner)
+  proved require @speaks(said.speaker, said.owner)
+  proved require @is_weighed_truly(said)
   claim @accusations == old @accusations + [said]
-  claim @smells == old @smells
-  claim every a: Seat {
-    every b: Seat {
-      is_raised(old @tie(a, b), @tie(a, b), offense(old self, said, a, b))
-    }
-  }
+  claim @is_upset_by(old self, said)
 
   @accusations.push(said)
   for other in 0..seat_count {
@@ -288,6 +354,16 @@ fn Web.expose(edit self, said: Accusation) {
       tie = @tie(other, said.owner)
       @change_grudge(other, said.speaker, if tie.backs { outrage } else { tie.loyalty })
     }
+  }
+}
+
+spec fn Web.is_upset_by(self, before: Web, said: Accusation) -> Bool {
+  every a: Seat {
+    @is_exposed(a) == (before.is_exposed(a) or a == said.owner)
+      and @smell(a) == before.smell(a)
+      and every b: Seat {
+        is_raised(before.tie(a, b), @tie(a, b), offense(before, said, a, b))
+      }
   }
 }
 

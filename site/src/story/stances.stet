@@ -2,7 +2,7 @@
 import ../rules/insight { is_in_view, reason_for }
 import ../rules/ride { Ride, telltale_smell }
 import ../rules/seats { Seat, passengers, you }
-import ../rules/web { Scales, bitterness }
+import ../rules/web { Scales }
 import ./dialogue { name_of }
 
 pub data Stance {
@@ -56,13 +56,4 @@ fn outlook(ride: Ride, seat: Seat, owner: Seat) -> Str {
     :loyal => "but is too loyal to tell"
     :unbothered => "but has no reason to tell"
   }
-}
-
-// Whether a passenger who's quiet now would tell on you after being exposed by somebody else.
-pub fn would_drag_you_down(ride: Ride, seat: Seat) -> Bool {
-  scales = ride.web.scales(seat, you)
-  ride.web.could_tell_on(seat, you)
-    and not ride.web.is_exposed(seat)
-    and scales.excess() <= 0
-    and scales.annoyance + bitterness > scales.loyalty
 }

@@ -8,7 +8,7 @@ import ../rules/seats { Seat, deck_of, row_of, you }
 import ../story/dialogue { secret_sentence }
 import ../story/mood { mood_of }
 import ../story/offers { Offer }
-import ../story/stances { Stance, stance, stances_to_others, would_drag_you_down }
+import ../story/stances { Stance, stance, stances_to_others }
 import ../story/voices { voice_of }
 import ./balance { Balance }
 
@@ -75,7 +75,7 @@ view Feelings(ride: Ride, seat: Seat) {
         }
       </p>
       if ride.web.tie(seat, you).backs { <p class="promise">"Has promised to back you up."</p> }
-      if would_drag_you_down(ride, seat) {
+      if ride.web.would_drag_you_down(seat) {
         <p class="caution">"If exposed, will take you down too."</p>
       }
     </StanceRow>
