@@ -1,6 +1,6 @@
 // How a ride begins: who sits where, what there is between them, and how ripe the durian is.
 import ./cast { Person }
-import ./seats { Seat, everyone, seat_count }
+import ./seats { Seat, everyone, seat_count, you }
 import ./web { Web }
 
 pub const leg_count = 4
@@ -13,20 +13,35 @@ pub type History =
   | resents(Person, Person, Int)
   | friends(Person, Person, Int)
 
+// You board with no feelings about anyone, which is why you never speak first.
+table is_neutral(fact: History) -> Bool {
+  :resents(:you, _, _) or :friends(:you, _, _) or :friends(_, :you, _) => false
+  _ => true
+}
+
 pub data Night {
   title: Text,
   premise: Text,
   seating: [Person; seat_count],
   ripeness: [Int; leg_count],
   history: List<History>,
-}
+} where seating[you] == :you and history.all(is_neutral)
 
 pub fn Night.seat_of(self, person: Person) -> Seat {
+  claim @seating[result] == person
+
   everyone.first_where(seat => @seating[seat] == person) else panic("{person.name} isn't aboard")
 }
 
 pub fn Night.first_web(self) -> Web {
   claim result.accusations.is_empty()
+  claim every seat: Seat {
+    result.shame(seat) == @seating[seat].shame and result.smell(seat) == 0
+  }
+
+  claim every other: Seat {
+    result.tie(you, other).grudge == 0 and result.tie(you, other).loyalty == 0
+  }
 
   var shames: [web.Points; seat_count] = [0; seat_count]
   for seat in everyone { shames[seat] = @seating[seat].shame }

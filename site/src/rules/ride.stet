@@ -75,6 +75,10 @@ pub type Ride {
   pub readonly acquaintances: [Acquaintance; seat_count] = [Acquaintance {}; seat_count],
 }
   claim 0 <= @moves_left <= moves_per_leg
+  // A secret is worth what its owner's card says.
+  claim every seat: Seat { @web.shame(seat) == @seating[seat].shame }
+  // Until you're exposed, you meet the condition of the claims about you in `Web.inspect`.
+  claim @web.is_exposed(you) or @web.are_you_polite()
 
 pub fn Ride.new(night: Night) -> Ride {
   var web = night.first_web()

@@ -52,6 +52,12 @@ pub fn Web.new(shames: [Points; seat_count]) -> Web {
     every b: Seat { result.knows(a, b) == (a == b) }
   }
 
+  claim every a: Seat {
+    result.shame(a) == shames[a]
+      and result.smell(a) == 0
+      and every b: Seat { result.tie(a, b) == Tie {} }
+  }
+
   Web { shames, smells: [0; seat_count], ties: [[Tie {}; seat_count]; seat_count], accusations: [] }
 }
 
@@ -221,6 +227,22 @@ pub fn Web.inspect(edit self) -> List<Accusation> {
     every said in result { said.owner != you or @was_foreseen(old self, said.speaker) }
   }
 
+  // You never speak first, and tell on nobody but your accuser.
+  claim if old @are_you_polite() {
+    every at, said in result {
+      said.speaker != you or has_told(result[..at], said.owner, you)
+    }
+  }
+
+  // If you know your accuser's secret, it comes out.
+  claim if old @are_you_polite() {
+    every said in result {
+      said.owner != you or not @knows(you, said.speaker) or @is_exposed(said.speaker)
+    }
+  }
+
+  claim if old @are_you_polite() { @is_exposed(you) or @are_you_polite() }
+
   var chain = List<Accusation>()
   loop {
     decreases everyone.count(seat => not @is_exposed(seat))
@@ -234,6 +256,7 @@ pub fn Web.inspect(edit self) -> List<Accusation> {
 
     spec before = self
     @expose(said)
+    proof one_fewer_secret(before, self, said)
     proof one_more_link(old self, before, self, chain, said)
     chain.push(said)
   }
@@ -260,6 +283,17 @@ pub spec fn Web.has_only_soured(self, before: Web) -> Bool {
 
 pub spec fn Web.bears_no_grudge(self, who: Seat) -> Bool {
   every other: Seat { @tie(who, other).grudge == 0 }
+}
+
+// You're unexposed, resent nobody, and have just enough loyalty to everyone to cancel bitterness.
+pub spec fn Web.are_you_polite(self) -> Bool {
+  not @is_exposed(you)
+    and @bears_no_grudge(you)
+    and every other: Seat { other == you or @tie(you, other).loyalty == bitterness }
+}
+
+spec fn has_told(chain: [Accusation], speaker: Seat, owner: Seat) -> Bool {
+  any said in chain { said.speaker == speaker and said.owner == owner }
 }
 
 spec fn Web.was_foreseen(self, before: Web, accuser: Seat) -> Bool {

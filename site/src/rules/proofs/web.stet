@@ -12,6 +12,21 @@ spec fn Web.is_midway(self, start: Web, chain: [Accusation]) -> Bool {
         or @gained_against_you(start, seat) >= bitterness
     })
     and (not start.bears_no_grudge(you) or @goes_as_foreseen(start, chain))
+    and (not start.are_you_polite() or @shows_your_manners(chain))
+}
+
+// Once you're exposed, you're outraged at your accuser and only bitter toward the rest.
+spec fn Web.shows_your_manners(self, chain: [Accusation]) -> Bool {
+  (every at, said in chain {
+    said.speaker != you or has_told(chain[..at], said.owner, you)
+  })
+    and (every said in chain {
+      said.owner != you
+        or (said.speaker != you and @is_exposed(you) and @tie(you, said.speaker).grudge == outrage)
+    })
+    and every other: Seat {
+      @tie(you, other).grudge <= bitterness or has_told(chain, other, you)
+    }
 }
 
 // Until you're exposed, all that anyone gains against you is the bitterness of their own exposure.
@@ -44,6 +59,27 @@ proof fn one_more_link(start: Web, before: Web, now: Web, chain: [Accusation], s
     prove said.owner != you or before.was_foreseen(start, said.speaker)
     prove now.goes_as_foreseen(start, chain + [said])
   }
+
+  if start.are_you_polite() {
+    prove said.speaker != you or has_told(chain, said.owner, you)
+    prove every at in 0..=chain.size { (chain + [said])[..at] == chain[..at] }
+    prove every other: Seat {
+      has_told(chain + [said], other, you)
+        == (has_told(chain, other, you) or (said.speaker == other and said.owner == you))
+    }
+
+    prove now.shows_your_manners(chain + [said])
+  }
+}
+
+proof fn one_fewer_secret(before: Web, now: Web, said: Accusation) {
+  require not before.is_exposed(said.owner)
+  require every seat: Seat {
+    now.is_exposed(seat) == (before.is_exposed(seat) or seat == said.owner)
+  }
+
+  claim everyone.count(seat => not now.is_exposed(seat))
+    < everyone.count(seat => not before.is_exposed(seat))
 }
 
 proof fn at_the_end(start: Web, now: Web, chain: [Accusation]) {
@@ -51,6 +87,12 @@ proof fn at_the_end(start: Web, now: Web, chain: [Accusation]) {
   require now.is_quiet()
   claim every seat: Seat {
     if start.earns_a_warning(seat) and now.is_exposed(seat) { now.is_exposed(you) }
+  }
+
+  claim if start.are_you_polite() {
+    every said in chain {
+      said.owner != you or not now.knows(you, said.speaker) or now.is_exposed(said.speaker)
+    }
   }
 }
 
