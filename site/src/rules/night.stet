@@ -25,7 +25,11 @@ pub data Night {
   seating: [Person; seat_count],
   ripeness: [Int; leg_count],
   history: List<History>,
-} where seating[you] == :you and history.all(is_neutral)
+} where seating[you] == :you and has_no_twins(seating) and history.all(is_neutral)
+
+fn has_no_twins(seating: [Person; seat_count]) -> Bool {
+  everyone.all(a => everyone.all(b => a == b or seating[a] != seating[b]))
+}
 
 pub fn Night.seat_of(self, person: Person) -> Seat {
   claim @seating[result] == person
@@ -43,11 +47,24 @@ pub fn Night.first_web(self) -> Web {
     result.tie(you, other).grudge == 0 and result.tie(you, other).loyalty == 0
   }
 
+  // People board knowing just what the night's history says that they do.
+  claim every who: Seat {
+    every owner: Seat {
+      result.knows(who, owner) == (who == owner or @is_told_in(@history, who, owner))
+    }
+  }
+
   var shames: [web.Points; seat_count] = [0; seat_count]
   for seat in everyone { shames[seat] = @seating[seat].shame }
 
   var first = Web(shames)
-  for fact in @history {
+  for at, fact in @history {
+    invariant every who: Seat {
+      every owner: Seat {
+        first.knows(who, owner) == (who == owner or @is_told_in(@history[..at], who, owner))
+      }
+    }
+
     match fact {
       :knows(who, owner) => first.notice(@seat_of(who), @seat_of(owner))
       :resents(who, other, amount) => first.change_grudge(@seat_of(who), @seat_of(other), amount)
@@ -59,4 +76,8 @@ pub fn Night.first_web(self) -> Web {
   }
 
   first
+}
+
+pub spec fn Night.is_told_in(self, history: [History], who: Seat, owner: Seat) -> Bool {
+  history.has(:knows(@seating[who], @seating[owner]))
 }

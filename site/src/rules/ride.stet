@@ -1,6 +1,7 @@
 // One night's ride: the moves that you make between stops, and what happens as the bus drives on.
 import ./cast { Person }
 import ./night { Leg, Night, leg_count }
+import ./promises
 import ./seats {
   Deck, Seat, deck_of, everyone, passengers, seat_behind, seat_count, steps_between, you,
 }
@@ -79,8 +80,33 @@ pub type Ride {
   claim every seat: Seat { @web.shame(seat) == @seating[seat].shame }
   // Until you're exposed, you meet the condition of the claims about you in `Web.inspect`.
   claim @web.is_exposed(you) or @web.are_you_polite()
+  // A strong enough smell always gives the durian away.
+  claim every seat: Seat { @web.smell(seat) < telltale_smell or @web.knows(seat, you) }
+  // Whatever is added here later, nobody forgets a secret. A passenger learns another's only if you
+  // knew it, and you learn one only at the cost of a move.
+  claim every pub method {
+    every who: Seat {
+      every owner: Seat {
+        if old @web.knows(who, owner) {
+          @web.knows(who, owner)
+        } else if @web.knows(who, owner) {
+          if who == you { @moves_left < old @moves_left } else { old @web.knows(you, owner) }
+        }
+      }
+    }
+  }
 
 pub fn Ride.new(night: Night) -> Ride {
+  // At the start, people know what the night's history says, and what they can smell.
+  claim every who: Seat {
+    every owner: Seat {
+      result.web.knows(who, owner)
+        == (who == owner
+          or night.is_told_in(night.history, who, owner)
+          or (owner == you and result.web.smell(who) >= telltale_smell))
+    }
+  }
+
   var web = night.first_web()
 
   // You're too polite to tell on anyone out of mere bitterness.
@@ -149,6 +175,22 @@ pub fn Ride.play(edit self, move: Move) -> List<Event> {
   claim @web.accusations.starts_with(old @web.accusations)
   claim if move is not :face_conductor { @web.accusations == old @web.accusations }
 
+  // Knowledge never comes from nowhere, and nobody passes on what they haven't learned.
+  claim if succeeds {
+    every who: Seat {
+      every owner: Seat {
+        @web.knows(who, owner)
+          == (old @web.knows(who, owner) or promises.teaches(self, move, result, who, owner))
+      }
+    }
+  }
+
+  claim if succeeds {
+    every event in result { promises.has_grounds(old self, self, move, event) }
+  }
+
+  claim if succeeds and move is :confide(_, owner) { old @web.knows(you, owner) }
+
   if @refusal(move) is some(refusal) { fail refusal }
   var events = List<Event>()
   match move {
@@ -201,12 +243,16 @@ fn Ride.confide(edit self, seat: Seat, owner: Seat) {
 }
 
 fn Ride.cover(edit self, seat: Seat) {
+  claim promises.only_smell_teaches(old @web, @web)
+
   @acquaintances[seat].is_covered = true
   @web.change_loyalty(seat, you, cover_warmth)
   for other in passengers { @web.change_grudge(other, seat, -cover_relief) }
 }
 
 fn Ride.ask(edit self, seat: Seat, favor: Favor) {
+  claim promises.only_smell_teaches(old @web, @web)
+
   @web.change_loyalty(seat, you, -favor_costs)
   match favor {
     :back_me => @web.back(seat, you)
@@ -224,6 +270,9 @@ fn Ride.ask(edit self, seat: Seat, favor: Favor) {
 
 // On each new leg the durian is riper, and every passenger's grudges are one worse.
 fn Ride.drive_on(edit self) -> List<Event> {
+  claim promises.only_smell_teaches(old @web, @web)
+  claim promises.are_sniffs(old @web, @web, result)
+
   @leg += 1
   @phase = :rolling
   @moves_left = moves_per_leg
@@ -238,8 +287,17 @@ fn Ride.drive_on(edit self) -> List<Event> {
 }
 
 fn Ride.spread_smell(edit self) -> List<Event> {
+  claim promises.only_smell_teaches(old @web, @web)
+  claim promises.are_sniffs(old @web, @web, result)
+
   var events = List<Event>()
-  for seat in passengers {
+  for at, seat in passengers {
+    invariant promises.only_smell_teaches(old @web, @web)
+      and promises.are_sniffs(old @web, @web, events)
+    invariant every later in passengers[at..] {
+      @web.knows(later, you) == old @web.knows(later, you) and not events.has(:sniffed(later))
+    }
+
     smell = @smell_on(@leg, seat)
     @web.set_smell(seat, smell)
     if smell >= telltale_smell and not @web.knows(seat, you) {
