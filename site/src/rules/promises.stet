@@ -1,7 +1,10 @@
 // What each move promises, for the claims in ride.stet. None of this runs. It's written apart from
 // the code that makes the moves, so that one slip can't change both.
-import ./ride { Event, Move, Ride, telltale_smell }
-import ./seats { Seat, you }
+import ./ride {
+  Event, Move, Ride, chat_warmth, confiding_warmth, cover_relief, cover_warmth, favor_costs,
+  favor_needs, fresh_air, gossip_warmth, moves_per_leg, telltale_smell,
+}
+import ./seats { Seat, rows_per_deck, you }
 import ./web { Web }
 
 // The only ways to learn a secret on the road: you pass it on, you're told it in the dialogue, or
@@ -49,3 +52,56 @@ pub spec fn has_gossip(ride: Ride, teller: Seat, owner: Seat) -> Bool {
     and not ride.web.is_exposed(owner)
     and not ride.web.knows(you, owner)
 }
+
+// Everyone's feelings and promises are as the move's button says, and the rest are as they were.
+pub spec fn feels_as_promised(before: Web, now: Web, move: Move) -> Bool {
+  every who: Seat {
+    every other: Seat {
+      was = before.tie(who, other)
+      tie = now.tie(who, other)
+      tie.grudge == grudge_after(was.grudge, move, who, other)
+        and tie.loyalty == was.loyalty + (if other == you { warmth(move, who) } else { 0 })
+        and tie.backs == (was.backs or (other == you and move == :ask(who, :back_me)))
+    }
+  }
+}
+
+spec fn grudge_after(grudge: Int, move: Move, who: Seat, other: Seat) -> Int {
+  match move {
+    :cover(seat) if other == seat => max(0, grudge - cover_relief)
+    :ask(seat, :forgive(forgiven)) if who == seat and other == forgiven => 0
+    :ask(seat, :open_window)
+      if other == seat and who == seat + 1 and who != you and share_a_deck(who, seat) =>
+        grudge + fresh_air
+    :drive_on if grudge > 0 => grudge + 1
+    else => grudge
+  }
+}
+
+// Partway through driving on: the grudges before this one, in seat order, have grown.
+pub spec fn has_festered_up_to(before: Web, now: Web, seat: Int, target: Int) -> Bool {
+  every who: Seat {
+    now.smell(who) == before.smell(who) and every other: Seat {
+      was = before.tie(who, other)
+      has_grown = was.grudge > 0 and (who < seat or (who == seat and other < target))
+      now.tie(who, other).grudge == was.grudge + (if has_grown { 1 } else { 0 })
+        and now.tie(who, other) == web.Tie { ..was, grudge: now.tie(who, other).grudge }
+    }
+  }
+}
+
+spec fn warmth(move: Move, who: Seat) -> Int {
+  match move {
+    :chat(seat) if who == seat => chat_warmth
+    :confide(seat, owner) if who == seat => if owner == you {
+      confiding_warmth
+    } else {
+      gossip_warmth
+    }
+    :cover(seat) if who == seat => cover_warmth
+    :ask(seat, _) if who == seat => -favor_costs
+    else => 0
+  }
+}
+
+spec fn share_a_deck(a: Seat, b: Seat) -> Bool { a / rows_per_deck == b / rows_per_deck }

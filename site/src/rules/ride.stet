@@ -191,6 +191,11 @@ pub fn Ride.play(edit self, move: Move) -> List<Event> {
 
   claim if succeeds and move is :confide(_, owner) { old @web.knows(you, owner) }
 
+  // A move does to everyone's feelings just what it promises.
+  claim if succeeds and move is not :face_conductor {
+    promises.feels_as_promised(old @web, @web, move)
+  }
+
   if @refusal(move) is some(refusal) { fail refusal }
   var events = List<Event>()
   match move {
@@ -221,6 +226,9 @@ fn Ride.would_confess(self, seat: Seat) -> Bool {
 
 // In a chat, people let slip one secret that's new to you, but never a friend's.
 fn Ride.chat(edit self, seat: Seat) -> List<Event> {
+  proved require seat != you
+  claim promises.feels_as_promised(old @web, @web, :chat(seat))
+
   @acquaintances[seat].has_chatted = true
   @web.change_loyalty(seat, you, chat_warmth)
   for owner in passengers {
@@ -243,6 +251,8 @@ fn Ride.confide(edit self, seat: Seat, owner: Seat) {
 }
 
 fn Ride.cover(edit self, seat: Seat) {
+  proved require seat != you and not @web.is_exposed(you)
+  claim promises.feels_as_promised(old @web, @web, :cover(seat))
   claim promises.only_smell_teaches(old @web, @web)
 
   @acquaintances[seat].is_covered = true
@@ -251,6 +261,8 @@ fn Ride.cover(edit self, seat: Seat) {
 }
 
 fn Ride.ask(edit self, seat: Seat, favor: Favor) {
+  proved require seat != you and @web.tie(seat, you).loyalty >= favor_costs
+  claim promises.feels_as_promised(old @web, @web, :ask(seat, favor))
   claim promises.only_smell_teaches(old @web, @web)
 
   @web.change_loyalty(seat, you, -favor_costs)
@@ -270,15 +282,21 @@ fn Ride.ask(edit self, seat: Seat, favor: Favor) {
 
 // On each new leg the durian is riper, and every passenger's grudges are one worse.
 fn Ride.drive_on(edit self) -> List<Event> {
+  proved require not @web.is_exposed(you)
+  claim promises.feels_as_promised(old @web, @web, :drive_on)
   claim promises.only_smell_teaches(old @web, @web)
   claim promises.are_sniffs(old @web, @web, result)
 
   @leg += 1
   @phase = :rolling
   @moves_left = moves_per_leg
-  for seat in passengers {
+  for at, seat in passengers {
+    invariant promises.has_festered_up_to(old @web, @web, passengers.get(at) else seat_count, 0)
+
     @acquaintances[seat].has_chatted = false
-    for other in everyone {
+    for done, other in everyone {
+      invariant promises.has_festered_up_to(old @web, @web, seat, done)
+
       if @web.tie(seat, other).grudge > 0 { @web.change_grudge(seat, other, 1) }
     }
   }
