@@ -1,11 +1,86 @@
 // What each move promises, for the claims in ride.stet. None of this runs. It's written apart from
 // the code that makes the moves, so that one slip can't change both.
+import ./night { leg_count }
 import ./ride {
-  Event, Move, Ride, chat_warmth, confiding_warmth, cover_relief, cover_warmth, favor_costs,
-  favor_needs, fresh_air, gossip_warmth, moves_per_leg, telltale_smell,
+  Acquaintance, Event, Move, Ride, chat_warmth, confiding_warmth, cover_relief, cover_warmth,
+  favor_costs, favor_needs, fresh_air, gossip_warmth, moves_per_leg, telltale_smell,
 }
-import ./seats { Seat, rows_per_deck, you }
+import ./seats { Seat, rows_per_deck, seat_count, steps_between, you }
 import ./web { Web }
+
+pub spec fn is_allowed(ride: Ride, move: Move) -> Bool {
+  is_rolling = ride.phase is :rolling
+  if ride.web.is_exposed(you) { return false }
+  match move {
+    :face_conductor => is_rolling
+    :drive_on => not is_rolling and ride.leg < leg_count - 1
+    :chat(seat) => can_talk(ride, seat) and not ride.acquaintances[seat].has_chatted
+    :confide(seat, owner) =>
+      can_talk(ride, seat) and holds(ride, owner) and not ride.web.knows(seat, owner)
+    :cover(seat) =>
+      can_talk(ride, seat) and holds(ride, seat) and not ride.acquaintances[seat].is_covered
+    :ask(seat, favor) => can_talk(ride, seat)
+      and ride.web.tie(seat, you).loyalty >= favor_needs
+      and match favor {
+        :open_window => not has_a_draft(ride, seat)
+        :back_me => not ride.web.tie(seat, you).backs
+        :forgive(other) => ride.web.tie(seat, other).grudge > 0
+      }
+  }
+}
+
+spec fn can_talk(ride: Ride, seat: Seat) -> Bool {
+  ride.phase is :rolling and ride.moves_left > 0 and seat != you
+}
+
+// You've learned this secret, and it's still a secret.
+spec fn holds(ride: Ride, owner: Seat) -> Bool {
+  ride.web.knows(you, owner) and not ride.web.is_exposed(owner)
+}
+
+spec fn has_a_draft(ride: Ride, seat: Seat) -> Bool {
+  any window in ride.open_windows { share_a_deck(window, seat) }
+}
+
+// Talk takes one of the leg's moves, and only driving on gives them back.
+pub spec fn keeps_the_books(before: Ride, now: Ride, move: Move) -> Bool {
+  is_talk = move is not :face_conductor and move is not :drive_on
+  now.leg == before.leg + (if move is :drive_on { 1 } else { 0 })
+    and now.moves_left
+      == (if move is :drive_on {
+        moves_per_leg
+      } else {
+        before.moves_left - (if is_talk { 1 } else { 0 })
+      })
+    and (now.phase is :rolling) == (move is not :face_conductor)
+    and now.open_windows
+      == (if move is :ask(seat, :open_window) {
+        before.open_windows + [seat]
+      } else {
+        before.open_windows
+      })
+    and every seat: Seat {
+      seat == you or is_remembered(before.acquaintances[seat], now.acquaintances[seat], move, seat)
+    }
+}
+
+spec fn is_remembered(was: Acquaintance, now: Acquaintance, move: Move, seat: Seat) -> Bool {
+  now.has_met == (was.has_met or move.partner() == seat)
+    and now.has_chatted == (move == :chat(seat) or (was.has_chatted and move is not :drive_on))
+    and now.is_covered == (was.is_covered or move == :cover(seat))
+}
+
+// Each passenger smells just what reaches their seat on this leg, with the windows as they are.
+pub spec fn smells_right(ride: Ride) -> Bool {
+  every seat: Seat {
+    ride.web.smell(seat) == (if seat == you { 0 } else { smell_at(ride, ride.leg, seat) })
+  }
+}
+
+pub spec fn smell_at(ride: Ride, leg: night.Leg, seat: Seat) -> Int {
+  reach = ride.ripeness[leg] - steps_between(seat, you) + ride.seating[seat].nose
+  max(0, if has_a_draft(ride, seat) { reach - fresh_air } else { reach })
+}
 
 // The only ways to learn a secret on the road: you pass it on, you're told it in the dialogue, or
 // the smell gives yours away.

@@ -67,7 +67,7 @@ pub data Acquaintance { has_met: Bool = false, has_chatted: Bool = false, is_cov
 
 pub type Ride {
   pub readonly seating: [Person; seat_count],
-  ripeness: [Int; leg_count],
+  pub readonly ripeness: [Int; leg_count],
   pub readonly web: Web,
   pub readonly leg: Leg = 0,
   pub readonly moves_left: Int = moves_per_leg,
@@ -82,6 +82,12 @@ pub type Ride {
   claim @web.is_exposed(you) or @web.are_you_polite()
   // A strong enough smell always gives the durian away.
   claim every seat: Seat { @web.smell(seat) < telltale_smell or @web.knows(seat, you) }
+  // Nobody changes seats, and the smell keeps up with the ripening and the windows.
+  claim every pub method {
+    @seating == old @seating
+      and @ripeness == old @ripeness
+      and (promises.smells_right(self) or not promises.smells_right(old self))
+  }
   // Whatever is added here later, nobody forgets a secret. A passenger learns another's only if you
   // knew it, and you learn one only at the cost of a move.
   claim every pub method {
@@ -97,6 +103,9 @@ pub type Ride {
   }
 
 pub fn Ride.new(night: Night) -> Ride {
+  claim result.seating == night.seating and result.ripeness == night.ripeness
+  claim promises.smells_right(result)
+
   // At the start, people know what the night's history says, and what they can smell.
   claim every who: Seat {
     every owner: Seat {
@@ -130,12 +139,16 @@ pub fn Ride.is_aired(self, deck: Deck) -> Bool { @open_windows.any(seat => deck_
 
 // How much of the durian would reach a seat on some leg, with the windows as they are now.
 pub fn Ride.smell_on(self, leg: Leg, seat: Seat) -> web.Points {
+  claim result == promises.smell_at(self, leg, seat)
+
   draft = if @is_aired(deck_of(seat)) { fresh_air } else { 0 }
   max(0, @ripeness[leg] - steps_between(seat, you) + @seating[seat].nose - draft)
 }
 
 // Why a move can't be made now, or none if it can.
 pub fn Ride.refusal(self, move: Move) -> Refusal? {
+  claim (result is none) == promises.is_allowed(self, move)
+
   if @ending() is not none or (move is :drive_on) == (@phase is :rolling) { return :not_now }
   seat = try move.partner()
   if seat == you { return :not_a_passenger }
@@ -170,6 +183,7 @@ fn Ride.objection(self, move: Move) -> Refusal? {
 pub fn Ride.play(edit self, move: Move) -> List<Event> {
   claim fails == (old @refusal(move) is not none)
   claim if fails { identical(self, old self) }
+  claim if succeeds { promises.keeps_the_books(old self, self, move) }
 
   // Secrets come out only in front of the conductor, and no move hides one again.
   claim @web.accusations.starts_with(old @web.accusations)
@@ -190,6 +204,25 @@ pub fn Ride.play(edit self, move: Move) -> List<Event> {
   }
 
   claim if succeeds and move is :confide(_, owner) { old @web.knows(you, owner) }
+
+  // You're told whatever there is to tell.
+  claim if succeeds and move is :chat(seat) {
+    (every owner: Seat { not promises.has_gossip(old self, seat, owner) })
+      or result.first() is some(:gossiped(_, _))
+  }
+
+  claim if succeeds and move.partner() is some(seat) {
+    @web.tie(seat, you).loyalty < @seating[seat].reserve
+      or @web.knows(you, seat)
+      or @web.is_exposed(seat)
+  }
+
+  // Facing the conductor is one whole inspection, and the stop shows just what was said in it.
+  claim if succeeds and @phase is :stopped(chain) {
+    @web.accusations == old @web.accusations + chain
+      and @web.is_quiet()
+      and @web.has_only_soured(old @web)
+  }
 
   // A move does to everyone's feelings just what it promises.
   claim if succeeds and move is not :face_conductor {
@@ -228,6 +261,14 @@ fn Ride.would_confess(self, seat: Seat) -> Bool {
 fn Ride.chat(edit self, seat: Seat) -> List<Event> {
   proved require seat != you
   claim promises.feels_as_promised(old @web, @web, :chat(seat))
+  claim identical(self, Ride { ..old self, web: @web, acquaintances: @acquaintances })
+  claim every other: Seat {
+    @web.smell(other) == old @web.smell(other)
+      and @acquaintances[other] == Acquaintance {
+        ..old @acquaintances[other],
+        has_chatted: other == seat or old @acquaintances[other].has_chatted,
+      }
+  }
 
   @acquaintances[seat].has_chatted = true
   @web.change_loyalty(seat, you, chat_warmth)
@@ -253,6 +294,15 @@ fn Ride.confide(edit self, seat: Seat, owner: Seat) {
 fn Ride.cover(edit self, seat: Seat) {
   proved require seat != you and not @web.is_exposed(you)
   claim promises.feels_as_promised(old @web, @web, :cover(seat))
+  claim identical(self, Ride { ..old self, web: @web, acquaintances: @acquaintances })
+  claim every other: Seat {
+    @web.smell(other) == old @web.smell(other)
+      and @acquaintances[other] == Acquaintance {
+        ..old @acquaintances[other],
+        is_covered: other == seat or old @acquaintances[other].is_covered,
+      }
+  }
+
   claim promises.only_smell_teaches(old @web, @web)
 
   @acquaintances[seat].is_covered = true
@@ -263,6 +313,8 @@ fn Ride.cover(edit self, seat: Seat) {
 fn Ride.ask(edit self, seat: Seat, favor: Favor) {
   proved require seat != you and @web.tie(seat, you).loyalty >= favor_costs
   claim promises.feels_as_promised(old @web, @web, :ask(seat, favor))
+  claim identical(self, Ride { ..old self, web: @web, open_windows: @open_windows })
+  claim if promises.smells_right(old self) { promises.smells_right(self) }
   claim promises.only_smell_teaches(old @web, @web)
 
   @web.change_loyalty(seat, you, -favor_costs)
@@ -284,6 +336,8 @@ fn Ride.ask(edit self, seat: Seat, favor: Favor) {
 fn Ride.drive_on(edit self) -> List<Event> {
   proved require not @web.is_exposed(you)
   claim promises.feels_as_promised(old @web, @web, :drive_on)
+  claim promises.keeps_the_books(old self, self, :drive_on)
+  claim if promises.smells_right(old self) { promises.smells_right(self) }
   claim promises.only_smell_teaches(old @web, @web)
   claim promises.are_sniffs(old @web, @web, result)
 
@@ -305,6 +359,8 @@ fn Ride.drive_on(edit self) -> List<Event> {
 }
 
 fn Ride.spread_smell(edit self) -> List<Event> {
+  claim identical(self, Ride { ..old self, web: @web })
+  claim if old @web.smell(you) == 0 { promises.smells_right(self) }
   claim promises.only_smell_teaches(old @web, @web)
   claim promises.are_sniffs(old @web, @web, result)
 
