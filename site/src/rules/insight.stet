@@ -36,11 +36,17 @@ pub fn thread(ride: Ride, speaker: Seat, owner: Seat) -> Thread? {
 }
 
 pub fn threads(ride: Ride) -> List<Thread> {
+  claim every found in result {
+    found.reason != :about_to_tell or ride.web.speaks(found.speaker, found.owner)
+  }
+
   passengers.flat_map(speaker => everyone.filter_map(owner => thread(ride, speaker, owner)))
 }
 
 // Anyone can see that a passenger is about to speak, even without knowing about whom.
 pub fn is_fuming(ride: Ride, seat: Seat) -> Bool {
+  claim result == any owner in everyone { ride.web.speaks(seat, owner) }
+
   everyone.any(owner => ride.web.would_tell_on(seat, owner))
 }
 

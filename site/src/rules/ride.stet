@@ -128,6 +128,9 @@ pub fn Ride.new(night: Night) -> Ride {
 pub fn Ride.ending(self) -> Ending? {
   // The durian is found exactly when somebody tells on you, and a silent arrival is really silent.
   claim (result == :picnic) == @web.is_exposed(you)
+  claim (result is none)
+    == (not @web.is_exposed(you) and (@phase is :rolling or @leg < leg_count - 1))
+  claim if result == :awkward_arrival { not @web.accusations.is_empty() }
   claim if result == :silent_arrival { @web.accusations.is_empty() and @leg == leg_count - 1 }
 
   if @web.is_exposed(you) { return :picnic }
@@ -222,6 +225,12 @@ pub fn Ride.play(edit self, move: Move) -> List<Event> {
     @web.accusations == old @web.accusations + chain
       and @web.is_quiet()
       and @web.has_only_soured(old @web)
+  }
+
+  claim if succeeds and @phase is :stopped(chain) {
+    chain.is_empty() == old @web.is_quiet()
+      and @web.bears_out_warnings(old @web, chain)
+      and @web.has_minded_your_manners(chain)
   }
 
   // A move does to everyone's feelings just what it promises.

@@ -215,33 +215,14 @@ pub fn Web.inspect(edit self) -> List<Accusation> {
 
   // A chain never starts by itself, and never fails to start.
   claim result.is_empty() == old @is_quiet()
+  claim if result.is_empty() { identical(self, old self) }
 
-  // The warning is never a false alarm: if that passenger is exposed, so are you.
-  claim every seat: Seat {
-    if old @earns_a_warning(seat) and @is_exposed(seat) { @is_exposed(you) }
-  }
-
-  // Nor is it ever missing. Whoever tells on you was about to already, or had the warning and has
-  // been exposed.
-  claim if old @bears_no_grudge(you) {
-    every said in result { said.owner != you or @was_foreseen(old self, said.speaker) }
-  }
-
-  // You never speak first, and tell on nobody but your accuser.
+  // You can rely on the cards' warnings, and on your own manners.
   claim if old @are_you_polite() {
-    every at, said in result {
-      said.speaker != you or has_told(result[..at], said.owner, you)
-    }
+    @bears_out_warnings(old self, result)
+      and @has_minded_your_manners(result)
+      and (@is_exposed(you) or @are_you_polite())
   }
-
-  // If you know your accuser's secret, it comes out.
-  claim if old @are_you_polite() {
-    every said in result {
-      said.owner != you or not @knows(you, said.speaker) or @is_exposed(said.speaker)
-    }
-  }
-
-  claim if old @are_you_polite() { @is_exposed(you) or @are_you_polite() }
 
   var chain = List<Accusation>()
   loop {
@@ -290,6 +271,24 @@ pub spec fn Web.are_you_polite(self) -> Bool {
   not @is_exposed(you)
     and @bears_no_grudge(you)
     and every other: Seat { other == you or @tie(you, other).loyalty == bitterness }
+}
+
+// A warning is never a false alarm: if that passenger is exposed, so are you. Nor is one ever
+// missing: whoever tells on you was about to already, or had a warning and has been exposed.
+pub spec fn Web.bears_out_warnings(self, before: Web, chain: [Accusation]) -> Bool {
+  (every seat: Seat {
+    not before.earns_a_warning(seat) or not @is_exposed(seat) or @is_exposed(you)
+  }) and every said in chain { said.owner != you or @was_foreseen(before, said.speaker) }
+}
+
+// You tell only on someone who has told on you, and if you know their secret, it does come out.
+pub spec fn Web.has_minded_your_manners(self, chain: [Accusation]) -> Bool {
+  (every at, said in chain {
+    said.speaker != you or has_told(chain[..at], said.owner, you)
+  })
+    and every said in chain {
+      said.owner != you or not @knows(you, said.speaker) or @is_exposed(said.speaker)
+    }
 }
 
 spec fn has_told(chain: [Accusation], speaker: Seat, owner: Seat) -> Bool {
