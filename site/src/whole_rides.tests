@@ -1,31 +1,36 @@
-// Plays whole nights with random moves, and holds each inspection to a slow, plain model.
+// Plays whole nights with random moves, and holds them to a slow, plain model. The model's numbers
+// are written out, so that a change to one of the game's constants is noticed.
 import random
+import ./outings { random_ride, talk_at_random }
 import ./rules/mystery { deal }
-import ./rules/ride { Ride }
-import ./rules/seats { everyone, you }
+import ./rules/night { Night }
+import ./rules/planner { plan }
+import ./rules/ride { Event, Move, Ride }
+import ./rules/seats { everyone, passengers, you }
+import ./rules/timetable { nights }
 import ./story/forecast { warnings }
 
 // A person as the model sees them. Each list has an entry for every seat.
 data Rider {
   shame: Int,
+  smell: Int,
   is_exposed: Bool,
   knows: List<Bool>,
   backs: List<Bool>,
-  annoyance: List<Int>,
+  grudge: List<Int>,
   loyalty: List<Int>,
 }
 
 fn riders_of(ride: Ride) -> List<Rider> {
   everyone.map(seat => {
     ties = everyone.map(other => ride.web.tie(seat, other))
-    var annoyance: List<Int> = ties.map(tie => Int(tie.grudge))
-    annoyance[you] += ride.web.smell(seat)
     Rider {
       shame: ride.seating[seat].shame,
+      smell: ride.web.smell(seat),
       is_exposed: ride.web.accusations.any(said => said.owner == seat),
-      knows: ties.map(tie => tie.knows),
+      knows: everyone.map(other => other == seat or ties[other].knows),
       backs: ties.map(tie => tie.backs),
-      annoyance,
+      grudge: ties.map(tie => Int(tie.grudge)),
       loyalty: ties.map(tie => Int(tie.loyalty)),
     }
   })
@@ -39,10 +44,11 @@ fn urge(riders: [Rider], a: Int, b: Int) -> Int {
     if c != a and rider.knows[a] and (c == b or rider.backs[b]) { fear += riders[a].shame }
   }
 
-  riders[a].annoyance[b] - riders[a].loyalty[b] - (if riders[a].is_exposed { 0 } else { fear })
+  annoyance = riders[a].grudge[b] + (if b == you { riders[a].smell } else { 0 })
+  annoyance - riders[a].loyalty[b] - (if riders[a].is_exposed { 0 } else { fear })
 }
 
-fn model_chain(take riders: List<Rider>) -> List<(Int, Int)> {
+fn model_chain(edit riders: List<Rider>) -> List<(Int, Int)> {
   pairs = everyone.flat_map(a => everyone.map(b => (Int(a), Int(b))))
   var chain = List<(Int, Int)>()
   loop {
@@ -52,22 +58,148 @@ fn model_chain(take riders: List<Rider>) -> List<(Int, Int)> {
     riders[b].is_exposed = true
     for c in 0..8 {
       if c != b {
-        riders[b].annoyance[c] += if c == a { 6 } else { 2 }
+        riders[b].grudge[c] += if c == a { 6 } else { 2 }
       }
 
       if c != a and c != b and c != you {
-        riders[c].annoyance[a] += if riders[c].backs[b] { 6 } else { riders[c].loyalty[b] }
+        riders[c].grudge[a] += if riders[c].backs[b] { 6 } else { riders[c].loyalty[b] }
       }
     }
   }
 }
 
-// Makes all three of a leg's moves, choosing each from those that are allowed.
-fn talk_at_random(edit ride: Ride, edit rng: random.Rng) {
-  while ride.moves_left > 0 {
-    moves = ride.allowed_moves().filter(move => move.partner() is not none)
-    _ = ride.play(moves[rng.below(moves.size)])
+fn model_boarding(night: Night) -> List<Rider> {
+  var riders = everyone.map(seat => Rider {
+    shame: night.seating[seat].shame,
+    smell: 0,
+    is_exposed: false,
+    knows: everyone.map(other => other == seat),
+    backs: List.filled(8, false),
+    grudge: List.filled(8, 0),
+    loyalty: everyone.map(other => if seat == you and other != you { 2 } else { 0 }),
+  })
+
+  for a, first in night.seating {
+    for b, second in night.seating {
+      for fact in night.history {
+        match fact {
+          :knows(x, y) if (x, y) == (first, second) => riders[a].knows[b] = true
+          :resents(x, y, amount) if (x, y) == (first, second) => riders[a].grudge[b] += amount
+          :friends(x, y, amount) if (x, y) == (first, second) or (y, x) == (first, second) =>
+            riders[a].loyalty[b] += amount
+          else => {}
+        }
+      }
+    }
   }
+
+  _ = model_smell(edit riders, night, [])
+  riders
+}
+
+const steps_from_you = [3, 2, 1, 2, 2, 1, 0, 1]
+
+// The smell depends only on the moves so far.
+fn model_smell(edit riders: List<Rider>, night: Night, moves: [Move]) -> List<Event> {
+  ripeness = night.ripeness[moves.count(move => move is :drive_on)]
+  var events = List<Event>()
+  for seat in passengers {
+    is_aired = moves.any(move => move is :ask(other, :open_window) and other / 4 == seat / 4)
+    reach = ripeness - steps_from_you[seat] + night.seating[seat].nose
+    riders[seat].smell = max(0, if is_aired { reach - 2 } else { reach })
+    if riders[seat].smell >= 3 and not riders[seat].knows[you] {
+      riders[seat].knows[you] = true
+      events.push(:sniffed(seat))
+    }
+  }
+
+  events
+}
+
+// Makes the last of these moves.
+fn model_move(edit riders: List<Rider>, night: Night, moves: [Move]) -> List<Event> {
+  move = moves[moves.size - 1]
+  var events = List<Event>()
+  match move {
+    :chat(seat) => {
+      riders[seat].loyalty[you] += 1
+      news = everyone.first_where(
+        owner => owner != seat
+          and riders[seat].knows[owner]
+          and riders[seat].loyalty[owner] == 0
+          and is_news(riders, owner)
+      )
+      if news is some(owner) {
+        riders[you].knows[owner] = true
+        events.push(:gossiped(seat, owner))
+      }
+    }
+    :confide(seat, owner) => {
+      riders[seat].knows[owner] = true
+      riders[seat].loyalty[you] += if owner == you { 2 } else { 1 }
+    }
+    :cover(seat) => {
+      riders[seat].loyalty[you] += 2
+      for edit rider in riders { rider.grudge[seat] = max(0, rider.grudge[seat] - 2) }
+    }
+    :ask(seat, favor) => {
+      riders[seat].loyalty[you] -= 1
+      match favor {
+        :back_me => riders[seat].backs[you] = true
+        :forgive(other) => riders[seat].grudge[other] = 0
+        :open_window => if seat is 0 | 1 | 2 | 4 { riders[seat + 1].grudge[seat] += 2 }
+      }
+    }
+    :face_conductor => _ = model_chain(edit riders)
+    :drive_on => for edit rider in riders {
+      rider.grudge = rider.grudge.map(grudge => if grudge > 0 { grudge + 1 } else { 0 })
+    }
+  }
+
+  if move.partner() is some(seat)
+      and is_news(riders, seat)
+      and riders[seat].loyalty[you] >= night.seating[seat].reserve {
+    riders[you].knows[seat] = true
+    events.push(:confessed(seat))
+  }
+
+  events + model_smell(edit riders, night, moves)
+}
+
+fn is_news(riders: [Rider], owner: Int) -> Bool {
+  not riders[you].knows[owner] and not riders[owner].is_exposed
+}
+
+// Returns the ride as it ends.
+fn follow_the_model(night: Night, moves: [Move]) -> Ride {
+  var ride = Ride(night), riders = model_boarding(night)
+  expect riders_of(ride) == riders
+  for at, move in moves {
+    expect ride.play(move) == model_move(edit riders, night, moves[..at + 1])
+    expect riders_of(ride) == riders
+  }
+
+  ride
+}
+
+test "every move on every leg of a written night does what the model says" {
+  set_time_limit(120s)
+  night = nights[each(0..nights.size)]
+  expect follow_the_model(night, plan(Ride(night)) else []).ending() == :silent_arrival
+  ends = List.filled_by(30, seed => follow_the_model(night, random_ride(night, seed)))
+  expect ends.count(ride => ride.leg == 3) >= 3 and ends.any(ride => ride.ending() == :picnic)
+}
+
+test "every move on every leg of a mystery night does what the model says" {
+  set_time_limit(120s)
+  var last_legs = 0, awkward_arrivals = 0
+  for seed in 0..100 {
+    end = follow_the_model(deal(seed), random_ride(deal(seed), seed))
+    if end.leg == 3 { last_legs += 1 }
+    if end.ending() == :awkward_arrival { awkward_arrivals += 1 }
+  }
+
+  expect last_legs >= 10 and awkward_arrivals >= 1
 }
 
 test "every chain matches the model and the forecast, and you never speak before you're exposed" {
@@ -77,8 +209,9 @@ test "every chain matches the model and the forecast, and you never speak before
     var ride = Ride(deal(seed)), rng = random.new(seed)
     while ride.ending() is none {
       if ride.phase is :stopped(_) { _ = ride.play(:drive_on) }
-      talk_at_random(edit ride, edit rng)
-      expected = model_chain(riders_of(ride))
+      _ = talk_at_random(edit ride, edit rng)
+      var riders = riders_of(ride)
+      expected = model_chain(edit riders)
       expect warnings(ride).is_empty() == expected.is_empty()
 
       _ = ride.play(:face_conductor)

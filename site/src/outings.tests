@@ -1,0 +1,34 @@
+// Random rides that get a long way, for the tests that have to see every leg of every night.
+import random
+import ./rules/night { Night }
+import ./rules/planner { plan }
+import ./rules/ride { Move, Ride }
+
+// The moves of a whole ride, up to its ending. Random talk nearly always ends in an early picnic,
+// so it follows the planner for a while first.
+pub fn random_ride(night: Night, seed: Int) -> List<Move> {
+  var rng = random.new(seed), moves = plan(Ride(night)) else []
+  moves.truncate(rng.below(moves.size + 1))
+  var ride = Ride(night).after(moves) else panic("the plan was refused")
+  while ride.ending() is none {
+    if ride.phase is :rolling { moves.append(talk_at_random(edit ride, edit rng)) }
+    onward: Move = if ride.phase is :rolling { :face_conductor } else { :drive_on }
+    _ = ride.play(onward)
+    moves.push(onward)
+  }
+
+  moves
+}
+
+// Makes the rest of a leg's moves, choosing each from those that are allowed.
+pub fn talk_at_random(edit ride: Ride, edit rng: random.Rng) -> List<Move> {
+  var made = List<Move>()
+  while ride.moves_left > 0 {
+    moves = ride.allowed_moves().filter(move => move.partner() is not none)
+    move = moves[rng.below(moves.size)]
+    _ = ride.play(move)
+    made.push(move)
+  }
+
+  made
+}
