@@ -9,6 +9,13 @@ test "a night of careful talk ends in a silent arrival for all eight" {
   expect tab.texts(css(".finale h2")) == ["A silent arrival"]
     and tab.count(css(".frame.outburst")) == 0
   expect tab.count(css(".fates li")) == 8 and not tab.is_visible("Drive on")
+
+  // You never learned what Priya, Edith or Yusuf was carrying.
+  expect tab.count(css(".finale .prop")) == 5
+  for stranger in ["priya", "edith", "yusuf"] {
+    expect tab.count(css("[data-owner={stranger}]")) == 0
+  }
+
   tab.click("Start the night over")
   expect tab.is_visible("3 moves left") and tab.is_visible("Secrets learned: 0 of 7")
 }

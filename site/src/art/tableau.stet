@@ -69,7 +69,7 @@ view Terminus(travelers: [Fate]) {
   <path class="wall" d="M-5 280H1005V365H-5zM-5 300H1005M-5 332H1005"/>
   for at, traveler in travelers {
     <g transform="translate({place(at, travelers.size) + 26} 272)">
-      <Prop owner={traveler.person}/>
+      if traveler.has_prop { <Prop owner={traveler.person}/> }
     </g>
   }
 }

@@ -1,12 +1,14 @@
 // How the night ends for everyone.
 import ../rules/cast { Person }
+import ../rules/insight { is_revealed }
 import ../rules/ride { Ending, Ride }
 import ../rules/seats { everyone, you }
 import ./dialogue { listed, stops }
 import ./mood { Mood }
 import ./voices { voice_of }
 
-pub data Fate { key person: Person, mood: Mood, words: Text }
+// A person's prop is drawn only if you know what they're carrying.
+pub data Fate { key person: Person, mood: Mood, words: Text, has_prop: Bool = true }
 pub data Epilogue { ending: Ending, title: Text, summary: Text, fates: List<Fate> }
 
 pub fn epilogue(ride: Ride) -> Epilogue? {
@@ -62,7 +64,7 @@ fn arrivals(ride: Ride) -> List<Fate> {
         words: "{person.called} stays behind to fill in a form about {voice_of(person).item}.",
       }
     } else {
-      Fate { person, mood: :happy, words: voice_of(person).at_the_terminus }
+      Fate { person, mood: :happy, words: voice_of(person).at_the_terminus, has_prop: is_revealed(ride, seat) }
     }
   })
 }

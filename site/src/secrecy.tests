@@ -1,0 +1,79 @@
+// Reads every screen of whole rides, for any sign of a secret that you haven't learned.
+import json
+import test_tabs { BrowserTab, css, open_tab }
+import ./outings { random_ride }
+import ./rules/cast { Person }
+import ./rules/planner { plan }
+import ./rules/progress { Progress, Route }
+import ./rules/ride { Move, Ride }
+import ./rules/seats { passengers, you }
+
+with test_tabs
+
+// Small talk may hint at a secret, but these words name it.
+table giveaways(person: Person) -> List<Str> {
+  :you    => ["durian"]
+  :mina   => ["kitten", "livestock", "meow"]
+  :otto   => ["ferry", "boats"]
+  :priya  => ["disguise", "hiding from", "sister in row two"]
+  :anjali => ["teapot", "crockery"]
+  :bruno  => ["sandwich"]
+  :edith  => ["railway", "spy"]
+  :tall   => ["children", "other child", "kevin"]
+  :lena   => ["wedding", "cake", "bride"]
+  :yusuf  => ["the bell", "bus's bell"]
+}
+
+// The passengers whose secrets the page names or draws just now.
+fn secrets_shown(tab: BrowserTab) -> List<Person> {
+  words = tab.screen().lower_ascii()
+  Person.all.filter(
+    person => person != :you
+      and (giveaways(person).any(word => words.contains(word))
+        or tab.count(css("[data-owner={person.name}]")) > 0)
+  )
+}
+
+// The passengers whose secrets you've learned, or have heard told to the conductor.
+fn secrets_heard(ride: Ride) -> List<Person> {
+  heard = passengers.filter(
+    seat => ride.web.tie(you, seat).knows or ride.web.accusations.any(said => said.owner == seat)
+  )
+  Person.all.filter(person => heard.any(seat => ride.seating[seat] == person))
+}
+
+fn read_every_screen(route: Route, moves: [Move]) {
+  tab = open_tab("/")
+  var ride = Ride(route.night())
+  for made in 0..=moves.size {
+    if made > 0 { _ = ride.play(moves[made - 1]) }
+    tab.store(:local, "night-bus", json.encode(Progress { route, moves: moves[..made] }))
+    heard = secrets_heard(ride)
+    if ride.phase is :stopped(_) {
+      expect tab.count(css(".comic")) == 1
+      expect secrets_shown(tab).all(person => heard.has(person))
+      continue
+    }
+
+    // The bus draws all that you've heard, so this also shows that the search finds what's there.
+    for seat in passengers + [you] {
+      tab.click(ride.seating[seat].called)
+      expect secrets_shown(tab) == heard
+      expect tab.is_visible("If exposed, will take you down too.")
+        == ride.web.would_drag_you_down(seat)
+    }
+  }
+}
+
+test "no screen of a silent arrival shows a secret that you haven't learned" {
+  set_time_limit(120s)
+  route = Route.timetabled(each(0, 3))
+  read_every_screen(route, plan(Ride(route.night())) else panic("no plan was found"))
+}
+
+test "no screen of a random ride shows a secret that you haven't learned and nobody has told" {
+  set_time_limit(120s)
+  seed = each(0..8)
+  route: Route = if seed < 4 { :timetabled(seed) } else { :mystery(seed) }
+  read_every_screen(route, random_ride(route.night(), seed))
+}
