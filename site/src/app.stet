@@ -25,7 +25,7 @@ view Page() {
           "Waiting for the mystery bus…"
         </p>
         :rolling => <OnTheRoad/>
-        :stopped(chain) => <ComicPage ride={game.ride} chain={chain}><Onward/></ComicPage>
+        :stopped(_) => <ComicPage ride={game.ride}><Onward/></ComicPage>
       }
     </main>
     if @is_reading_help { <Help on.close={@is_reading_help = false}/> }

@@ -1,10 +1,10 @@
 // The things that people are carrying. Each is drawn around the origin, about 56 units across.
 import math { tau }
-import ../rules/cast { Person }
+import ../rules/secret { Secret }
 
-pub view Prop(owner: Person) {
-  <g class="prop" data-owner={owner.name}>
-    match owner {
+pub view Prop(secret: Secret) {
+  <g class="prop" data-owner={secret.owner.name}>
+    match secret.owner {
       :you => <Durian/>
       :mina => <Kitten/>
       :otto => <FerryTicket/>
@@ -20,8 +20,8 @@ pub view Prop(owner: Person) {
 }
 
 // A prop as a picture of its own, to go beside some words.
-pub view PropIcon(owner: Person) {
-  <svg class="prop-icon" viewBox="-34 -35 68 68" aria-hidden="true"><Prop owner={owner}/></svg>
+pub view PropIcon(secret: Secret) {
+  <svg class="prop-icon" viewBox="-34 -35 68 68" aria-hidden="true"><Prop secret={secret}/></svg>
 }
 
 // The points of an oval with spikes, for a durian's husk or a comic's burst.

@@ -43,7 +43,11 @@ view Picnic(guests: [Fate]) {
   />
   for at, guest in guests {
     <g transform="translate({place(at, guests.size)} 298) scale(1.15)">
-      if guest.person == :you { <SplitDurian/> } else { <Prop owner={guest.person}/> }
+      if guest.person == :you {
+        <SplitDurian/>
+      } else if guest.secret is some(secret) {
+        <Prop secret={secret}/>
+      }
     </g>
   }
 }
@@ -69,7 +73,7 @@ view Terminus(travelers: [Fate]) {
   <path class="wall" d="M-5 280H1005V365H-5zM-5 300H1005M-5 332H1005"/>
   for at, traveler in travelers {
     <g transform="translate({place(at, travelers.size) + 26} 272)">
-      if traveler.has_prop { <Prop owner={traveler.person}/> }
+      if traveler.secret is some(secret) { <Prop secret={secret}/> }
     </g>
   }
 }

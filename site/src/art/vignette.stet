@@ -29,8 +29,8 @@ pub view Vignette(panel: Panel) {
     } else {
       <g transform="translate(120 78) scale(1.45)"><Player actor={panel.lead}/></g>
     }
-    if panel.prop is some(owner) {
-      <g transform="translate(280 128)"><Prop owner={owner}/></g>
+    if panel.prop is some(secret) {
+      <g transform="translate(280 128)"><Prop secret={secret}/></g>
     }
   </svg>
 }

@@ -50,11 +50,6 @@ pub fn is_fuming(ride: Ride, seat: Seat) -> Bool {
   everyone.any(owner => ride.web.would_tell_on(seat, owner))
 }
 
-// Whether you know what someone is carrying, because you learned it or because everybody heard.
-pub fn is_revealed(ride: Ride, owner: Seat) -> Bool {
-  ride.web.knows(you, owner) or ride.web.is_exposed(owner)
-}
-
 expect reason_for(Scales { annoyance: 4, loyalty: 1, fear: 2 }) == :about_to_tell
 expect reason_for(Scales { annoyance: 3, loyalty: 1, fear: 2 }) == :afraid
 expect reason_for(Scales { annoyance: 1, loyalty: 1, fear: 2 }) == :loyal

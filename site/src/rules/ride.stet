@@ -80,6 +80,10 @@ pub type Ride {
   claim every seat: Seat { @web.shame(seat) == @seating[seat].shame }
   // Until you're exposed, you meet the condition of the claims about you in `Web.inspect`.
   claim @web.is_exposed(you) or @web.are_you_polite()
+  // What the stop shows was really said.
+  claim if @phase is :stopped(chain) {
+    every said in chain { @web.is_exposed(said.owner) }
+  }
   // A strong enough smell always gives the durian away.
   claim every seat: Seat { @web.smell(seat) < telltale_smell or @web.knows(seat, you) }
   // Nobody changes seats, and the smell keeps up with the ripening and the windows.

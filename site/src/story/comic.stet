@@ -1,13 +1,14 @@
 // Turns the conductor's walk through the bus into the panels of a comic.
 import ../rules/cast { Person }
-import ../rules/insight { Thread, is_revealed, threads }
+import ../rules/insight { Thread, threads }
 import ../rules/night { Leg }
 import ../rules/ride { Ride }
 import ../rules/seats { Seat, you }
+import ../rules/secret { Secret, durian, is_revealed, revealed_secret }
 import ../rules/web { Accusation, Scales }
-import ./dialogue { name_of, stops }
+import ./dialogue { item_of, name_of, stops }
 import ./mood { Mood }
-import ./voices { voice_of }
+import ./voices { telling_of, voice_of }
 
 // A longer chain than this runs on with no word from the conductor.
 const longest_leisurely_chain = 3
@@ -25,21 +26,22 @@ pub data Panel {
   line: Text,
   other: Actor? = none,
   reply: Text = "",
-  prop: Person? = none,
+  prop: Secret? = none,
   caption: Text = "",
 }
 
-// The ride is as it stands after the chain.
-pub fn panels(ride: Ride, chain: [Accusation]) -> List<Panel> {
+// The comic of the stop that the bus is at, which is empty while it's rolling.
+pub fn panels(ride: Ride) -> List<Panel> {
+  :stopped(chain) = ride.phase else return []
   var story: List<Panel> = [entrance(ride.leg)]
   for at, said in chain {
     story.push(outburst(ride, said, chain[..at]))
     if said.owner != you and chain.size <= longest_leisurely_chain {
-      story.push(ruling(ride.seating[said.owner]))
+      story.push(ruling(revealed_secret(ride, said.owner)))
     }
   }
 
-  if ride.web.is_exposed(you) { return story + [ruling(:you)] }
+  if ride.web.is_exposed(you) { return story + [ruling(durian)] }
   story
     + close_calls(ride).map(thread => held_tongue(ride, thread))
     + [exit(ride.leg, chain.is_empty())]
@@ -81,15 +83,18 @@ fn exit(leg: Leg, was_silent: Bool) -> Panel {
 }
 
 fn outburst(ride: Ride, said: Accusation, earlier: [Accusation]) -> Panel {
+  proved require is_revealed(ride, said.owner)
+
   speaker = ride.seating[said.speaker]
   owner = ride.seating[said.owner]
+  secret = revealed_secret(ride, said.owner)
   Panel {
     tone: :outburst,
     lead: :rider(speaker, :shouting),
-    line: "{lead_in(ride, said, earlier)} {voice_of(owner).accusation}",
+    line: "{lead_in(ride, said, earlier)} {telling_of(secret).accusation}",
     other: :rider(owner, :shocked),
-    reply: voice_of(owner).excuse,
-    prop: owner,
+    reply: telling_of(secret).excuse,
+    prop: secret,
     caption: "{speaker.called} {if speaker == :you { "tell" } else { "tells" }} on {name_of(owner)}: {weighed(said.scales)}.",
   }
 }
@@ -124,12 +129,12 @@ fn weighed(scales: Scales) -> Text {
   "annoyance {scales.annoyance} {verb} loyalty {scales.loyalty} + fear {scales.fear}"
 }
 
-fn ruling(culprit: Person) -> Panel {
+fn ruling(secret: Secret) -> Panel {
   Panel {
     lead: :conductor(:cross),
-    line: voice_of(culprit).ruling,
-    other: :rider(culprit, :glum),
-    prop: culprit,
+    line: telling_of(secret).ruling,
+    other: :rider(secret.owner, :glum),
+    prop: secret,
   }
 }
 
@@ -148,7 +153,7 @@ fn held_tongue(ride: Ride, thread: Thread) -> Panel {
   is_afraid = thread.reason == :afraid
 
   // A thought mustn't give away a secret that you haven't learned.
-  at_stake = if is_revealed(ride, thread.speaker) { voice_of(speaker).item } else { "me" }
+  at_stake = item_of(ride, thread.speaker) else "me"
   Panel {
     tone: :held_tongue,
     lead: :rider(speaker, if is_afraid { :nervous } else { :calm }),

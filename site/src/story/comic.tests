@@ -12,9 +12,7 @@ fn outbursts(history: [History], moves: [Move] = []) -> List<Text> {
   }
 
   ride = Ride(night).after(moves + [Move.face_conductor]) else panic("a move was refused")
-  panels(ride, ride.web.accusations)
-    .filter(panel => panel.tone == :outburst)
-    .map(panel => panel.line)
+  panels(ride).filter(panel => panel.tone == :outburst).map(panel => panel.line)
 }
 
 const feud: List<History> = [:knows(:otto, :mina), :resents(:otto, :mina, 4)]

@@ -3,8 +3,9 @@ import ../rules/cast { Person }
 import ../rules/night { Leg, leg_count }
 import ../rules/ride { Event, Favor, Move, Ride }
 import ../rules/seats { Seat, passengers, you }
+import ../rules/secret { Secret, is_revealed, revealed_secret, secret_of }
 import ./mood { Mood }
-import ./voices { voice_of }
+import ./voices { telling_of, voice_of }
 
 // A line with no speaker is narration.
 pub data Line { speaker: Person? = none, mood: Mood = :calm, text: Text }
@@ -32,15 +33,23 @@ pub fn name_of(person: Person) -> Str {
   if person == :you { "you" } else { person.called }
 }
 
-pub fn secret_sentence(person: Person) -> Text { "{person.called} {voice_of(person).secret}." }
+pub fn secret_sentence(secret: Secret) -> Text {
+  "{secret.owner.called} {telling_of(secret).secret}."
+}
+
+// What someone is carrying ("the kitten"), if you know.
+pub fn item_of(ride: Ride, seat: Seat) -> Str? { telling_of(try secret_of(ride, seat)).item }
 
 // The ride is as it stands after the move.
 pub fn lines_for(ride: Ride, move: Move, events: [Event]) -> List<Line> {
+  proved require if move is :confide(_, owner) | :cover(owner) { is_revealed(ride, owner) }
+  proved require every event in events { may_be_told(ride, event) }
+
   opener: List<Line> = match move {
     :chat(seat) => [said(ride, seat, :calm, small_talk(ride, seat))]
     :confide(seat, owner) => confiding(ride, seat, owner)
     :cover(seat) => [
-      Line { text: voice_of(ride.seating[seat]).cover_story },
+      Line { text: telling_of(revealed_secret(ride, seat)).cover_story },
       said(ride, seat, :happy, "I won't forget that."),
     ]
     :ask(seat, favor) => [said(ride, seat, :calm, granting(ride, favor))]
@@ -63,6 +72,8 @@ fn small_talk(ride: Ride, seat: Seat) -> Text {
 }
 
 fn confiding(ride: Ride, seat: Seat, owner: Seat) -> List<Line> {
+  proved require is_revealed(ride, owner)
+
   if owner == you {
     return [
       said(ride, you, :nervous, "Promise not to scream. I have a durian under my seat."),
@@ -77,7 +88,12 @@ fn confiding(ride: Ride, seat: Seat, owner: Seat) -> List<Line> {
   }
 
   [
-    said(ride, you, :calm, "You didn't hear it from me. {secret_sentence(ride.seating[owner])}"),
+    said(
+      ride,
+      you,
+      :calm,
+      "You didn't hear it from me. {secret_sentence(revealed_secret(ride, owner))}",
+    ),
     reply,
   ]
 }
@@ -90,11 +106,18 @@ fn granting(ride: Ride, favor: Favor) -> Text {
   }
 }
 
+pub spec fn may_be_told(ride: Ride, event: Event) -> Bool {
+  if event is :gossiped(_, owner) | :confessed(owner) { is_revealed(ride, owner) } else { true }
+}
+
 fn disclosure(ride: Ride, event: Event) -> Line? {
+  proved require may_be_told(ride, event)
+
   match event {
     :gossiped(teller, owner) =>
-      said(ride, teller, :happy, "Between us? {secret_sentence(ride.seating[owner])}")
-    :confessed(seat) => said(ride, seat, :nervous, voice_of(ride.seating[seat]).confession)
+      said(ride, teller, :happy, "Between us? {secret_sentence(revealed_secret(ride, owner))}")
+    :confessed(seat) =>
+      said(ride, seat, :nervous, telling_of(revealed_secret(ride, seat)).confession)
     :sniffed(_) => none
   }
 }

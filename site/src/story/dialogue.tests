@@ -37,10 +37,10 @@ test "everyone who traces the smell on a leg is named, unless you'd told them" {
     == "-: Anjali, Mina and Priya have traced the smell to your seat."
 }
 
-test "every passenger has all of their lines" {
+test "every passenger has all of their everyday lines" {
   for person in Person.all.filter(person => person != :you) {
     voice = voice_of(person)
-    lines = [voice.habit, voice.confession, voice.on_the_durian, voice.cover_story]
+    lines = [voice.habit, voice.on_the_durian]
     expect not lines.has("") and not voice.small_talk.has("")
   }
 }

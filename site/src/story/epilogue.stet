@@ -1,14 +1,14 @@
 // How the night ends for everyone.
 import ../rules/cast { Person }
-import ../rules/insight { is_revealed }
 import ../rules/ride { Ending, Ride }
 import ../rules/seats { everyone, you }
+import ../rules/secret { Secret, revealed_secret, secret_of }
 import ./dialogue { listed, stops }
 import ./mood { Mood }
-import ./voices { voice_of }
+import ./voices { telling_of, voice_of }
 
-// A person's prop is drawn only if you know what they're carrying.
-pub data Fate { key person: Person, mood: Mood, words: Text, has_prop: Bool = true }
+// The secret is none if you never found out what they were carrying.
+pub data Fate { key person: Person, mood: Mood, words: Text, secret: Secret? }
 pub data Epilogue { ending: Ending, title: Text, summary: Text, fates: List<Fate> }
 
 pub fn epilogue(ride: Ride) -> Epilogue? {
@@ -23,14 +23,14 @@ pub fn epilogue(ride: Ride) -> Epilogue? {
     :awkward_arrival => Epilogue {
       ending: :awkward_arrival,
       title: "An awkward arrival",
-      summary: "The durian made it, but {listed(exposed(ride).map(person => person.called))} paid for it. Could you have kept everyone quiet?",
+      summary: "The durian made it, but {listed(exposed(ride).map(secret => secret.owner.called))} paid for it. Could you have kept everyone quiet?",
       fates: arrivals(ride),
     }
   }
 }
 
-fn exposed(ride: Ride) -> List<Person> {
-  everyone.filter(seat => ride.web.is_exposed(seat)).map(seat => ride.seating[seat])
+fn exposed(ride: Ride) -> List<Secret> {
+  everyone.filter(seat => ride.web.is_exposed(seat)).map(seat => revealed_secret(ride, seat))
 }
 
 // Everyone whose secret is out is put off the bus along with you, even if it came out stops ago.
@@ -46,10 +46,11 @@ fn picnic(ride: Ride) -> Epilogue {
     ending: :picnic,
     title: "A roadside picnic for {guests.size}",
     summary: "You're put off the bus a mile short of {stops[ride.leg]}, {company}.",
-    fates: guests.map(person => Fate {
-      person,
+    fates: guests.map(secret => Fate {
+      person: secret.owner,
       mood: :happy,
-      words: voice_of(person).at_the_picnic,
+      words: telling_of(secret).at_the_picnic,
+      secret,
     }),
   }
 }
@@ -58,13 +59,20 @@ fn arrivals(ride: Ride) -> List<Fate> {
   everyone.map(seat => {
     person = ride.seating[seat]
     if ride.web.is_exposed(seat) {
+      secret = revealed_secret(ride, seat)
       Fate {
         person,
         mood: :glum,
-        words: "{person.called} stays behind to fill in a form about {voice_of(person).item}.",
+        words: "{person.called} stays behind to fill in a form about {telling_of(secret).item}.",
+        secret,
       }
     } else {
-      Fate { person, mood: :happy, words: voice_of(person).at_the_terminus, has_prop: is_revealed(ride, seat) }
+      Fate {
+        person,
+        mood: :happy,
+        words: voice_of(person).at_the_terminus,
+        secret: secret_of(ride, seat),
+      }
     }
   })
 }

@@ -4,7 +4,7 @@ import ../rules/ride {
   fresh_air, gossip_warmth,
 }
 import ../rules/seats { Seat, deck_of, passengers, seat_behind, you }
-import ./voices { voice_of }
+import ./dialogue { item_of }
 
 // The detail says what the move does, or else why it can't be made.
 pub data Offer { key label: Text, move: Move, detail: Text, is_allowed: Bool }
@@ -46,7 +46,7 @@ pub fn label(ride: Ride, move: Move) -> Text {
   match move {
     :chat(_) => "Chat"
     :confide(_, owner) if owner == you => "Confide the durian"
-    :confide(_, owner) => "Mention {voice_of(ride.seating[owner]).item}"
+    :confide(_, owner) => "Mention {item_of(ride, owner) else "their secret"}"
     :cover(_) => "Cover for them"
     :ask(_, :open_window) => "Open your window"
     :ask(_, :back_me) => "Back me up"

@@ -3,8 +3,9 @@ import ./yarn { Yarn }
 import ../art/coach { window_height, window_left, window_top, window_width }
 import ../art/figure { Conductor, Figure }
 import ../art/props { Prop, spiky_oval }
-import ../rules/insight { is_fuming, is_revealed }
+import ../rules/insight { is_fuming }
 import ../rules/ride { Ride }
+import ../rules/secret { secret_of }
 import ../rules/seats { Seat, deck_of, everyone, passengers, you }
 import ../story/mood { mood_of }
 import ../story/stances { stance }
@@ -57,8 +58,8 @@ view Pane(ride: Ride, seat: Seat) {
     <g transform="translate(89 66)">
       <Figure person={ride.seating[seat]} mood={mood_of(ride, seat)}/>
     </g>
-    if is_revealed(ride, seat) {
-      <g transform="translate(143 127)"><g class="pop"><Prop owner={ride.seating[seat]}/></g></g>
+    if secret_of(ride, seat) is some(secret) {
+      <g transform="translate(143 127)"><g class="pop"><Prop secret={secret}/></g></g>
     }
     <rect class="frame" width={window_width} height={window_height} rx="10"/>
     if ride.web.is_exposed(seat) {

@@ -1,14 +1,13 @@
 // The comic of one stop. Its panels appear one after another, and then whatever follows them.
 import ../art/vignette { Vignette }
 import ../rules/ride { Ride }
-import ../rules/web { Accusation }
 import ../story/comic { Panel }
 import ../story/dialogue { stops }
 
 const beat_ms = 550
 
-pub view ComicPage(ride: Ride, chain: [Accusation], children: view()) {
-  live panels = comic.panels(ride, chain)
+pub view ComicPage(ride: Ride, children: view()) {
+  live panels = comic.panels(ride)
 
   <article class="comic">
     <h2 tabindex="-1" autofocus>"Coming into {stops[ride.leg]}"</h2>

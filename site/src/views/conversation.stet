@@ -1,6 +1,7 @@
 // What was said at the last move, or the durian's hint in its place.
 import ../art/figure { Portrait }
 import ../art/props { PropIcon }
+import ../rules/secret { durian }
 import ../story/dialogue { Line }
 
 // The turn is only there so that each move's lines fade in afresh.
@@ -8,7 +9,7 @@ pub view Conversation(lines: [Line], turn: Int, hint: Text?) {
   <section id="dialogue" aria-label="Conversation" aria-live="polite">
     if hint is some(words) {
       <div class="line">
-        <PropIcon owner={:you}/><p class="speech hint"><b>"The durian: "</b>{words}</p>
+        <PropIcon secret={durian}/><p class="speech hint"><b>"The durian: "</b>{words}</p>
       </div>
     } else {
       for i, line in lines key (turn, i) {

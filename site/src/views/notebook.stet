@@ -1,18 +1,18 @@
 // The card for your own seat: the night, how to read the bus, and the secrets that you've learned.
 import ../art/props { PropIcon }
-import ../rules/insight { is_revealed }
 import ../rules/night { Night }
 import ../rules/ride { Ride }
 import ../rules/seats { passengers }
+import ../rules/secret { durian, secret_of }
 import ../rules/web { Scales }
 import ../story/dialogue { secret_sentence }
 import ./balance { Balance }
 
 pub view Notebook(night: Night, ride: Ride) {
-  live learned = passengers.filter(seat => is_revealed(ride, seat))
+  live learned = passengers.filter(seat => secret_of(ride, seat) is not none)
 
   <header>
-    <PropIcon owner={:you}/>
+    <PropIcon secret={durian}/>
     <div><h2>{night.title}</h2><p class="premise">{night.premise}</p></div>
   </header>
   <p>
@@ -28,12 +28,13 @@ pub view Notebook(night: Night, ride: Ride) {
     }
     <ul class="secrets">
       for seat in @learned {
+        secret = secret_of(ride, seat) else continue
         <li>
-          <PropIcon owner={ride.seating[seat]}/>
+          <PropIcon secret={secret}/>
           if ride.web.is_exposed(seat) {
-            <s>{secret_sentence(ride.seating[seat])}</s>
+            <s>{secret_sentence(secret)}</s>
           } else {
-            {secret_sentence(ride.seating[seat])}
+            {secret_sentence(secret)}
           }
         </li>
       }

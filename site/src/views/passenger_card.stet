@@ -1,10 +1,10 @@
 // Everything that you know about one passenger, and what you can say to them.
 import ../art/figure { Portrait }
 import ../art/props { PropIcon }
-import ../rules/insight { is_revealed }
 import ../rules/night { leg_count }
 import ../rules/ride { Move, Ride, favor_costs }
 import ../rules/seats { Seat, deck_of, row_of, you }
+import ../rules/secret { secret_of }
 import ../story/dialogue { secret_sentence }
 import ../story/mood { mood_of }
 import ../story/offers { Offer }
@@ -47,12 +47,13 @@ pub view PassengerCard(ride: Ride, seat: Seat, hinted: Move?, on.play: Move) {
 
 view Secret(ride: Ride, seat: Seat) {
   live person = ride.seating[seat]
+  live secret = secret_of(ride, seat)
 
-  <p class="secret" class.unknown={not is_revealed(ride, seat)}>
-    if is_revealed(ride, seat) {
-      <PropIcon owner={@person}/>
+  <p class="secret" class.unknown={@secret is none}>
+    if @secret is some(secret) {
+      <PropIcon secret={secret}/>
       <span>
-        <b>{secret_sentence(@person)}</b>
+        <b>{secret_sentence(secret)}</b>
         if ride.web.is_exposed(seat) {
           " Everyone has heard, so there's nothing left to fear."
         } else {
