@@ -1,4 +1,8 @@
+import json
 import test_tabs { becomes_true, css, open_tab }
+import ./rules/planner { plan }
+import ./rules/progress { Progress }
+import ./rules/ride { Ride }
 import ./steps { arrive_in_silence, pass_a_stop, talk }
 
 with test_tabs
@@ -84,4 +88,22 @@ test "the mystery bus is dealt once, and is the same after a reload" {
   aboard = tab.texts(css(".plate"))
   tab.reload()
   expect tab.texts(css("h2")) == ["The Mystery Bus"] and tab.texts(css(".plate")) == aboard
+}
+
+test "every mystery bus that's offered can arrive in silence" {
+  set_time_limit(120s)
+  tab = open_tab("/")
+  var routes = Set<Text>()
+  for _ in 0..6 {
+    tab.click("Timetable")
+    tab.click("Board The Mystery Bus")
+    expect becomes_true(10s, () => tab.texts(css("h2")) == ["The Mystery Bus"])
+    saved = tab.stored(:local, "night-bus") else panic("nothing was saved")
+    routes.add(saved)
+    start = Ride(json.decode<Progress>(saved).route.night())
+    moves = plan(start) else panic("the planner can't win it")
+    expect start.after(moves)?.ending() == :silent_arrival
+  }
+
+  expect routes.size == 6
 }

@@ -179,6 +179,8 @@ fn follow_the_model(night: Night, moves: [Move]) -> Ride {
     expect riders_of(ride) == riders
   }
 
+  // The planner takes this short cut.
+  expect Ride(night).after(moves) == ride
   ride
 }
 

@@ -56,6 +56,14 @@ fn Progress.resume(edit self) -> Ride {
 
 // A move that isn't allowed does nothing.
 pub fn Progress.play(edit self, move: Move) {
+  // An honor is never lost.
+  claim every title, was in old @honors {
+    @honors.get(title) is some(now)
+      and (now.has_arrived or not was.has_arrived)
+      and (now.was_silent or not was.was_silent)
+      and now.biggest_picnic >= was.biggest_picnic
+  }
+
   var ride = @resume()
   _ = ride.play(move) catch _ { return }
   @moves.push(move)
