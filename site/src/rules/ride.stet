@@ -358,6 +358,7 @@ fn Ride.drive_on(edit self) -> List<Event> {
   @phase = :rolling
   @moves_left = moves_per_leg
   for at, seat in passengers {
+    // Your seat is skipped, which changes nothing since you have no grudges.
     invariant promises.has_festered_up_to(old @web, @web, passengers.get(at) else seat_count, 0)
 
     @acquaintances[seat].has_chatted = false

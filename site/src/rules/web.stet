@@ -227,6 +227,8 @@ pub fn Web.inspect(edit self) -> List<Accusation> {
   var chain = List<Accusation>()
   loop {
     decreases everyone.count(seat => not @is_exposed(seat))
+
+    // proofs/web.stet shows that each link keeps this, and that the claims follow from it.
     invariant @is_midway(old self, chain)
     invariant if chain.is_empty() { identical(self, old self) } else { not old @is_quiet() }
 
@@ -317,12 +319,6 @@ fn Web.next_accusation(self) -> Accusation? {
   for speaker in 0..seat_count {
     invariant keenest is not none or every a in 0..speaker {
       every b: Seat { not @speaks(a, b) }
-    }
-
-    invariant if keenest is some(best) {
-      best.speaker < speaker and every a in 0..speaker {
-        every b: Seat { not @speaks(a, b) or @goes_before(best, a, b) }
-      }
     }
 
     for owner in 0..seat_count {

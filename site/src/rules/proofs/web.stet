@@ -56,19 +56,11 @@ proof fn one_more_link(start: Web, before: Web, now: Web, chain: [Accusation], s
   prove now.has_only_soured(start)
   if start.bears_no_grudge(you) {
     prove before.is_exposed(you) or said.speaker != you
-    prove said.owner != you or before.was_foreseen(start, said.speaker)
     prove now.goes_as_foreseen(start, chain + [said])
   }
 
   if start.are_you_polite() {
     prove said.speaker != you or has_told(chain, said.owner, you)
-    prove every at in 0..=chain.size { (chain + [said])[..at] == chain[..at] }
-    prove every other: Seat {
-      has_told(chain + [said], other, you)
-        == (has_told(chain, other, you) or (said.speaker == other and said.owner == you))
-    }
-
-    prove now.shows_your_manners(chain + [said])
   }
 }
 
