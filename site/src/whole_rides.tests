@@ -2,13 +2,16 @@
 // are written out, so that a change to one of the game's constants is noticed.
 import random
 import ./outings { random_ride, talk_at_random }
+import ./rules/insight { Reason, Thread, threads }
 import ./rules/mystery { deal }
 import ./rules/night { Night }
 import ./rules/planner { plan }
 import ./rules/ride { Event, Move, Ride }
-import ./rules/seats { everyone, passengers, you }
+import ./rules/seats { Seat, everyone, passengers, you }
 import ./rules/timetable { nights }
+import ./story/comic { panels }
 import ./story/forecast { warnings }
+import ./story/stances { stance }
 
 // A person as the model sees them. Each list has an entry for every seat.
 data Rider {
@@ -170,6 +173,38 @@ fn is_news(riders: [Rider], owner: Int) -> Bool {
   not riders[you].knows[owner] and not riders[owner].is_exposed
 }
 
+fn model_reason(riders: [Rider], a: Int, b: Int) -> Reason {
+  annoyance = riders[a].grudge[b] + (if b == you { riders[a].smell } else { 0 })
+  if urge(riders, a, b) > 0 { return :about_to_tell }
+  if annoyance > riders[a].loyalty[b] { return :afraid }
+  if riders[a].loyalty[b] > 0 { :loyal } else { :unbothered }
+}
+
+table wording(reason: Reason) -> Str {
+  :about_to_tell => "and will tell."
+  :afraid        => "but is afraid to tell."
+  :loyal         => "but is too loyal to tell."
+  :unbothered    => "but has no reason to tell."
+}
+
+// The threads on the bus, and the words on the cards, give each person's real reason.
+fn expect_true_threads(ride: Ride, riders: [Rider], met: [Seat] = []) {
+  var expected = List<Thread>()
+  for speaker in passengers {
+    for owner in everyone {
+      if speaker == owner or not riders[speaker].knows[owner] or riders[owner].is_exposed {
+        continue
+      }
+
+      reason = model_reason(riders, speaker, owner)
+      expect stance(ride, speaker, owner).words.ends_with(wording(reason))
+      if owner == you or met.has(speaker) { expected.push(Thread { speaker, owner, reason }) }
+    }
+  }
+
+  expect threads(ride) == expected
+}
+
 // Returns the ride as it ends.
 fn follow_the_model(night: Night, moves: [Move]) -> Ride {
   var ride = Ride(night), riders = model_boarding(night)
@@ -177,6 +212,7 @@ fn follow_the_model(night: Night, moves: [Move]) -> Ride {
   for at, move in moves {
     expect ride.play(move) == model_move(edit riders, night, moves[..at + 1])
     expect riders_of(ride) == riders
+    expect_true_threads(ride, riders, met: moves[..at + 1].filter_map(made => made.partner()))
   }
 
   // The planner takes this short cut.
@@ -204,7 +240,7 @@ test "every move on every leg of a mystery night does what the model says" {
   expect last_legs >= 10 and awkward_arrivals >= 1
 }
 
-test "every chain matches the model and the forecast, and you never speak before you're exposed" {
+test "every chain matches the model, the forecast and the comic, and you never speak first" {
   set_time_limit(120s)
   var longest = 0, inspections = 0
   for seed in 0..300 {
@@ -219,6 +255,11 @@ test "every chain matches the model and the forecast, and you never speak before
       _ = ride.play(:face_conductor)
       :stopped(chain) = ride.phase else panic("the bus didn't stop")
       expect chain.map(said => (Int(said.speaker), Int(said.owner))) == expected
+      outbursts = panels(ride).filter(panel => panel.tone == :outburst)
+      expect outbursts.map(panel => panel.lead)
+        == chain.map(said => comic.Actor.rider(ride.seating[said.speaker], :shouting))
+      expect outbursts.filter_map(panel => panel.prop?.owner)
+        == chain.map(said => ride.seating[said.owner])
       for at, said in chain {
         expect said.speaker != you or chain[..at].any(earlier => earlier.owner == you)
       }

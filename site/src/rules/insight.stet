@@ -11,6 +11,7 @@ pub data Thread { speaker: Seat, owner: Seat, reason: Reason }
 
 pub fn reason_for(scales: Scales) -> Reason {
   claim (result == :about_to_tell) == (scales.annoyance > scales.loyalty + scales.fear)
+  claim (result == :afraid) == (scales.loyalty < scales.annoyance <= scales.loyalty + scales.fear)
 
   if scales.excess() > 0 { return :about_to_tell }
   if scales.annoyance > scales.loyalty { return :afraid }
@@ -27,6 +28,14 @@ pub fn thread(ride: Ride, speaker: Seat, owner: Seat) -> Thread? {
   claim if owner == you and ride.web.would_tell_on(speaker, you) {
     result?.reason == :about_to_tell
   }
+
+  // There's a thread for each secret that could still be told, if it's yours or you've met its
+  // holder.
+  claim (result is not none)
+    == (speaker != owner
+      and ride.web.tie(speaker, owner).knows
+      and not ride.web.is_exposed(owner)
+      and (owner == you or ride.acquaintances[speaker].has_met))
 
   if not is_in_view(ride, speaker, owner) or not ride.web.could_tell_on(speaker, owner) {
     return none

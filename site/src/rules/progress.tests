@@ -1,4 +1,5 @@
 import ./planner { plan }
+import ./seats
 
 fn after(moves: [Move], take progress: Progress = Progress {}) -> Progress {
   for move in moves { progress.play(move) }
@@ -19,6 +20,15 @@ test "a night's honors outlast worse rides, and belong to that night alone" {
   expect progress.honors_for(nights[0].title)
     == Honors { has_arrived: true, was_silent: true, biggest_picnic: 2 }
   expect progress.honors_for(nights[1].title) == Honors {}
+}
+
+test "an awkward arrival isn't honored as a silent one" {
+  var progress = after([
+    :confide(2, seats.you), :ask(2, :open_window), :chat(2), :face_conductor,
+    :drive_on, :confide(7, seats.you), :chat(2), :face_conductor,
+  ])
+  progress = after(plan(progress.resume()) else [], progress)
+  expect progress.honors_for(nights[0].title) == Honors { has_arrived: true }
 }
 
 test "rewinding goes back to the latest departure, and undoing takes back one move" {

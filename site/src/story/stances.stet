@@ -14,6 +14,8 @@ pub data Stance {
 }
 
 pub fn stance(ride: Ride, seat: Seat, toward: Seat) -> Stance {
+  claim result.is_alarming == ride.web.speaks(seat, toward)
+
   Stance {
     toward,
     words: if toward == you { about_you(ride, seat) } else { about_passenger(ride, seat, toward) },
