@@ -5,7 +5,7 @@ import ./ride {
   Acquaintance, Event, Move, Ride, chat_warmth, confiding_warmth, cover_relief, cover_warmth,
   favor_costs, favor_needs, fresh_air, gossip_warmth, moves_per_leg, telltale_smell,
 }
-import ./seats { Seat, rows_per_deck, seat_count, steps_between, you }
+import ./seats { Seat, rows_per_deck, steps_between, you }
 import ./web { Web }
 
 pub spec fn is_allowed(ride: Ride, move: Move) -> Bool {

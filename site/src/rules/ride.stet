@@ -92,8 +92,8 @@ pub type Ride {
       and @ripeness == old @ripeness
       and (promises.smells_right(self) or not promises.smells_right(old self))
   }
-  // Whatever is added here later, nobody forgets a secret. A passenger learns another's only if you
-  // knew it, and you learn one only at the cost of a move.
+  // These hold for any way to edit a ride that's added later: nobody forgets a secret, a passenger
+  // learns one only if you knew it, and you learn one only at the cost of a move.
   claim every pub method {
     every who: Seat {
       every owner: Seat {

@@ -42,6 +42,8 @@ pub type Web {
   claim every said in @accusations { said.speaker != said.owner }
   // What has been said is never taken back, so a secret can't be hidden again and told twice.
   claim every method { @accusations.starts_with(old @accusations) }
+  // Only an inspection records an accusation, so no other method can make up its scales.
+  claim every method except [inspect, expose] { @accusations == old @accusations }
   // A secret is always worth what it was at the start.
   claim every method { @shames == old @shames }
 
@@ -128,6 +130,7 @@ pub spec fn Web.annoyance_in(self, speaker: Seat, owner: Seat) -> Int {
   @tie(speaker, owner).grudge + (if owner == you { @smell(speaker) } else { 0 })
 }
 
+// How far the annoyance outweighs the rest.
 pub spec fn Web.urge_in(self, speaker: Seat, owner: Seat) -> Int {
   @annoyance_in(speaker, owner) - @tie(speaker, owner).loyalty - @fear_in(speaker, owner)
 }
@@ -169,6 +172,7 @@ pub fn Web.would_drag_you_down(self, seat: Seat) -> Bool {
     and scales.annoyance + bitterness > scales.loyalty
 }
 
+// The same, in numbers that can't overflow.
 pub spec fn Web.earns_a_warning(self, seat: Seat) -> Bool {
   tie = @tie(seat, you)
   seat != you
@@ -251,6 +255,7 @@ pub spec fn Web.is_quiet(self) -> Bool {
   }
 }
 
+// Grudges may have grown, and every other tie and smell is as it was.
 pub spec fn Web.has_only_soured(self, before: Web) -> Bool {
   every a: Seat {
     @smell(a) == before.smell(a) and every b: Seat {
