@@ -29,28 +29,75 @@ details, Hint asks the durian for a move, and Undo takes one back. The ride is s
 
 ## The rules that it keeps
 
-These are **proved**, for every state that the bus could be in. The claims are in
-site/src/rules/web.stet, which is the only file that can record an accusation.
+### Proved
 
-- Nobody tells the conductor a secret that they haven't learned, or passes one on in a whisper.
+These hold for every state that the bus could be in, on any night and any leg. The files are in
+site/src/rules.
+
+**Speaking up** (web.stet, the only file that can record an accusation)
+
+- Nobody tells the conductor a secret that they haven't learned.
 - Somebody speaks up only when their annoyance is more than their loyalty and fear added together,
-  as those stand at that moment. An inspection always ends, and not while anyone would still speak.
-- A secret is exposed once at most, and an accusation is never taken back within a ride.
-- Once a secret is exposed, its owner fears nobody, so it protects nobody. Until then its owner's fear
-  of anyone who has learned it is at least what the secret is worth, and is 0 if nobody has.
+  as those stand at that moment. The keenest speaks first. An inspection always ends, and not while
+  anyone would still speak.
+- The annoyance and loyalty are the speaker's own, toward that owner, and the smell counts only
+  against you. The fear is what the speaker's secret is worth, once for the owner and once for each
+  of the owner's backers who has learned it. A bystander who knows it causes none.
+- A secret is exposed once at most, and only when you face the conductor. An accusation is never
+  taken back within a ride.
+- Once a secret is exposed, its owner fears nobody, so it protects nobody.
+- You never speak first, and tell on nobody but your accuser. If you know their secret, it comes out.
 
-It's also proved that secrets are exposed only when you face the conductor, that a refused move
-changes nothing, that a night ends in a picnic exactly when you're exposed, and that an arrival is
-called silent only if nobody was.
+**Learning** (night.stet and ride.stet)
 
-These are **only tested**.
+- A night starts with people knowing just what its history says, and what they can smell.
+- After that, a passenger learns a secret only when you pass on one that you know, or when the smell
+  at their seat gives the durian away. You learn one only from its owner, once they're loyal enough,
+  or in a chat with someone who knows it and isn't fond of the owner. Nobody forgets one.
 
-- That people learn secrets only from the night's setup, a whisper or the smell.
-- How much annoyance, loyalty and fear each thing causes, and who speaks first. The chains of 300
-  random rides are compared with a plain model, and with the forecast.
+**Moves** (ride.stet, with the terms in promises.stet)
+
+- A move is allowed exactly when its conditions are met, and a refused one changes nothing.
+- Talking and driving on change each grudge, loyalty, promise and smell by just what the move
+  promises, and leave the rest alone. So covering for someone eases every grudge at them.
+- An inspection teaches nobody anything, and changes no feeling except to raise grudges.
+- A night ends in a picnic exactly when you're exposed, and an arrival is silent exactly when nobody
+  was. Making a move never loses an honor (progress.stet).
+
+**What the page is given to show**
+
+- "If exposed, will take you down too." is never a false alarm: if that passenger is exposed at the
+  coming stop, so are you. Nor is it missing: whoever tells on you was about to already, or had that
+  warning and was exposed in the same inspection. It says nothing about later stops.
+- The forecast is for silence exactly when nobody would speak (../story/forecast.stet).
+- A secret's picture, and the lines that name it, can be had only with a `Secret`, and there's one
+  only for a secret that you've learned or heard exposed (secret.stet).
+
+### Where the proofs stop
+
+- The claims take their amounts from the game's own constants, and share its count of the steps
+  between two seats. Those numbers are only tested.
+- The grudges that one accusation raises are proved exactly. That a whole inspection raises no others
+  is only tested.
+- No claim says what a view draws, or what a line of text means. A view could still spell a secret out
+  by hand, or use a `Secret` from some other ride.
+- They're about calls that return, so they say nothing of a number too large for 64 bits.
+
+### Checked at run time
+
+Making a night panics unless you sit in your own seat, nobody has two seats, and its history gives you
+no grudge or friendship. The proofs about you and about the start of a night rely on that.
+
+### Only tested
+
+- The amounts, and the feelings that a night starts with. A plain model with its own numbers follows
+  every move of some 220 rides, on the written nights and on dealt ones, and the chains of 300 more.
+  The threads, the reasons on the cards, and who tells on whom in the comic are compared with it too.
+- That no screen names or draws a secret that you haven't learned and nobody has exposed. Every card,
+  comic and ending of ten whole rides is searched for each secret's picture and its telltale words.
 - That each written night can end in a silent arrival, and ends in a picnic if you do nothing. A
   mystery night is offered only after the planner has won it in silence.
-- Everything that the page draws, says and saves.
+- The hints, which honor an ending earns, and everything else that the page draws, says and saves.
 
 The planner behind the hints sees secrets that you haven't learned. It doesn't try everything, so it
 may say that it sees no way home when there is one.
@@ -64,6 +111,8 @@ may say that it sees no way home when there is one.
   awkward arrival, in which the durian gets home at someone else's expense.
 - You follow the same rule as everyone else. You never speak first, but if you're exposed you blurt
   out your accuser's secret, if you know it.
+- A secret that you never learn stays hidden, even at the terminus. Small talk, first impressions and
+  the last words about each passenger may hint at one, but don't name it.
 - Undo and "Try that stretch again" go back to an earlier point of the ride, before anything that
   was said since.
 
@@ -71,7 +120,7 @@ may say that it sees no way home when there is one.
 
 | In site/src | |
 |-|-|
-| rules/ | The web of secrets, the moves, the nights, the planner and what's saved. It has no vars or views |
+| rules/ | The web of secrets, the moves, the nights, the planner, what's saved, and their proofs. It has no vars or views |
 | story/ | The words: each person's voice, and how a ride becomes dialogue, a comic and an epilogue |
 | art/ | The SVG drawings |
 | views/, app.stet | The page |
