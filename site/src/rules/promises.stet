@@ -2,8 +2,8 @@
 // the code that makes the moves, so that one slip can't change both.
 import ./night { leg_count }
 import ./ride {
-  Acquaintance, Event, Move, Ride, chat_warmth, confiding_warmth, cover_relief, cover_warmth,
-  favor_costs, favor_needs, fresh_air, gossip_warmth, moves_per_leg, telltale_smell,
+  Acquaintance, Event, Move, Refusal, Ride, chat_warmth, confiding_warmth, cover_relief,
+  cover_warmth, favor_costs, favor_needs, fresh_air, gossip_warmth, moves_per_leg, telltale_smell,
 }
 import ./seats { Seat, rows_per_deck, steps_between, you }
 import ./web { Web }
@@ -26,6 +26,28 @@ pub spec fn is_allowed(ride: Ride, move: Move) -> Bool {
         :back_me => not ride.web.tie(seat, you).backs
         :forgive(other) => ride.web.tie(seat, other).grudge > 0
       }
+  }
+}
+
+// The reason for a refusal is true, and one that says to wait, or to learn a secret first, is given
+// only while that could still help.
+pub spec fn is_the_reason(ride: Ride, move: Move, reason: Refusal) -> Bool {
+  match reason {
+    :not_now => ride.ending() is not none or (ride.phase is :rolling) == (move is :drive_on)
+    :no_moves_left => ride.moves_left == 0
+    :not_a_passenger => move.partner() == you
+    :already_chatted =>
+      move is :chat(seat) and ride.acquaintances[seat].has_chatted and ride.leg < leg_count - 1
+    :secret_unknown => move is :confide(_, owner) | :cover(owner)
+      and not ride.web.knows(you, owner)
+      and not ride.web.is_exposed(owner)
+    :secret_is_out => move is :confide(_, owner) | :cover(owner) and ride.web.is_exposed(owner)
+    :already_knows => move is :confide(seat, owner) and ride.web.knows(seat, owner)
+    :already_covered => move is :cover(seat) and ride.acquaintances[seat].is_covered
+    :not_loyal_enough => move is :ask(seat, _) and ride.web.tie(seat, you).loyalty < favor_needs
+    :window_is_open => move is :ask(seat, :open_window) and has_a_draft(ride, seat)
+    :already_backing => move is :ask(seat, :back_me) and ride.web.tie(seat, you).backs
+    :no_grudge => move is :ask(seat, :forgive(other)) and ride.web.tie(seat, other).grudge == 0
   }
 }
 

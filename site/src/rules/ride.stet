@@ -155,6 +155,7 @@ pub fn Ride.smell_on(self, leg: Leg, seat: Seat) -> web.Points {
 // Why a move can't be made now, or none if it can.
 pub fn Ride.refusal(self, move: Move) -> Refusal? {
   claim (result is none) == promises.is_allowed(self, move)
+  claim if result is some(reason) { promises.is_the_reason(self, move, reason) }
 
   if @ending() is not none or (move is :drive_on) == (@phase is :rolling) { return :not_now }
   seat = try move.partner()
