@@ -38,6 +38,8 @@ pub spec fn is_the_reason(ride: Ride, move: Move, reason: Refusal) -> Bool {
     :not_a_passenger => move.partner() == you
     :already_chatted =>
       move is :chat(seat) and ride.acquaintances[seat].has_chatted and ride.leg < leg_count - 1
+    :had_last_chat =>
+      move is :chat(seat) and ride.acquaintances[seat].has_chatted and ride.leg == leg_count - 1
     :secret_unknown => move is :confide(_, owner) | :cover(owner)
       and not ride.web.knows(you, owner)
       and not ride.web.is_exposed(owner)

@@ -53,6 +53,7 @@ pub type Refusal =
   | no_moves_left
   | not_a_passenger
   | already_chatted
+  | had_last_chat
   | secret_unknown
   | secret_is_out
   | already_knows
@@ -174,9 +175,13 @@ pub fn Move.partner(self) -> Seat? {
 
 fn Ride.objection(self, move: Move) -> Refusal? {
   match move {
-    :chat(seat) if @acquaintances[seat].has_chatted => :already_chatted
-    :confide(_, owner) | :cover(owner) if not @web.knows(you, owner) => :secret_unknown
+    :chat(seat) if @acquaintances[seat].has_chatted => if @leg < leg_count - 1 {
+      :already_chatted
+    } else {
+      :had_last_chat
+    }
     :confide(_, owner) | :cover(owner) if @web.is_exposed(owner) => :secret_is_out
+    :confide(_, owner) | :cover(owner) if not @web.knows(you, owner) => :secret_unknown
     :confide(seat, owner) if @web.knows(seat, owner) => :already_knows
     :cover(seat) if @acquaintances[seat].is_covered => :already_covered
     :ask(seat, :open_window) if @is_aired(deck_of(seat)) => :window_is_open

@@ -78,6 +78,7 @@ fn draft(ride: Ride, seat: Seat) -> Text {
 fn excuse(refusal: Refusal) -> Text {
   match refusal {
     :already_chatted => "Wait for the next stop"
+    :had_last_chat => "That was your last chat"
     :secret_unknown => "Learn their secret first"
     :secret_is_out => "Too late: the secret is out"
     :already_knows => "They already know"
