@@ -37,6 +37,13 @@ test "everyone who traces the smell on a leg is named, unless you'd told them" {
     == "-: Anjali, Mina and Priya have traced the smell to your seat."
 }
 
+test "someone who drops a grudge against you doesn't take You for your name" {
+  onward: List<Move> = [:face_conductor, :drive_on]
+  wooing: List<Move> = [:confide(mina, you), :chat(mina)]
+  expect heard(wooing + onward + [Move.chat(mina)] + onward + [Move.ask(mina, :forgive(you))])
+    == ["Mina: Oh, all right. I suppose you can't help it."]
+}
+
 test "every passenger has all of their everyday lines" {
   for person in Person.all.filter(person => person != :you) {
     voice = voice_of(person)
