@@ -1,0 +1,74 @@
+// Reads all the words that whole rides could put on the page. You're in the cast like anyone else,
+// so any sentence that's built from a name has to cope with yours.
+import ./outings { random_ride }
+import ./rules/mystery { deal }
+import ./rules/ride { Move, Ride }
+import ./rules/seats { passengers, you }
+import ./rules/timetable { nights }
+import ./story/comic { panels }
+import ./story/dialogue { lines_for }
+import ./story/epilogue { epilogue }
+import ./story/forecast { warnings }
+import ./story/offers { favors, gossip, overtures }
+import ./story/stances { stance, stances_to_others }
+
+// The comic and its ending, or else the forecast and every card.
+fn words_shown(ride: Ride) -> List<Text> {
+  var texts = panels(ride).flat_map(panel => [panel.line, panel.reply, panel.caption])
+  if epilogue(ride) is some(end) { texts += [end.summary] + end.fates.map(fate => fate.words) }
+  if ride.phase is not :rolling { return texts }
+
+  texts += warnings(ride)
+  for seat in passengers {
+    offered = overtures(ride, seat) + gossip(ride, seat) + favors(ride, seat)
+    texts += offered.flat_map(offer => [offer.label, offer.detail])
+    texts += (stances_to_others(ride, seat) + [stance(ride, seat, you)]).map(it => it.words)
+  }
+
+  texts
+}
+
+fn words_said(take ride: Ride, move: Move) -> List<Text> {
+  events = ride.play(move)
+  lines_for(ride, move, events).map(line => line.text)
+}
+
+// "You" has a capital only at the start of a sentence, and never takes another person's verb.
+fn addresses_you_well(text: Str) -> Bool {
+  words = text.split(' ').list()
+  for at, word in words {
+    bare = word.replace(".", "").replace(",", "").replace(":", "").replace("!", "")
+    if bare is "You's" | "you's" { return false }
+    if bare != "You" { continue }
+    if at > 0 and not [".", "!", "?"].any(stop => words[at - 1].ends_with(stop)) { return false }
+    if words.get(at + 1) is some("is" | "has" | "tells" | "keeps" | "stays") { return false }
+  }
+
+  true
+}
+
+expect addresses_you_well("You tell on Otto. You do.") and addresses_you_well("Otto tells on you.")
+expect not addresses_you_well("Otto tells on You.") and not addresses_you_well("You tells on Otto.")
+
+test "whatever move you could make, no words treat You as a name" {
+  set_time_limit(120s)
+  var texts = Set<Text>(), pardons = 0
+  for seed in 0..40 {
+    night = nights.get(seed % 8) else deal(seed)
+    var ride = Ride(night)
+    for made in random_ride(night, seed) {
+      for move in ride.allowed_moves() {
+        for text in words_said(ride, move) { texts.add(text) }
+        if move is :ask(_, :forgive(other)) and other == you { pardons += 1 }
+      }
+
+      _ = ride.play(made)
+      for text in words_shown(ride) { texts.add(text) }
+    }
+  }
+
+  expect texts.filter(text => not addresses_you_well(text)) == Set()
+
+  // The rides reached the rarer lines that are about you.
+  expect pardons > 0 and texts.any(text => text.starts_with("You tell on "))
+}
