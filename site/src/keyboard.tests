@@ -1,5 +1,5 @@
 import test_tabs { css, open_tab }
-import ./steps { talk }
+import ./steps { scenes, show, talk }
 
 with test_tabs
 
@@ -10,4 +10,22 @@ test "pressing Enter twice on Timetable keeps the ride" {
   tab.press("enter")
   tab.reload()
   expect tab.texts(css(".moves")) == ["2 moves left"]
+}
+
+test "no button hands the focus to another that would change the ride" {
+  set_time_limit(120s)
+  scene = scenes[each(0..scenes.size)]
+  tab = open_tab("/")
+  show(tab, scene)
+  labels = tab.texts(css("button:not([aria-label]), .plate, .offer b"))
+  expect labels.size == tab.count(css("button"))
+  for label in labels {
+    show(tab, scene)
+    tab.press_in(label, "enter")
+    if tab.is_visible(label) and tab.is_focused(label) { continue }
+
+    after_one_press = tab.stored(:local, "night-bus")
+    tab.press("enter")
+    expect (label, tab.stored(:local, "night-bus")) == (label, after_one_press)
+  }
 }

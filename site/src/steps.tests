@@ -1,5 +1,35 @@
 // Steps that the page tests share.
-import test_tabs { BrowserTab }
+import json
+import test_tabs { BrowserTab, css, open_tab }
+import ./rules/progress { Progress }
+import ./rules/ride { Move }
+import ./rules/seats { you }
+
+const onward: List<Move> = [:face_conductor, :drive_on]
+
+const kitten_is_out: List<Move> =
+  [:confide(2, you), :chat(2)] + onward + [:chat(2), :face_conductor]
+
+// The moves that lead to each kind of screen on the first night: the bus with a bitter Mina aboard,
+// a stop, a picnic and an arrival.
+pub const scenes: List<List<Move>> = [
+  kitten_is_out + [:drive_on],
+  kitten_is_out,
+  kitten_is_out + [:drive_on, :face_conductor],
+  [:confide(5, you), :confide(2, 5), :ask(5, :open_window)]
+    + onward
+    + [:chat(0), :cover(1), :confide(3, you)]
+    + onward
+    + onward
+    + [:face_conductor],
+]
+
+// On the bus, this opens Mina's card.
+pub fn show(tab: BrowserTab, scene: [Move]) {
+  tab.store(:local, "night-bus", json.encode(Progress { moves: scene }))
+  tab.reload()
+  if tab.count(css(".bus")) == 1 { tab.click("Mina") }
+}
 
 pub fn talk(tab: BrowserTab, passenger: Str, offer: Str) {
   tab.click(passenger)
@@ -23,4 +53,19 @@ pub fn arrive_in_silence(tab: BrowserTab) {
   pass_a_stop(tab)
   pass_a_stop(tab)
   tab.click("Face the conductor")
+}
+
+test "the scenes are what they're said to be" with test_tabs {
+  tab = open_tab("/")
+  headings = scenes.map(scene => {
+    show(tab, scene)
+    tab.texts(css("h2")).last() else ""
+  })
+
+  expect headings == [
+    "Minaupstairs, row 3",
+    "Coming into Owl Bridge",
+    "A roadside picnic for 2",
+    "A silent arrival",
+  ]
 }
