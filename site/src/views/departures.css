@@ -1,3 +1,4 @@
+h2 { outline: none }
 ul { display: grid; margin: 0; padding: 0; list-style: none }
 .departure { display: flex; align-items: center; justify-content: space-between; gap: 1rem; padding: .6rem 0; border-top: 1.5px dashed #ddd0b4 }
 h3 { font: 700 1.15rem var(--font-heading); letter-spacing: 0; text-transform: none; color: var(--ink) }

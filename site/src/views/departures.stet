@@ -6,7 +6,8 @@ import ../rules/timetable { nights }
 
 pub view Departures(progress: Progress, on.board: Route, on.mystery, on.close) {
   <dialog.Dialog aria-label="Timetable" on.close={on.close()}>
-    <h2>"Timetable"</h2>
+    // The focus would otherwise start on a Board button, where a stray key would end the ride.
+    <h2 tabindex="-1" autofocus>"Timetable"</h2>
     <p>"The nights get harder as they go. Boarding one leaves the ride that you're on."</p>
     <ul>
       for number, night in nights key number {
