@@ -1,4 +1,5 @@
 import test_tabs { css, open_tab }
+import ./steps { scenes, show }
 
 with test_tabs
 
@@ -7,4 +8,21 @@ test "the whole Timetable button shows on a narrow phone" {
   tab.resize(320, 568)
   button = tab.bounding_box("Timetable")
   expect button.x + button.width <= 320.0
+}
+
+// The widths are the narrowest that's supported, and those just past each change of layout.
+test "no screen or dialog has to be scrolled sideways, at any width" {
+  set_time_limit(120s)
+  tab = open_tab("/")
+  tab.resize(each(320, 481, 577, 993), 700)
+  for scene in scenes {
+    show(tab, scene)
+    expect not tab.overflows_horizontally(css("html, .sheet, .comic"))
+  }
+
+  for dialog in ["Rules", "Timetable"] {
+    tab.click(dialog)
+    expect not tab.overflows_horizontally(css("dialog"))
+    tab.press("escape")
+  }
 }
