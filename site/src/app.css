@@ -3,7 +3,7 @@
 
 .masthead { display: flex; flex-wrap: wrap; align-items: center; justify-content: space-between; gap: .25rem 1rem; margin-bottom: .5rem }
 h1 { font-size: clamp(1.25rem, 4.5vw, 1.7rem); font-style: italic; color: var(--lamp) }
-.tools { display: flex; gap: .35rem }
+.tools { display: flex; flex-wrap: wrap; gap: .35rem }
 .tools button { padding-inline: .6rem; border-color: #3a3e7a; background: var(--dusk); color: var(--paper) }
 .tools button:hover { background: #33386f }
 main { outline: none }
