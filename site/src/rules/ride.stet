@@ -238,6 +238,10 @@ pub fn Ride.play(edit self, move: Move) -> List<Event> {
   }
 
   claim if succeeds and @phase is :stopped(chain) {
+    @web.bears_the_grudges_of(old @web, chain) and old @web.weighs_each_link(chain)
+  }
+
+  claim if succeeds and @phase is :stopped(chain) {
     chain.is_empty() == old @web.is_quiet()
       and @web.bears_out_warnings(old @web, chain)
       and @web.has_minded_your_manners(chain)

@@ -217,6 +217,10 @@ pub fn Web.inspect(edit self) -> List<Accusation> {
   // Nobody learns anything from it, and all that changes besides is that grudges may grow.
   claim @has_only_soured(old self)
 
+  // They grow by just what the accusations add, and each was weighed as things stood by then.
+  claim @bears_the_grudges_of(old self, result)
+  claim old @weighs_each_link(result)
+
   // A chain never starts by itself, and never fails to start.
   claim result.is_empty() == old @is_quiet()
   claim if result.is_empty() { identical(self, old self) }
@@ -234,6 +238,7 @@ pub fn Web.inspect(edit self) -> List<Accusation> {
 
     // proofs/web.stet shows that each link keeps this, and that the claims follow from it.
     invariant @is_midway(old self, chain)
+    invariant @bears_the_grudges_of(old self, chain) and old @weighs_each_link(chain)
     invariant if chain.is_empty() { identical(self, old self) } else { not old @is_quiet() }
 
     said = @next_accusation() else {
@@ -245,6 +250,8 @@ pub fn Web.inspect(edit self) -> List<Accusation> {
     @expose(said)
     proof one_fewer_secret(before, self, said)
     proof one_more_link(old self, before, self, chain, said)
+    proof one_more_grudge(old self, before, self, chain, said)
+    proof one_more_weighing(old self, before, chain, said)
     chain.push(said)
   }
 }
@@ -267,6 +274,31 @@ pub spec fn Web.has_only_soured(self, before: Web) -> Bool {
         and now.grudge >= was.grudge
     }
   }
+}
+
+// What a's grudge against b comes to, once this much of a chain has been said.
+spec fn Web.grudge_after(self, chain: [Accusation], a: Seat, b: Seat) -> Int {
+  @tie(a, b).grudge + chain.sum(said => offense(self, said, a, b))
+}
+
+pub spec fn Web.bears_the_grudges_of(self, before: Web, chain: [Accusation]) -> Bool {
+  every a: Seat {
+    every b: Seat { @tie(a, b).grudge == before.grudge_after(chain, a, b) }
+  }
+}
+
+// Each accusation's scales follow from how things stood before the inspection, and from what had
+// been said in it so far.
+pub spec fn Web.weighs_each_link(self, chain: [Accusation]) -> Bool {
+  every at, said in chain { @weighs_after(chain[..at], said) }
+}
+
+spec fn Web.weighs_after(self, earlier: [Accusation], said: Accusation) -> Bool {
+  smell = if said.owner == you { @smell(said.speaker) } else { 0 }
+  is_out = any other in earlier { other.owner == said.speaker }
+  said.scales.annoyance == @grudge_after(earlier, said.speaker, said.owner) + smell
+    and said.scales.loyalty == @tie(said.speaker, said.owner).loyalty
+    and said.scales.fear == (if is_out { 0 } else { @fear_in(said.speaker, said.owner) })
 }
 
 pub spec fn Web.bears_no_grudge(self, who: Seat) -> Bool {
@@ -364,6 +396,10 @@ spec fn Web.goes_before(self, said: Accusation, a: Seat, b: Seat) -> Bool {
 fn Web.expose(edit self, said: Accusation) {
   proved require @speaks(said.speaker, said.owner)
   proved require @is_weighed_truly(said)
+  proved require every a: Seat {
+    every b: Seat { not @speaks(a, b) or @goes_before(said, a, b) }
+  }
+
   claim @accusations == old @accusations + [said]
   claim @is_upset_by(old self, said)
 

@@ -64,6 +64,23 @@ proof fn one_more_link(start: Web, before: Web, now: Web, chain: [Accusation], s
   }
 }
 
+proof fn one_more_grudge(start: Web, before: Web, now: Web, chain: [Accusation], said: Accusation) {
+  require before.has_only_soured(start) and before.bears_the_grudges_of(start, chain)
+  require now.is_upset_by(before, said)
+  claim now.bears_the_grudges_of(start, chain + [said])
+}
+
+proof fn one_more_weighing(start: Web, now: Web, chain: [Accusation], said: Accusation) {
+  require now.has_only_soured(start) and now.shames == start.shames
+  require now.accusations == start.accusations + chain
+  require now.bears_the_grudges_of(start, chain) and now.is_weighed_truly(said)
+  require start.weighs_each_link(chain)
+  claim start.weighs_each_link(chain + [said])
+
+  fear_holds(start, now, said.speaker, said.owner)
+  prove start.weighs_after(chain, said)
+}
+
 proof fn one_fewer_secret(before: Web, now: Web, said: Accusation) {
   require not before.is_exposed(said.owner)
   require every seat: Seat {
