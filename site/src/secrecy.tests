@@ -47,7 +47,7 @@ fn read_every_screen(route: Route, moves: [Move]) {
   var ride = Ride(route.night())
   for made in 0..=moves.size {
     if made > 0 { _ = ride.play(moves[made - 1]) }
-    tab.store(:local, "night-bus", json.encode(Progress { route, moves: moves[..made] }))
+    tab.store(:local, "night-bus", json.encode(Progress(route: route, moves: moves[..made])))
     heard = secrets_heard(ride)
     if ride.phase is :stopped(_) {
       expect tab.count(css(".comic")) == 1

@@ -26,7 +26,7 @@ pub const scenes: List<List<Move>> = [
 
 // On the bus, this opens Mina's card.
 pub fn show(tab: BrowserTab, scene: [Move]) {
-  tab.store(:local, "night-bus", json.encode(Progress { moves: scene }))
+  tab.store(:local, "night-bus", json.encode(Progress(moves: scene)))
   tab.reload()
   if tab.count(css(".bus")) == 1 { tab.click("Mina") }
 }

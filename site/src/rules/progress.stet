@@ -12,13 +12,26 @@ pub data Honors { has_arrived: Bool = false, was_silent: Bool = false, biggest_p
 pub Honors is Json
 
 // Honors are kept under each night's title.
-pub data Progress {
-  route: Route = :timetabled(0),
-  moves: List<Move> = [],
+pub type Progress {
+  pub readonly route: Route = :timetabled(0),
+  pub readonly moves: List<Move> = [],
   honors: Map<Text, Honors> = Map(),
 }
+  // An honor is never lost, whether you move, undo, rewind or change buses.
+  claim every pub method {
+    every title, was in old @honors {
+      @honors.get(title) is some(now)
+        and (now.has_arrived or not was.has_arrived)
+        and (now.was_silent or not was.was_silent)
+        and now.biggest_picnic >= was.biggest_picnic
+    }
+  }
 
 pub Progress is Json
+
+pub fn Progress.new(route: Route = :timetabled(0), moves: [Move] = []) -> Progress {
+  Progress { route, moves }
+}
 
 // A saved route may name a night that this version of the page doesn't have.
 pub fn Route.night(self) -> Night {
@@ -56,14 +69,6 @@ fn Progress.resume(edit self) -> Ride {
 
 // A move that isn't allowed does nothing.
 pub fn Progress.play(edit self, move: Move) {
-  // An honor is never lost.
-  claim every title, was in old @honors {
-    @honors.get(title) is some(now)
-      and (now.has_arrived or not was.has_arrived)
-      and (now.was_silent or not was.was_silent)
-      and now.biggest_picnic >= was.biggest_picnic
-  }
-
   var ride = @resume()
   _ = ride.play(move) catch _ { return }
   @moves.push(move)
