@@ -106,10 +106,12 @@ class Tab:
 def a_click_on_blank_paper_keeps_the_ride(tab):
     tab.show(PICNIC)
     x, y = tab.run("""(() => {
-        for (const it of document.getAnimations()) { it.pause(); it.currentTime = 900 }
+        const animations = document.getAnimations()
         const button = document.querySelector('.onward button:last-child')
+        for (const it of animations) { it.pause(); it.currentTime = 8000 }
         button.scrollIntoView()
         const box = button.getBoundingClientRect()
+        for (const it of animations) it.currentTime = 900
         return [box.x + box.width / 2, box.y + box.height / 2]
     })()""")
     assert tab.run("getComputedStyle(document.querySelector('.afterward')).opacity") == "0"

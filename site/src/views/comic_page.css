@@ -55,7 +55,7 @@ ol { display: flex; flex-wrap: wrap; justify-content: center; gap: .9rem; margin
 .caption { display: flex; align-items: center; min-height: 3rem; padding: .3rem .6rem; border-top: 2.5px solid var(--ink); background: #fffdf7; font-size: .84rem; line-height: 1.25 }
 .afterward { display: grid; gap: .9rem; animation: appear .35s backwards }
 
-/* A button mustn't be pressed unseen. It takes no clicks until it appears, and tabbing to it shows
-   the whole comic at once. */
-@keyframes appear { from { opacity: 0; scale: .9; pointer-events: none } }
+/* A button mustn't be pressed unseen. It has no size to click on until it appears, and tabbing to it
+   shows the whole comic at once. */
+@keyframes appear { from { opacity: 0; scale: 0 } 1% { opacity: 0; scale: .9 } }
 .comic:has(.afterward:focus-within) :is(.frame, .afterward) { animation-delay: 0s !important }
