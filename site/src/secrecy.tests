@@ -62,6 +62,9 @@ fn read_every_screen(route: Route, moves: [Move]) {
       expect tab.is_visible("If exposed, will take you down too.")
         == ride.web.would_drag_you_down(seat)
     }
+
+    tab.click("Hint")
+    expect tab.count(css(".hint")) == 1 and secrets_shown(tab) == heard
   }
 }
 
@@ -76,4 +79,10 @@ test "no screen of a random ride shows a secret that you haven't learned and nob
   seed = each(0..8)
   route: Route = if seed < 4 { :timetabled(seed) } else { :mystery(seed) }
   read_every_screen(route, random_ride(route.night(), seed))
+}
+
+test "the rules and the timetable give no secret away" {
+  tab = open_tab("/")
+  tab.click(each("Rules", "Timetable"))
+  expect tab.count(css("dialog")) == 1 and secrets_shown(tab).is_empty()
 }
