@@ -86,6 +86,11 @@ test "an open window airs its own deck, and annoys the passenger behind" {
   expect ride.refusal(:ask(mina, :open_window)) == :window_is_open
 }
 
+test "a favor needs a loyalty of 2, though it costs only 1" {
+  expect after([:chat(otto)]).refusal(:ask(otto, :back_me)) == :not_loyal_enough
+  expect loyalty(after([:confide(otto, you), :ask(otto, :back_me)]), otto) == 1
+}
+
 test "a backer frightens those whose secrets they know" {
   ride = after([:confide(otto, you), :ask(otto, :back_me)])
   expect ride.web.scales(mina, you).fear == 3 and ride.web.scales(bruno, you).fear == 0
