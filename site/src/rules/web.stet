@@ -238,8 +238,10 @@ pub fn Web.inspect(edit self) -> List<Accusation> {
 
     // proofs/web.stet shows that each link keeps this, and that the claims follow from it.
     invariant @is_midway(old self, chain)
-    invariant @bears_the_grudges_of(old self, chain) and old @weighs_each_link(chain)
     invariant if chain.is_empty() { identical(self, old self) } else { not old @is_quiet() }
+
+    // The chain so far accounts for every grudge, which is what the next link is weighed by.
+    invariant @bears_the_grudges_of(old self, chain) and old @weighs_each_link(chain)
 
     said = @next_accusation() else {
       proof at_the_end(old self, self, chain)

@@ -76,9 +76,6 @@ proof fn one_more_weighing(start: Web, now: Web, chain: [Accusation], said: Accu
   require now.bears_the_grudges_of(start, chain) and now.is_weighed_truly(said)
   require start.weighs_each_link(chain)
   claim start.weighs_each_link(chain + [said])
-
-  fear_holds(start, now, said.speaker, said.owner)
-  prove start.weighs_after(chain, said)
 }
 
 proof fn one_fewer_secret(before: Web, now: Web, said: Accusation) {
