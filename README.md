@@ -7,9 +7,30 @@ everyone a reason to keep quiet until the terminus.
 It's written in Stet, whose pages are experimental. It has been tried only in Chromium.
 
     stet run --watch    # serves it at http://127.0.0.1:8080, and needs Node 22.15 or later
-    stet test           # some of the tests need Chromium
+    stet test --scripts # some of the tests need Chromium, and the script needs Python 3 too
     stet prove
     stet release        # writes the site to site/dist
+
+## Open questions for the owner
+
+1. **Is a third ending wanted?** The brief names a picnic and a silent arrival. An exposed passenger
+   stays aboard, so the durian can also get home at their expense, in an awkward arrival. The
+   alternative is that any exposure ends in the picnic.
+2. **Should a friend of the owner's cause fear?** Only the owner and their backers do. Yet a friend
+   who knows the speaker's secret may well expose them in return. Counting friends is closer to the
+   brief's words, and would change the balance of every night.
+3. **Should the warning look past the coming stop?** Someone who's exposed without "will take you
+   down too" on their card keeps a growing grudge, and may tell on you at a later stop. The forecast
+   shows it on that leg, when three moves may be too few. A second, softer warning could say so.
+4. **May the hint give up on a ride that can be won?** In trials, about one "I can't see a way home"
+   in forty was wrong, as it is if you open Overripe by confiding in Priya. A search some 17 times as
+   wide mended three quarters of those, and no width is sure to mend them all.
+5. **How much may the story give away?** Small talk, the last words at the terminus and the
+   timetable's line for Family Matters all hint at secrets that you haven't learned. And Undo lets
+   you hear a secret, take the move back, and still earn every honor.
+6. **Should people's lines follow what they've learned?** Small talk goes by the leg alone. So Anjali
+   may say that her sister is in Portugal just after you've told her otherwise, and an exposed
+   passenger keeps up their pretense.
 
 ## How to play
 
@@ -26,6 +47,7 @@ you arrive, and the best arrival is a silent one, with nobody exposed.
 
 There are four written nights, and a mystery bus that's dealt at random. The Rules button has the
 details, Hint asks the durian for a move, and Undo takes one back. The ride is saved in the browser.
+The comic's panels appear one by one, and Tab shows them all at once.
 
 ## The rules that it keeps
 
@@ -57,12 +79,16 @@ site/src/rules.
 
 **Moves** (ride.stet, with the terms in promises.stet)
 
-- A move is allowed exactly when its conditions are met, and a refused one changes nothing.
+- A move is allowed exactly when its conditions are met, and a refused one changes nothing. The reason
+  for a refusal is true. It's to wait only before the last leg, and to learn a secret only while that
+  hasn't been exposed.
 - Talking and driving on change each grudge, loyalty, promise and smell by just what the move
   promises, and leave the rest alone. So covering for someone eases every grudge at them.
-- An inspection teaches nobody anything, and changes no feeling except to raise grudges.
+- An inspection teaches nobody anything, and changes no feeling except to raise grudges, by exactly
+  what its accusations add.
 - A night ends in a picnic exactly when you're exposed, and an arrival is silent exactly when nobody
-  was. Making a move never loses an honor (progress.stet).
+  was.
+- No move, Undo, second try or change of bus loses an honor (progress.stet).
 
 **What the page is given to show**
 
@@ -77,8 +103,8 @@ site/src/rules.
 
 - The claims take their amounts from the game's own constants, and share its count of the steps
   between two seats. Those numbers are only tested.
-- The grudges that one accusation raises are proved exactly. That a whole inspection raises no others
-  is only tested.
+- Honors are kept only while the browser keeps the save. If any part of it can't be read, the page
+  starts afresh, without them.
 - No claim says what a view draws, or what a line of text means. A view could still spell a secret out
   by hand, or use a `Secret` from some other ride.
 - They're about calls that return, so they say nothing of a number too large for 64 bits.
@@ -94,7 +120,11 @@ no grudge or friendship. The proofs about you and about the start of a night rel
   every move of some 220 rides, on the written nights and on dealt ones, and the chains of 300 more.
   The threads, the reasons on the cards, and who tells on whom in the comic are compared with it too.
 - That no screen names or draws a secret that you haven't learned and nobody has exposed. Every card,
-  comic and ending of ten whole rides is searched for each secret's picture and its telltale words.
+  hint, comic and ending of ten whole rides is searched for each secret's picture and its telltale
+  words, and so are the rules and the timetable.
+- That a button can't be pressed before it can be seen, and that none hands the focus to another that
+  would change the ride.
+- That the page fits a window 320 pixels wide, and that no sentence treats "You" as a name.
 - That each written night can end in a silent arrival, and ends in a picnic if you do nothing. A
   mystery night is offered only after the planner has won it in silence.
 - The hints, which honor an ending earns, and everything else that the page draws, says and saves.
@@ -125,6 +155,7 @@ may say that it sees no way home when there is one.
 | art/ | The SVG drawings |
 | views/, app.stet | The page |
 | game.stet | Its state |
+| ../test/ | A script that drives Chromium with the animations running, which a page test can't |
 
 Of Stet's own parts, it uses the look, the icons and the dialog. It leaves out extra/undo, since a
 ride is saved as its list of moves and Undo just drops the last one, even after a reload. It leaves
