@@ -11,27 +11,6 @@ It's written in Stet, whose pages are experimental. It has been tried only in Ch
     stet prove
     stet release        # writes the site to site/dist
 
-## Open questions for the owner
-
-1. **Is a third ending wanted?** The brief names a picnic and a silent arrival. An exposed passenger
-   stays aboard, so the durian can also get home at their expense, in an awkward arrival. The
-   alternative is that any exposure ends in the picnic.
-2. **Should a friend of the owner's cause fear?** Only the owner and their backers do. Yet a friend
-   who knows the speaker's secret may well expose them in return. Counting friends is closer to the
-   brief's words, and would change the balance of every night.
-3. **Should the warning look past the coming stop?** Someone who's exposed without "will take you
-   down too" on their card keeps a growing grudge, and may tell on you at a later stop. The forecast
-   shows it on that leg, when three moves may be too few. A second, softer warning could say so.
-4. **May the hint give up on a ride that can be won?** In trials, about one "I can't see a way home"
-   in forty was wrong, as it is if you open Overripe by confiding in Priya. A search some 17 times as
-   wide mended three quarters of those, and no width is sure to mend them all.
-5. **How much may the story give away?** Small talk, the last words at the terminus and the
-   timetable's line for Family Matters all hint at secrets that you haven't learned. And Undo lets
-   you hear a secret, take the move back, and still earn every honor.
-6. **Should people's lines follow what they've learned?** Small talk goes by the leg alone. So Anjali
-   may say that her sister is in Portugal just after you've told her otherwise, and an exposed
-   passenger keeps up their pretense.
-
 ## How to play
 
 Pick a passenger to see where they stand. You have three moves before each of four stops.
@@ -44,6 +23,14 @@ Pick a passenger to see where they stand. You have three moves before each of fo
 Then face the conductor, and read the comic of what happened. One accusation can set off a chain.
 If it reaches you, everyone who has been exposed is put off for a roadside picnic. If it never does
 you arrive, and the best arrival is a silent one, with nobody exposed.
+
+A passenger's card also looks past the coming stop, unless they'll tell on you there. Both of these
+lines suppose that you make no more moves, and ignore whether someone else would end the ride first.
+
+- "As things stand, will tell on you at…" names the first later stop at which they would, if they
+  aren't newly exposed. It counts the ripening smell, what that gives away, and growing grudges.
+- "If exposed, will turn on you at…" names that stop if they're exposed at the coming one. It shows
+  only where that's sooner, and never for someone who's already exposed or would take you down too.
 
 There are four written nights, and a mystery bus that's dealt at random. The Rules button has the
 details, Hint asks the durian for a move, and Undo takes one back. The ride is saved in the browser.
@@ -137,6 +124,7 @@ may say that it sees no way home when there is one.
 - "Speaking up" means telling the conductor. Gossip needs only that the teller knows the secret, and
   isn't fond of its owner.
 - A tie between annoyance and the rest is silence.
+- Only a secret's owner and their backers cause fear. A mere friend causes none.
 - An exposed passenger stays aboard, with nothing left to lose. So there's a third ending, the
   awkward arrival, in which the durian gets home at someone else's expense.
 - You follow the same rule as everyone else. You never speak first, but if you're exposed you blurt
@@ -144,7 +132,7 @@ may say that it sees no way home when there is one.
 - A secret that you never learn stays hidden, even at the terminus. Small talk, first impressions and
   the last words about each passenger may hint at one, but don't name it.
 - Undo and "Try that stretch again" go back to an earlier point of the ride, before anything that
-  was said since.
+  was said since. They cost no honors, whatever you heard in between.
 
 ## The code
 
