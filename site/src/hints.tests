@@ -1,13 +1,10 @@
-import test_tabs { becomes_true, css, open_tab }
+import test_tabs { BrowserTab, becomes_true, css, open_tab }
 import ./steps { pass_a_stop, talk }
 
 with test_tabs
 
-test "following every hint wins the hardest night in silence" {
-  set_time_limit(120s)
-  tab = open_tab("/")
-  tab.click("Timetable")
-  tab.click("Board Overripe")
+// Does what each hint says, until the night ends.
+fn follow_the_hints(tab: BrowserTab) {
   while tab.count(css(".finale")) == 0 {
     if tab.is_visible("Drive on") { tab.click("Drive on") }
     tab.click("Hint")
@@ -23,10 +20,27 @@ test "following every hint wins the hardest night in silence" {
 
     expect tab.count(css(".hint")) == 0
   }
+}
 
+test "following every hint wins the hardest night in silence" {
+  set_time_limit(120s)
+  tab = open_tab("/")
+  tab.click("Timetable")
+  tab.click("Board Overripe")
+  follow_the_hints(tab)
   expect tab.texts(css(".finale h2")) == ["A silent arrival"] and tab.is_disabled("Hint")
   tab.click("Take the next bus")
   expect becomes_true(10s, () => tab.is_visible("The Mystery Bus"))
+}
+
+test "Overripe can still be won in silence after confiding in Priya, and the hints show how" {
+  set_time_limit(120s)
+  tab = open_tab("/")
+  tab.click("Timetable")
+  tab.click("Board Overripe")
+  talk(tab, "Priya", "Confide the durian")
+  follow_the_hints(tab)
+  expect tab.texts(css(".finale h2")) == ["A silent arrival"]
 }
 
 test "the durian admits when it sees no way home, and thinks again after Undo" {
