@@ -4,13 +4,12 @@ import ./night { leg_count }
 import ./ride { Ending, Move, Ride, telltale_smell }
 import ./seats { Seat, everyone, passengers, you }
 
-const rides_kept = 12
 const last_leg = leg_count - 1
 
 data Attempt { ride: Ride, moves: List<Move>, trouble: Int }
 
 // The rest of the moves to an arrival, which is a silent one if the search finds any.
-pub fn plan(from: Ride) -> List<Move>? {
+pub fn plan(from: Ride, rides_kept: Int = 12) -> List<Move>? {
   var attempts: List<Attempt> = [Attempt { ride: from, moves: [], trouble: 0 }]
   var best: Attempt? = none
   while not attempts.is_empty() {
@@ -24,7 +23,7 @@ pub fn plan(from: Ride) -> List<Move>? {
       }
     }
 
-    attempts = most_promising(next)
+    attempts = most_promising(next, rides_kept)
   }
 
   best?.moves
@@ -44,7 +43,7 @@ fn branches(attempt: Attempt) -> List<Attempt> {
   })
 }
 
-fn most_promising(take attempts: List<Attempt>) -> List<Attempt> {
+fn most_promising(take attempts: List<Attempt>, rides_kept: Int) -> List<Attempt> {
   attempts.sort_by(attempt => attempt.trouble)
   var kept = List<Attempt>()
   for attempt in take attempts {

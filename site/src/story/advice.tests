@@ -1,0 +1,39 @@
+import ../outings { random_ride }
+import ../rules/mystery { deal }
+import ../rules/night { Night }
+import ../rules/timetable { nights }
+
+fn gives_up(night: Night, made: [Move]) -> Bool {
+  ride = Ride(night).after(made) else panic("a move was refused")
+  ride.phase is :rolling and advise(ride).moves.is_empty()
+}
+
+// This search is far too slow for the page.
+fn can_be_won(night: Night, made: [Move]) -> Bool {
+  ride = Ride(night).after(made) else panic("a move was refused")
+  plan(ride, rides_kept: 1000) is not none
+}
+
+test "however you open a written night, the hint gives up only where a far wider search does" {
+  set_time_limit(120s)
+  night = nights[each(0..nights.size)]
+  hopeless = Ride(night).allowed_moves().filter(move => gives_up(night, [move]))
+  expect hopeless.filter(move => can_be_won(night, [move])) == []
+}
+
+// It needn't always be right.
+test "on random rides, no more than one give-up in fifty is wrong" {
+  set_time_limit(120s)
+  var give_ups = 0, mistakes = 0
+  for seed in 0..60 {
+    night = nights.get(seed % 8) else deal(seed)
+    moves = random_ride(night, seed)
+    for made in 0..moves.size {
+      if not gives_up(night, moves[..made]) { continue }
+      give_ups += 1
+      if can_be_won(night, moves[..made]) { mistakes += 1 }
+    }
+  }
+
+  expect give_ups >= 100 and 50 * mistakes <= give_ups
+}
