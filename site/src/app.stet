@@ -1,5 +1,6 @@
 // The page's layout: the bus while it's rolling, and the comic while it's stopped.
 import icons { Icon }
+import site
 import ./game
 import ./rules/seats { you }
 import ./story/epilogue { epilogue }
@@ -12,6 +13,9 @@ import ./views/help { Help }
 import ./views/notebook { Notebook }
 import ./views/passenger_card { PassengerCard }
 import ./views/route_bar { Forecast, RouteBar }
+
+// As JavaScript, the hint's wide search takes about eight times as long.
+const config = site.Config { wasm: ["site/src/rules/lookout"] }
 
 var is_at_timetable = false
 var is_reading_help = false
@@ -81,7 +85,7 @@ view OnTheRoad() {
         <PassengerCard
           ride={game.ride}
           seat={game.chosen}
-          hinted={game.hint?.moves.first()}
+          hinted={game.hint?.next_move()}
           on.play={game.play(value)}
         />
       }

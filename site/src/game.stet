@@ -30,9 +30,9 @@ pub fn play(move: Move) {
 
 pub fn ask_for_hint() {
   if @ride.phase is not :rolling { return }
-  if @advice is none { @advice = advise(@ride) }
+  if @advice is none { @advice = advise(@night, @played.moves) }
   @is_hint_showing = true
-  @chosen = @advice?.moves.first()?.partner() else you
+  @chosen = @advice?.next_move()?.partner() else you
   show_dialogue()
 }
 

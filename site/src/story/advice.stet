@@ -1,30 +1,40 @@
 // Hints, which come from the durian. It has had a lot of time to think.
-import ../rules/planner { plan }
+import ../rules/lookout { Way, way_home }
+import ../rules/night { Night }
 import ../rules/ride { Move, Ride }
 import ./offers { label }
 
 // The plan is kept for as long as you follow it, since a fresh search might not find it again.
-pub data Advice { moves: List<Move>, is_silent: Bool }
+pub type Advice = follow(Way) | give_up
 
-pub fn advise(ride: Ride) -> Advice {
-  moves = plan(ride) else []
-  Advice { is_silent: (copy ride).after(moves)?.ending() == :silent_arrival, moves }
+pub fn advise(night: Night, made: [Move]) -> Advice {
+  if way_home(night, made) is some(way) { :follow(way) } else { :give_up }
+}
+
+pub fn Advice.next_move(self) -> Move? {
+  if self is :follow(way) { way.moves.first() } else { none }
 }
 
 // What's left of the advice after a move, which is nothing if you went your own way.
 pub fn Advice.after(self, move: Move) -> Advice? {
-  if @moves.first() != move { return none }
-  Advice { ..self, moves: @moves[1..] }
+  :follow(way) = self else return none
+  if way.moves.first() != move { return none }
+  :follow(Way { ..way, moves: way.moves[1..] })
 }
 
 pub fn Advice.words(self, ride: Ride) -> Text {
-  move = @moves.first()
-    else return "I can't see a way home from here. Undo a few moves, or start planning the picnic."
-  step = if move.partner() is some(seat) {
+  match self {
+    :follow(way) => directions(ride, way)
+    :give_up => "I can't see a way home from here. Undo a few moves, or start planning the picnic."
+  }
+}
+
+fn directions(ride: Ride, way: Way) -> Text {
+  step = if way.moves.first() is some(move) and move.partner() is some(seat) {
     "Go to {ride.seating[seat].called}, and try “{label(ride, move)}”."
   } else {
     "You've done enough for now. Face the conductor."
   }
 
-  if @is_silent { step } else { "I can get us home, but not in silence. {step}" }
+  if way.is_silent { step } else { "I can get us home, but not in silence. {step}" }
 }

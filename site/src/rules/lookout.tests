@@ -1,11 +1,10 @@
 import ../outings { random_ride }
-import ../rules/mystery { deal }
-import ../rules/night { Night }
-import ../rules/timetable { nights }
+import ./mystery { deal }
+import ./timetable { nights }
 
 fn gives_up(night: Night, made: [Move]) -> Bool {
   ride = Ride(night).after(made) else panic("a move was refused")
-  ride.phase is :rolling and advise(ride).moves.is_empty()
+  ride.phase is :rolling and way_home(night, made) is none
 }
 
 // This search is far too slow for the page.
@@ -36,4 +35,10 @@ test "on random rides, no more than one give-up in fifty is wrong" {
   }
 
   expect give_ups >= 100 and 50 * mistakes <= give_ups
+}
+
+test "the hint looks harder before it gives up on silence" {
+  start = Ride(deal(175))
+  expect (copy start).after(plan(start) else [])?.ending() == :awkward_arrival
+  expect way_home(deal(175), [])?.is_silent == true
 }
