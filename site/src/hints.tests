@@ -1,17 +1,23 @@
+import json
 import test_tabs { BrowserTab, becomes_true, css, open_tab }
+import ./outings { random_ride }
+import ./rules/night { Night }
+import ./rules/progress { Progress, Route }
+import ./rules/ride { Move, Ride }
 import ./steps { pass_a_stop, talk }
 
 with test_tabs
 
 // Does what each hint says, until the night ends.
-fn follow_the_hints(tab: BrowserTab) {
+fn follow_the_hints(tab: BrowserTab, caveat: Str = "") {
   while tab.count(css(".finale")) == 0 {
     if tab.is_visible("Drive on") { tab.click("Drive on") }
     tab.click("Hint")
     if tab.count(css(".hinted")) == 1 {
       label = tab.attribute(css(".hinted"), "aria-label") else ""
       passenger = tab.attribute(css(".seat[aria-pressed=true]"), "aria-label") else ""
-      expect tab.texts(css(".hint")) == ["The durian: Go to {passenger}, and try “{label}”."]
+      expect tab.texts(css(".hint"))
+        == ["The durian: {caveat}Go to {passenger}, and try “{label}”."]
       tab.click(css(".hinted"))
     } else {
       expect tab.has_text(css(".hint"), "Face the conductor.")
@@ -49,11 +55,71 @@ test "the durian admits when it sees no way home, and thinks again after Undo" {
   pass_a_stop(tab)
   pass_a_stop(tab)
   tab.click("Hint")
-  expect tab.has_text(css(".hint"), "I can't see a way home")
-  for _ in 0..4 { tab.click("Undo") }
+  expect tab.texts(css(".hint")) == [
+    "The durian: I can't see a way home from here, though I may have missed one. Press Undo 2 times, or start planning the picnic.",
+  ]
+  for _ in 0..2 { tab.click("Undo") }
   expect tab.count(css(".hint")) == 0
   tab.click("Hint")
   expect tab.has_text(css(".hint"), "Go to ")
+}
+
+test "moves that are made after the ride is lost have to be undone too" {
+  tab = open_tab("/")
+  pass_a_stop(tab)
+  pass_a_stop(tab)
+  for passenger in ["Yusuf", "Edith", "Lena"] { talk(tab, passenger, "Chat") }
+  expect undos_advised(tab) == 5
+}
+
+// Presses Hint, and gives none if it offers a move.
+fn undos_advised(tab: BrowserTab) -> Int? {
+  tab.click("Hint")
+  advice = try tab.texts(css(".hint"))[0].cut_text("Press Undo ").1
+  advice.cut(' ').0.to_int()
+}
+
+test "undoing as often as the hint says, and no less, leads to hints that get the durian home" {
+  set_time_limit(120s)
+  seed = each(0..8)
+  route: Route = if seed < 4 { :timetabled(seed) } else { :mystery(seed) }
+  tab = open_tab("/")
+  tab.store(
+    :local,
+    "night-bus",
+    json.encode(Progress(route: route, moves: lost_ride(route.night()))),
+  )
+  undos = undos_advised(tab) else panic("the hint didn't give up")
+  for left in reverse 0..undos {
+    tab.click("Undo")
+    if left > 0 and not tab.is_disabled("Hint") { expect undos_advised(tab) == left }
+  }
+
+  expect undos_advised(tab) is none
+  is_silent = not tab.has_text(css(".hint"), "not in silence")
+  follow_the_hints(
+    tab,
+    caveat: if is_silent { "" } else { "I can get us home, but not in silence. " },
+  )
+  expect tab.texts(css(".finale h2"))
+    == [if is_silent { "A silent arrival" } else { "An awkward arrival" }]
+}
+
+// A random ride that ends in a picnic, up to the moment before the conductor is faced.
+fn lost_ride(night: Night) -> List<Move> {
+  for seed in 0..100 {
+    moves = random_ride(night, seed)
+    if Ride(night).after(moves)?.ending() == :picnic { return moves[..moves.size - 1] }
+  }
+
+  panic("every ride got home")
+}
+
+test "the hint doesn't send you back on a night that it can't win from the start" {
+  tab = open_tab("/")
+  tab.store(:local, "night-bus", json.encode(Progress(route: :mystery(11), moves: [:chat(0)])))
+  tab.click("Hint")
+  expect tab.has_text(css(".hint"), "may have missed one. Take another bus, or start planning")
 }
 
 test "a hint goes when another tab makes a move" {

@@ -39,3 +39,20 @@ fn checked(take ride: Ride, moves: [Move]) -> Way {
     else => panic("the plan doesn't get home")
   }
 }
+
+// The fewest presses of Undo that reach a point where there's a way home. It asks just what Hint
+// will ask there, so the two can't disagree.
+export fn undos_needed(night: Night, made: [Move]) -> Int? {
+  claim if result is some(undos) { 1 <= undos <= made.size and has_a_way(night, made, undos) }
+  claim every fewer in 1..(result else made.size + 1) { not has_a_way(night, made, fewer) }
+
+  for undos in 1..=made.size {
+    if way_home(night, made[..made.size - undos]) is not none { return undos }
+  }
+
+  none
+}
+
+spec fn has_a_way(night: Night, made: [Move], undos: Int) -> Bool {
+  way_home(night, made[..made.size - undos]) is not none
+}
