@@ -14,7 +14,7 @@ import ./views/notebook { Notebook }
 import ./views/passenger_card { PassengerCard }
 import ./views/route_bar { Forecast, RouteBar }
 
-// As JavaScript, the hint's wide search takes about eight times as long.
+// As JavaScript, the hint's wide search takes about six times as long.
 const config = site.Config { wasm: ["site/src/rules/lookout"] }
 
 var is_at_timetable = false

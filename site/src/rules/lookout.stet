@@ -5,7 +5,7 @@ import ./planner { plan }
 import ./ride { Move, Ride }
 
 // How many rides the planner keeps on a second look.
-const wide_search = 200
+const wide_search = 500
 
 // The rest of the moves to an arrival.
 pub data Way { moves: List<Move>, is_silent: Bool }

@@ -10,11 +10,11 @@ fn gives_up(night: Night, made: [Move]) -> Bool {
 // This search is far too slow for the page.
 fn can_be_won(night: Night, made: [Move]) -> Bool {
   ride = Ride(night).after(made) else panic("a move was refused")
-  plan(ride, rides_kept: 1000) is not none
+  plan(ride, rides_kept: 2000) is not none
 }
 
 test "however you open a written night, the hint gives up only where a far wider search does" {
-  set_time_limit(120s)
+  set_time_limit(240s)
   night = nights[each(0..nights.size)]
   hopeless = Ride(night).allowed_moves().filter(move => gives_up(night, [move]))
   expect hopeless.filter(move => can_be_won(night, [move])) == []
@@ -22,7 +22,7 @@ test "however you open a written night, the hint gives up only where a far wider
 
 // It needn't always be right.
 test "on random rides, no more than one give-up in fifty is wrong" {
-  set_time_limit(120s)
+  set_time_limit(240s)
   var give_ups = 0, mistakes = 0
   for seed in 0..60 {
     night = nights.get(seed % 8) else deal(seed)

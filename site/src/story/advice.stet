@@ -8,7 +8,11 @@ import ./offers { label }
 pub type Advice = follow(Way) | give_up(undos: Int?)
 
 pub fn advise(night: Night, made: [Move]) -> Advice {
-  if way_home(night, made) is some(way) { :follow(way) } else { :give_up(undos_needed(night, made)) }
+  if way_home(night, made) is some(way) {
+    :follow(way)
+  } else {
+    :give_up(undos_needed(night, made))
+  }
 }
 
 pub fn Advice.next_move(self) -> Move? {
@@ -25,14 +29,17 @@ pub fn Advice.after(self, move: Move) -> Advice? {
 pub fn Advice.words(self, ride: Ride) -> Text {
   match self {
     :follow(way) => directions(ride, way)
-    :give_up(undos) =>
-      "I can't see a way home from here, though I may have missed one. {way_out(undos)}, or start planning the picnic."
+    :give_up(undos) => "I can't see a way home from here, though I may have missed one. {way_out(undos)}, or start planning the picnic."
   }
 }
 
 // Every night that's offered can be won from its start, but a save could name one that can't.
 fn way_out(undos: Int?) -> Text {
-  if undos is some(count) { "Press Undo {count.with_noun("time", "times")}" } else { "Take another bus" }
+  if undos is some(count) {
+    "Press Undo {count.with_noun("time", "times")}"
+  } else {
+    "Take another bus"
+  }
 }
 
 fn directions(ride: Ride, way: Way) -> Text {
