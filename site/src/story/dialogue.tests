@@ -3,6 +3,8 @@ import ../rules/timetable { nights }
 const anjali: Seat = 1
 const mina: Seat = 2
 const otto: Seat = 5
+const priya: Seat = 7
+const onward: List<Move> = [:face_conductor, :drive_on]
 
 // The lines for the last of these moves on the first night.
 fn heard(moves: [Move]) -> List<Text> {
@@ -31,17 +33,25 @@ test "a confidence is answered, and may be returned" {
 
 test "everyone who traces the smell on a leg is named, unless you'd told them" {
   calm: List<Move> = [:confide(otto, you), :ask(otto, :forgive(mina))]
-  onward: List<Move> = [:face_conductor, :drive_on]
   expect heard(calm + onward).size == 1
   expect heard(calm + onward + onward)[1]
     == "-: Anjali, Mina and Priya have traced the smell to your seat."
 }
 
 test "someone who drops a grudge against you doesn't take You for your name" {
-  onward: List<Move> = [:face_conductor, :drive_on]
   wooing: List<Move> = [:confide(mina, you), :chat(mina)]
   expect heard(wooing + onward + [Move.chat(mina)] + onward + [Move.ask(mina, :forgive(you))])
     == ["Mina: Oh, all right. I suppose you can't help it."]
+}
+
+test "Mina stops pretending once the kitten is out" {
+  expect not heard(onward + onward + [Move.chat(mina)])[0].contains("Ow. No, nothing.")
+}
+
+test "Priya isn't an only child once she has confessed" {
+  expect heard(onward + [Move.chat(priya)])[0] == "Priya: I'm an only child. Why do you ask?"
+  expect not heard([Move.confide(priya, you)] + onward + [Move.chat(priya)])[0]
+    .contains("only child")
 }
 
 test "every passenger has all of their everyday lines" {
