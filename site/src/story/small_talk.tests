@@ -1,0 +1,62 @@
+// Has every chat that each person could have: on each leg, and however things stand with their
+// secret.
+import ../rules/cast { Person }
+import ../rules/night { History, Leg, Night, leg_count }
+import ../rules/ride { Move, Ride }
+import ../rules/seats { Seat, you }
+import ./dialogue { lines_for }
+import ./voices { voice_of }
+
+type Standing = unknown | learned | exposed
+
+const talkers: List<Person> = Person.all.filter(person => person != :you)
+const talker: Seat = 0
+
+// What someone says in a chat on an odorless night, without any grumble.
+fn remark(person: Person, standing: Standing, leg: Leg) -> Text {
+  others = talkers.filter(other => other != person)
+  history: List<History> = match standing {
+    :unknown => []
+    :learned => [:knows(:you, person)]
+    :exposed => [:knows(others[0], person), :resents(others[0], person, 1)]
+  }
+
+  var seating = [person; 8]
+  for seat in 1..8 {
+    seating[seat] = if seat == you { :you } else { others[seat] }
+  }
+
+  seating[1] = others[0]
+  var ride = Ride(Night { title: "", premise: "", seating, ripeness: [0; 4], history })
+  for _ in 0..leg {
+    _ = ride.play(:face_conductor)
+    _ = ride.play(:drive_on)
+  }
+
+  expect ride.web.is_exposed(talker) == (standing == :exposed)
+  events = ride.play(:chat(talker))
+  lines_for(ride, :chat(talker), events)[0].text.cut_text(" And if ").0
+}
+
+// Mina and Bruno confess in that very chat, and still open it by pretending.
+test "everyone keeps up their pretense until you know better" {
+  person = talkers[each(0..talkers.size)]
+  leg = each(0..leg_count)
+  expect remark(person, :unknown, leg) == voice_of(person).small_talk[leg]
+}
+
+// Nobody can be exposed before the first stop.
+test "no remark is made on two legs, by two people, or both before and after a secret comes out" {
+  var heard = Set<Text>(), repeats = List<Text>()
+  for person in talkers {
+    for standing in Standing.all {
+      for leg in (if standing == :exposed { 1 } else { 0 })..leg_count {
+        words = remark(person, standing, leg)
+        expect words != ""
+        if not heard.add(words) { repeats.push(words) }
+      }
+    }
+  }
+
+  expect repeats == []
+}
