@@ -11,7 +11,7 @@ import ./rules/seats { passengers, you }
 with test_tabs
 
 // Small talk may hint at a secret, but these words name it.
-table giveaways(person: Person) -> List<Str> {
+pub table giveaways(person: Person) -> List<Str> {
   :you    => ["durian"]
   :mina   => ["kitten", "livestock", "meow"]
   :otto   => ["ferry", "boats"]

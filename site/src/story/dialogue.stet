@@ -46,7 +46,7 @@ pub fn lines_for(ride: Ride, move: Move, events: [Event]) -> List<Line> {
   proved require every event in events { may_be_told(ride, event) }
 
   opener: List<Line> = match move {
-    :chat(seat) => [said(ride, seat, :calm, small_talk(ride, seat))]
+    :chat(seat) => [said(ride, seat, :calm, small_talk(ride, seat, events))]
     :confide(seat, owner) => confiding(ride, seat, owner)
     :cover(seat) => [
       Line { text: telling_of(revealed_secret(ride, seat)).cover_story },
@@ -64,8 +64,18 @@ fn said(ride: Ride, seat: Seat, mood: Mood, text: Str) -> Line {
   Line { speaker: ride.seating[seat], mood, text }
 }
 
-fn small_talk(ride: Ride, seat: Seat) -> Text {
-  remark = voice_of(ride.seating[seat]).small_talk[ride.leg]
+// A confession comes after the small talk, so they still open that chat by pretending.
+fn remark_of(ride: Ride, seat: Seat, events: [Event]) -> Str {
+  if secret_of(ride, seat) is some(secret) and not events.has(:confessed(seat)) {
+    if ride.web.is_exposed(seat) { return telling_of(secret).found_out_talk[ride.leg - 1] }
+    return telling_of(secret).frank_talk[ride.leg]
+  }
+
+  voice_of(ride.seating[seat]).small_talk[ride.leg]
+}
+
+fn small_talk(ride: Ride, seat: Seat, events: [Event]) -> Text {
+  remark = remark_of(ride, seat, events)
   other = passengers.first_where(other => ride.web.tie(seat, other).grudge > 0) else return remark
   nuisance = ride.seating[other]
   "{remark} And if {nuisance.called} doesn't stop {voice_of(nuisance).habit}…"

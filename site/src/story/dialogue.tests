@@ -45,13 +45,14 @@ test "someone who drops a grudge against you doesn't take You for your name" {
 }
 
 test "Mina stops pretending once the kitten is out" {
-  expect not heard(onward + onward + [Move.chat(mina)])[0].contains("Ow. No, nothing.")
+  expect heard(onward + onward + [Move.chat(mina)])[0]
+    .starts_with("Mina: Livestock! He weighs less than my phone.")
 }
 
 test "Priya isn't an only child once she has confessed" {
   expect heard(onward + [Move.chat(priya)])[0] == "Priya: I'm an only child. Why do you ask?"
-  expect not heard([Move.confide(priya, you)] + onward + [Move.chat(priya)])[0]
-    .contains("only child")
+  expect heard([Move.confide(priya, you)] + onward + [Move.chat(priya)])
+    == ["Priya: I do love Anjali. I just love her more from a thousand miles away."]
 }
 
 test "every passenger has all of their everyday lines" {

@@ -4,6 +4,7 @@ import ../rules/cast { Person }
 import ../rules/night { History, Leg, Night, leg_count }
 import ../rules/ride { Move, Ride }
 import ../rules/seats { Seat, you }
+import ../secrecy { giveaways }
 import ./dialogue { lines_for }
 import ./voices { voice_of }
 
@@ -46,11 +47,15 @@ test "everyone keeps up their pretense until you know better" {
 }
 
 // Nobody can be exposed before the first stop.
+fn legs_for(standing: Standing) -> List<Leg> {
+  if standing == :exposed { [1, 2, 3] } else { [0, 1, 2, 3] }
+}
+
 test "no remark is made on two legs, by two people, or both before and after a secret comes out" {
   var heard = Set<Text>(), repeats = List<Text>()
   for person in talkers {
     for standing in Standing.all {
-      for leg in (if standing == :exposed { 1 } else { 0 })..leg_count {
+      for leg in legs_for(standing) {
         words = remark(person, standing, leg)
         expect words != ""
         if not heard.add(words) { repeats.push(words) }
@@ -59,4 +64,15 @@ test "no remark is made on two legs, by two people, or both before and after a s
   }
 
   expect repeats == []
+}
+
+test "a remark names nobody's secret but the speaker's, and that only if you've heard it" {
+  person = talkers[each(0..talkers.size)]
+  for standing in Standing.all {
+    for leg in legs_for(standing) {
+      words = remark(person, standing, leg).lower_ascii()
+      named = talkers.filter(owner => giveaways(owner).any(word => words.contains(word)))
+      expect named.all(owner => owner == person and standing != :unknown)
+    }
+  }
 }

@@ -7,6 +7,7 @@ pub type Voice {
   pub first_impression: Str,
   // What gets on other people's nerves, to follow "doesn't stop".
   pub habit: Str = "",
+  // One remark for each leg, while you don't know their secret.
   pub small_talk: [Str; leg_count] = ["", "", "", ""],
   pub on_the_durian: Str = "",
   // How they begin an accusation once they have nothing left to hide.
@@ -28,6 +29,10 @@ pub data Telling {
   excuse: Str,
   ruling: Str,
   at_the_picnic: Str,
+  // One remark for each leg, once you know their secret.
+  frank_talk: [Str; leg_count] = ["", "", "", ""],
+  // The same once it's exposed, which it can't be until after the first leg.
+  found_out_talk: [Str; leg_count - 1] = ["", "", ""],
 }
 
 pub fn telling_of(secret: Secret) -> Telling { voice_of(secret.owner).telling }
@@ -80,6 +85,17 @@ const mina = Voice {
     excuse: "He's under five! He rides free!",
     ruling: "Livestock. Bylaw nine.",
     at_the_picnic: "Mina's kitten sniffs the durian once, and tries to bury it.",
+    frank_talk: [
+      "It isn't hiccups, obviously. He squeaks when we go over a bump.",
+      "I've got half a carton of milk up my sleeve. Is that enough, for a kitten?",
+      "He's climbing my ribs. His claws are tiny, and I can feel all eighteen.",
+      "I'm calling him Biscuit. My landlord is going to call him a breach of contract.",
+    ],
+    found_out_talk: [
+      "He might as well look out of the window, now that everybody's seen him.",
+      "Livestock! He weighs less than my phone.",
+      "They can fine me all they like. Biscuit's coming home with me.",
+    ],
   },
 }
 
@@ -104,6 +120,17 @@ const otto = Voice {
     excuse: "It has been raining a good deal.",
     ruling: "Not valid on land, sir.",
     at_the_picnic: "Otto serves the durian in slices, on his ticket.",
+    frank_talk: [
+      "Forty years a proofreader, and I read “ferry” as “fairly direct”.",
+      "I have paid for a cabin, you know. With a porthole.",
+      "It says “foot passenger” on it. I am prepared to argue that I have feet.",
+      "Somewhere, a ferry is calling my name over a loudspeaker.",
+    ],
+    found_out_talk: [
+      "Corrected in public. Me! I shall never live it down.",
+      "I may as well take my thumb off the ticket. It had gone quite numb.",
+      "I am drafting a letter to the ferry company. It has footnotes.",
+    ],
   },
 }
 
@@ -128,6 +155,17 @@ const priya = Voice {
     excuse: "Olá. No hablo… oh, hello, Anjali.",
     ruling: "Traveling in disguise. Tut.",
     at_the_picnic: "Priya takes off her sunglasses, and finds that there are stars.",
+    frank_talk: [
+      "Yes, that's my sister. Lean a bit to the left, and I'll owe you forever.",
+      "I do love Anjali. I just love her more from a thousand miles away.",
+      "I can't see a thing in these sunglasses. I've apologized to a pole twice.",
+      "Two years of Portuguese weather I've invented. I've been living in Croydon.",
+    ],
+    found_out_talk: [
+      "Well, that's the end of Denise. I was getting fond of her.",
+      "No point in ducking now. I'd forgotten that buses had a view.",
+      "So everybody knows where I'm not living. I expect I'm going to Sunday lunch.",
+    ],
   },
 }
 
@@ -152,6 +190,17 @@ const anjali = Voice {
     excuse: "It has only just turned up. In my bag.",
     ruling: "Undeclared crockery.",
     at_the_picnic: "Anjali makes tea for everyone. It seems a waste not to.",
+    frank_talk: [
+      "Yes, it's the teapot. Somebody had to look after it properly.",
+      "It's wrapped in three cardigans, and still it clinks. Grandmother never could keep quiet.",
+      "I can smell a lie, and I've had to live with that one about the movers for years.",
+      "It doesn't even pour well. But it's the principle of the teapot.",
+    ],
+    found_out_talk: [
+      "Undeclared crockery, indeed. It is bone china.",
+      "Let it clink. I have nothing further to muffle.",
+      "I suppose I must write to the movers, and take back what I called them.",
+    ],
   },
 }
 
@@ -176,6 +225,17 @@ const bruno = Voice {
     excuse: "I saved you the flag.",
     ruling: "My wife made that.",
     at_the_picnic: "Bruno has thirds, and asks whether the husk is spoken for.",
+    frank_talk: [
+      "I only meant to straighten the sandwich. Then it was uneven.",
+      "I've still got the crust. Do you think he'd notice if I put just that back?",
+      "Every time his stomach rumbles, mine feels terrible. Full, but terrible.",
+      "I'm going to make him a new sandwich. I'll make two, so that one gets there.",
+    ],
+    found_out_talk: [
+      "Everyone's staring at my beard. They're evidence now, these crumbs.",
+      "His wife made it. I wish he hadn't told me that. She's very good.",
+      "I've said sorry for the sandwich four times. Is it too soon to ask for the recipe?",
+    ],
   },
 }
 
@@ -200,6 +260,17 @@ const edith = Voice {
     excuse: "You'll get nothing but my name and platform.",
     ruling: "On MY bus.",
     at_the_picnic: "Edith mentions that there's a train in twenty minutes.",
+    frank_talk: [
+      "It isn't a knitting pattern, dear. Purl means late.",
+      "The railway pays me by the pothole. It's been a very good night.",
+      "Between ourselves, I've grown fond of buses. It happens to agents in the field.",
+      "I'm to report to a man on platform two. I shall say that you were asleep.",
+    ],
+    found_out_talk: [
+      "Thirty-one years under cover, and unmasked on a night bus. Tsk.",
+      "You may as well wave at the brooch, dear. Everyone else has.",
+      "The railway will deny all knowledge of me. I expect I'll be put on Lost Property.",
+    ],
   },
 }
 
@@ -224,6 +295,17 @@ const tall = Voice {
     excuse: "Run, Kevin!",
     ruling: "That's two half fares, gentlemen.",
     at_the_picnic: "Both halves of Mr. Tall dare each other to try it, while you call their mother.",
+    frank_talk: [
+      "I don't really have a business. I have a hamster.",
+      "What ARE taxes? Kevin thinks they're the cars with the light on top.",
+      "It's Kevin's turn on top, but he can't do the voice.",
+      "We've never been up this late. Kevin's asleep, so I can't stand up.",
+    ],
+    found_out_talk: [
+      "We're in SO much trouble. Kevin says it was my idea.",
+      "At least we can undo the raincoat now. Kevin hadn't seen any of the trip.",
+      "Do they tell your mom, when you get found out? They do, don't they?",
+    ],
   },
 }
 
@@ -248,6 +330,17 @@ const lena = Voice {
     excuse: "I only popped out for some air.",
     ruling: "Cakes of three tiers need their own seat.",
     at_the_picnic: "Lena cuts the cake. It's the best reception she could have had.",
+    frank_talk: [
+      "All right, it's a wedding tiara. The veil's in a hedge somewhere.",
+      "I didn't plan to take the cake. It was just the only one there that I trusted.",
+      "That's his mother calling. She doesn't want me back, only the cake stand.",
+      "He'd ironed his vows. I saw the crease, and my legs just went.",
+    ],
+    found_out_talk: [
+      "Yes, I'm the bride. No, there won't be speeches.",
+      "That's twice today that a whole aisle has turned around to look at me.",
+      "Now that everyone's seen the cake, I suppose they'll all want a slice.",
+    ],
   },
 }
 
@@ -272,6 +365,17 @@ const yusuf = Voice {
     excuse: "Atchoo! (Ding.)",
     ruling: "Company property, that.",
     at_the_picnic: "Yusuf's nose clears for the first time in weeks. He wishes that it hadn't.",
+    frank_talk: [
+      "The bell's id by scarf. I'b tryidg dot to dod.",
+      "I tried stickidg it back od with a cough drop. It held for a bidute.",
+      "I could ridg for by stop ady tibe. That's the cruel part.",
+      "If I sdeeze, the driver slows dowd. I've dever had so buch power.",
+    ],
+    found_out_talk: [
+      "Well, everybody dows. I cad sdeeze as loud as I like. (Ding.)",
+      "Cobpady property, he says. I was odly keepidg it warb.",
+      "They're sedding be a bill for the bell. At least I thidk that's what he said.",
+    ],
   },
 }
 
