@@ -49,6 +49,10 @@ test "Mina stops pretending once the kitten is out" {
     .starts_with("Mina: Livestock! He weighs less than my phone.")
 }
 
+test "Mina grumbles about Otto, who told on her" {
+  expect heard(onward + onward + [Move.chat(mina)])[0].contains(" And if Otto doesn't stop ")
+}
+
 test "Priya isn't an only child once she has confessed" {
   expect heard(onward + [Move.chat(priya)])[0] == "Priya: I'm an only child. Why do you ask?"
   expect heard([Move.confide(priya, you)] + onward + [Move.chat(priya)])
