@@ -74,9 +74,24 @@ fn remark_of(ride: Ride, seat: Seat, events: [Event]) -> Str {
   voice_of(ride.seating[seat]).small_talk[ride.leg]
 }
 
+// The passenger whom someone grumbles about.
+fn most_resented(ride: Ride, seat: Seat) -> Seat? {
+  claim (result is none) == every other in passengers { ride.web.tie(seat, other).grudge == 0 }
+
+  // Nobody else is resented more, or as much from a lower seat.
+  claim if result is some(worst) {
+    worst != you and every other in passengers {
+      lead = ride.web.tie(seat, worst).grudge - ride.web.tie(seat, other).grudge
+      lead > 0 or (lead == 0 and worst <= other)
+    }
+  }
+
+  passengers.first_where(other => ride.web.tie(seat, other).grudge > 0)
+}
+
 fn small_talk(ride: Ride, seat: Seat, events: [Event]) -> Text {
   remark = remark_of(ride, seat, events)
-  other = passengers.first_where(other => ride.web.tie(seat, other).grudge > 0) else return remark
+  other = most_resented(ride, seat) else return remark
   nuisance = ride.seating[other]
   "{remark} And if {nuisance.called} doesn't stop {voice_of(nuisance).habit}…"
 }
