@@ -86,7 +86,8 @@ fn most_resented(ride: Ride, seat: Seat) -> Seat? {
     }
   }
 
-  passengers.first_where(other => ride.web.tie(seat, other).grudge > 0)
+  worst = try passengers.max_by(other => ride.web.tie(seat, other).grudge)
+  if ride.web.tie(seat, worst).grudge > 0 { worst } else { none }
 }
 
 fn small_talk(ride: Ride, seat: Seat, events: [Event]) -> Text {
