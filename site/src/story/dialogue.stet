@@ -90,11 +90,19 @@ fn most_resented(ride: Ride, seat: Seat) -> Seat? {
   if ride.web.tie(seat, worst).grudge > 0 { worst } else { none }
 }
 
+// Patience wears thinner on each leg, so that a grumble isn't repeated either.
+table deadline(leg: Leg) -> Str {
+  0 => ""
+  1 => " soon"
+  2 => " in the next five minutes"
+  3 => " this instant"
+}
+
 fn small_talk(ride: Ride, seat: Seat, events: [Event]) -> Text {
   remark = remark_of(ride, seat, events)
   other = most_resented(ride, seat) else return remark
   nuisance = ride.seating[other]
-  "{remark} And if {nuisance.called} doesn't stop {voice_of(nuisance).habit}…"
+  "{remark} And if {nuisance.called} doesn't stop {voice_of(nuisance).habit}{deadline(ride.leg)}…"
 }
 
 fn confiding(ride: Ride, seat: Seat, owner: Seat) -> List<Line> {

@@ -1,3 +1,4 @@
+import ../rules/night { History, Night }
 import ../rules/timetable { nights }
 
 const anjali: Seat = 1
@@ -6,9 +7,12 @@ const otto: Seat = 5
 const priya: Seat = 7
 const onward: List<Move> = [:face_conductor, :drive_on]
 
-// The lines for the last of these moves on the first night.
-fn heard(moves: [Move]) -> List<Text> {
-  var ride = Ride(nights[0]), lines = List<Line>()
+// The first night's passengers, with no smell and another history.
+fn odorless(history: [History]) -> Night { Night { ..nights[0], ripeness: [0; 4], history } }
+
+// The lines for the last of these moves.
+fn heard(moves: [Move], night: Night = nights[0]) -> List<Text> {
+  var ride = Ride(night), lines = List<Line>()
   for move in moves {
     events = ride.play(move)
     lines = lines_for(ride, move, events)
@@ -51,6 +55,17 @@ test "Mina stops pretending once the kitten is out" {
 
 test "Mina grumbles about Otto, who told on her" {
   expect heard(onward + onward + [Move.chat(mina)])[0].contains(" And if Otto doesn't stop ")
+}
+
+test "a grumble goes to the lower seat in a tie, and is never made twice in the same words" {
+  night =
+    odorless([:resents(:otto, :priya, 2), :resents(:otto, :mina, 2), :resents(:otto, :yusuf, 1)])
+  var moves: List<Move> = [:chat(otto)], grumbles = Set<Text>()
+  for _ in 0..leg_count {
+    grumble = heard(moves, night: night)[0].cut_text(" And if ").1 else ""
+    expect grumble.starts_with("Mina doesn't stop squeaking") and grumbles.add(grumble)
+    moves += onward + [Move.chat(otto)]
+  }
 }
 
 test "Priya isn't an only child once she has confessed" {
