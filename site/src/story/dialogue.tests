@@ -74,6 +74,21 @@ test "Priya isn't an only child once she has confessed" {
     == ["Priya: I do love Anjali. I just love her more from a thousand miles away."]
 }
 
+test "Anjali answers as Priya's sister, and then stops believing in Portugal" {
+  told: List<Move> = [:confide(priya, you), :confide(anjali, priya)]
+  expect heard(told)[1].starts_with("Anjali: My own sister")
+  expect not heard(told + [Move.chat(anjali)])[0].contains("Portugal")
+}
+
+test "Anjali believes in Portugal for as long as only you know better" {
+  expect heard([:confide(priya, you), :chat(anjali)])[0].contains("My sister is in Portugal.")
+}
+
+test "Anjali gossips about Priya as her own sister" {
+  expect heard([:chat(anjali)], night: odorless([:knows(:anjali, :priya)]))[1]
+    .contains("My own sister")
+}
+
 test "every passenger has all of their everyday lines" {
   for person in Person.all.filter(person => person != :you) {
     voice = voice_of(person)
