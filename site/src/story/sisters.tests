@@ -1,0 +1,71 @@
+// Anjali is the sister whom Priya is hiding from. This listens to whatever could be said next, at
+// every point of some random rides.
+import ../outings { random_ride }
+import ../rules/cast { Person }
+import ../rules/mystery { deal }
+import ../rules/night { Night }
+import ../rules/ride { Move, Ride }
+import ../rules/timetable { nights }
+import ./comic { panels }
+import ./dialogue { lines_for }
+
+type Occasion = told | gossiping | accusing | undeceived | other
+
+data Speech { speaker: Person, occasion: Occasion, words: Text }
+
+// What's said at a move. The first three occasions are those on which Priya's secret is the
+// subject.
+fn speeches(night: Night, take ride: Ride, move: Move) -> List<Speech> {
+  priya = night.seat_of(:priya)
+  events = ride.play(move)
+  var heard = List<Speech>()
+  for at, line in lines_for(ride, move, events) {
+    speaker = line.speaker else continue
+    seat = night.seat_of(speaker)
+    occasion: Occasion = match move {
+      :confide(_, owner) if owner == priya and at == 1 => :told
+      :chat(_) if events.has(:gossiped(seat, priya)) and at == 1 => :gossiping
+      _ if ride.web.knows(seat, priya) or ride.web.is_exposed(priya) => :undeceived
+      else => :other
+    }
+
+    heard.push(Speech { speaker, occasion, words: line.text })
+  }
+
+  for panel in panels(ride) {
+    if panel.lead is :rider(speaker, :shouting) and panel.prop?.owner == :priya {
+      heard.push(Speech { speaker, occasion: :accusing, words: panel.line })
+    }
+  }
+
+  heard
+}
+
+fn is_in_character(speech: Speech) -> Bool {
+  words = speech.words.lower_ascii()
+  is_sisterly = words.contains("my own sister")
+  if speech.speaker != :anjali { return not is_sisterly }
+  match speech.occasion {
+    :told | :gossiping | :accusing => is_sisterly and not words.contains("her sister")
+    :undeceived => not words.contains("portugal")
+    :other => not is_sisterly
+  }
+}
+
+test "Anjali, and nobody else, speaks of Priya as her sister, and she drops Portugal once she knows" {
+  set_time_limit(120s)
+  var heard = Set<Speech>()
+  for seed in 0..120 {
+    night = nights.get(seed % 8) else deal(seed)
+    var ride = Ride(night)
+    for made in random_ride(night, seed) {
+      for move in ride.allowed_moves() { heard.extend(speeches(night, ride, move)) }
+      _ = ride.play(made)
+    }
+  }
+
+  expect heard.filter(speech => not is_in_character(speech)) == Set()
+  for occasion in Occasion.all {
+    expect heard.any(speech => speech.speaker == :anjali and speech.occasion == occasion)
+  }
+}
