@@ -15,7 +15,7 @@ pub table giveaways(person: Person) -> List<Str> {
   :you    => ["durian"]
   :mina   => ["kitten", "livestock", "meow"]
   :otto   => ["ferry", "boats"]
-  :priya  => ["disguise", "hiding from", "sister in row two"]
+  :priya  => ["disguise", "hiding from", "sister in row two", "own sister"]
   :anjali => ["teapot", "crockery"]
   :bruno  => ["sandwich"]
   :edith  => ["railway", "spy"]

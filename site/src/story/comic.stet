@@ -8,7 +8,7 @@ import ../rules/secret { Secret, durian, is_revealed, revealed_secret }
 import ../rules/web { Accusation, Scales }
 import ./dialogue { item_of, name_of, stops }
 import ./mood { Mood }
-import ./voices { telling_of, voice_of }
+import ./voices { retelling_of, telling_of, voice_of }
 
 // A longer chain than this runs on with no word from the conductor.
 const longest_leisurely_chain = 3
@@ -91,7 +91,7 @@ fn outburst(ride: Ride, said: Accusation, earlier: [Accusation]) -> Panel {
   Panel {
     tone: :outburst,
     lead: :rider(speaker, :shouting),
-    line: "{lead_in(ride, said, earlier)} {telling_of(secret).accusation}",
+    line: "{lead_in(ride, said, earlier)} {retelling_of(secret, speaker).accusation}",
     other: :rider(owner, :shocked),
     reply: telling_of(secret).excuse,
     prop: secret,

@@ -3,9 +3,11 @@ import ../rules/cast { Person }
 import ../rules/night { Leg, leg_count }
 import ../rules/ride { Event, Favor, Move, Ride }
 import ../rules/seats { Seat, passengers, you }
-import ../rules/secret { Secret, is_revealed, revealed_secret, secret_of }
+import ../rules/secret { is_revealed, revealed_secret, secret_of }
 import ./mood { Mood }
-import ./voices { telling_of, voice_of }
+import ./voices {
+  belief_in_portugal, doubt_of_portugal, retelling_of, secret_sentence, telling_of, voice_of,
+}
 
 // A line with no speaker is narration.
 pub data Line { speaker: Person? = none, mood: Mood = :calm, text: Text }
@@ -31,10 +33,6 @@ pub fn listed(names: [Str]) -> Text {
 // A person's name for the middle of a sentence.
 pub fn name_of(person: Person) -> Str {
   if person == :you { "you" } else { person.called }
-}
-
-pub fn secret_sentence(secret: Secret) -> Text {
-  "{secret.owner.called} {telling_of(secret).secret}."
 }
 
 // What someone is carrying ("the kitten"), if you know.
@@ -71,7 +69,17 @@ fn remark_of(ride: Ride, seat: Seat, events: [Event]) -> Str {
     return telling_of(secret).frank_talk[ride.leg]
   }
 
-  voice_of(ride.seating[seat]).small_talk[ride.leg]
+  pretense = voice_of(ride.seating[seat]).small_talk[ride.leg]
+  if pretense == belief_in_portugal and sees_through_priya(ride, seat) {
+    doubt_of_portugal
+  } else {
+    pretense
+  }
+}
+
+fn sees_through_priya(ride: Ride, seat: Seat) -> Bool {
+  priya = ride.seating.find(:priya) else return false
+  ride.web.knows(seat, priya) or ride.web.is_exposed(priya)
 }
 
 // The passenger whom someone grumbles about.
@@ -115,21 +123,15 @@ fn confiding(ride: Ride, seat: Seat, owner: Seat) -> List<Line> {
     ]
   }
 
+  secret = revealed_secret(ride, owner)
+  retelling = retelling_of(secret, ride.seating[seat])
   reply = if ride.web.would_tell_on(seat, owner) {
-    said(ride, seat, :cross, "Is that so? I think the conductor would like to hear that.")
+    said(ride, seat, :cross, retelling.angry_reply)
   } else {
-    said(ride, seat, :happy, "No! Well, I'll keep that up my sleeve.")
+    said(ride, seat, :happy, retelling.quiet_reply)
   }
 
-  [
-    said(
-      ride,
-      you,
-      :calm,
-      "You didn't hear it from me. {secret_sentence(revealed_secret(ride, owner))}",
-    ),
-    reply,
-  ]
+  [said(ride, you, :calm, "You didn't hear it from me. {secret_sentence(secret)}"), reply]
 }
 
 fn granting(ride: Ride, favor: Favor) -> Text {
@@ -148,8 +150,10 @@ fn disclosure(ride: Ride, event: Event) -> Line? {
   proved require may_be_told(ride, event)
 
   match event {
-    :gossiped(teller, owner) =>
-      said(ride, teller, :happy, "Between us? {secret_sentence(revealed_secret(ride, owner))}")
+    :gossiped(teller, owner) => {
+      retelling = retelling_of(revealed_secret(ride, owner), ride.seating[teller])
+      said(ride, teller, :happy, "Between us? {retelling.gossip}")
+    }
     :confessed(seat) =>
       said(ride, seat, :nervous, telling_of(revealed_secret(ride, seat)).confession)
     :sniffed(_) => none

@@ -5,7 +5,7 @@ import ../rules/ride { Ride }
 import ../rules/seats { passengers }
 import ../rules/secret { durian, secret_of }
 import ../rules/web { Scales }
-import ../story/dialogue { secret_sentence }
+import ../story/voices { secret_sentence }
 import ./balance { Balance }
 
 pub view Notebook(night: Night, ride: Ride) {

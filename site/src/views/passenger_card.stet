@@ -5,11 +5,10 @@ import ../rules/night { leg_count }
 import ../rules/ride { Move, Ride, favor_costs }
 import ../rules/seats { Seat, deck_of, row_of, you }
 import ../rules/secret { secret_of }
-import ../story/dialogue { secret_sentence }
 import ../story/mood { mood_of }
 import ../story/offers { Offer }
 import ../story/stances { Stance, stance, stances_to_others }
-import ../story/voices { voice_of }
+import ../story/voices { secret_sentence, voice_of }
 import ./balance { Balance }
 
 pub view PassengerCard(ride: Ride, seat: Seat, hinted: Move?, on.play: Move) {
