@@ -35,7 +35,7 @@ fn secrets_shown(tab: BrowserTab) -> List<Person> {
 }
 
 // The passengers whose secrets you've learned, or have heard told to the conductor.
-fn secrets_heard(ride: Ride) -> List<Person> {
+pub fn secrets_heard(ride: Ride) -> List<Person> {
   heard = passengers.filter(
     seat => ride.web.tie(you, seat).knows or ride.web.accusations.any(said => said.owner == seat)
   )

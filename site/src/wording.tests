@@ -5,6 +5,7 @@ import ./rules/mystery { deal }
 import ./rules/ride { Move, Ride }
 import ./rules/seats { passengers, you }
 import ./rules/timetable { nights }
+import ./secrecy { giveaways, secrets_heard }
 import ./story/comic { panels }
 import ./story/dialogue { lines_for }
 import ./story/epilogue { epilogue }
@@ -71,4 +72,29 @@ test "whatever move you could make, no words treat You as a name" {
 
   // The rides reached the rarer lines that are about you.
   expect pardons > 0 and texts.any(text => text.starts_with("You tell on "))
+}
+
+test "whatever move you could make, no line names a secret that you haven't heard by then" {
+  set_time_limit(120s)
+  var has_heard_a_doubt = false
+  for seed in 0..80 {
+    night = nights.get(seed % 8) else deal(seed)
+    var ride = Ride(night)
+    for made in random_ride(night, seed) {
+      for move in ride.allowed_moves() {
+        heard = secrets_heard((copy ride).after([move]) else panic("a move was refused"))
+        words = words_said(ride, move).join(" ").lower_ascii()
+        for owner in passengers.map(seat => night.seating[seat]) {
+          expect heard.has(owner) or not giveaways(owner).any(word => words.contains(word))
+        }
+
+        if words.contains("postcards") and not heard.has(:priya) { has_heard_a_doubt = true }
+      }
+
+      _ = ride.play(made)
+    }
+  }
+
+  // The rides reached an Anjali who knew about Priya when you didn't.
+  expect has_heard_a_doubt
 }
