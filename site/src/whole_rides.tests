@@ -2,9 +2,10 @@
 // are written out, so that a change to one of the game's constants is noticed.
 import random
 import ./outings { random_ride, talk_at_random }
+import ./rules/foresight { Foresight, foresight }
 import ./rules/insight { Reason, Thread, threads }
 import ./rules/mystery { deal }
-import ./rules/night { Night }
+import ./rules/night { Leg, Night }
 import ./rules/planner { plan }
 import ./rules/ride { Event, Move, Ride }
 import ./rules/seats { Seat, everyone, passengers, you }
@@ -205,6 +206,37 @@ fn expect_true_threads(ride: Ride, riders: [Rider], met: [Seat] = []) {
   expect threads(ride) == expected
 }
 
+// Drives on with no moves and no inspections, up to the first leg on which someone would tell on
+// you.
+fn model_telling(
+  take riders: List<Rider>,
+  night: Night,
+  take moves: List<Move>,
+  seat: Seat,
+) -> Leg? {
+  loop {
+    leg = try Leg.of(moves.count(move => move is :drive_on))
+    if urge(riders, seat, you) > 0 { return leg }
+    if leg == 3 { return none }
+    moves.push(:drive_on)
+    _ = model_move(edit riders, night, moves)
+  }
+}
+
+fn model_foresight(riders: [Rider], night: Night, moves: [Move], seat: Seat) -> Foresight {
+  coming = moves.count(move => move is :drive_on)
+  as_things_stand = model_telling(riders, night, moves, seat)
+  if as_things_stand == coming { return Foresight {} }
+  if riders[seat].is_exposed { return Foresight { as_things_stand } }
+
+  var bitter: List<Rider> = riders
+  bitter[seat].is_exposed = true
+  bitter[seat].grudge[you] += 2
+  if_exposed = model_telling(bitter, night, moves, seat)
+  is_worth_showing = coming < (if_exposed else 4) < (as_things_stand else 4)
+  Foresight { as_things_stand, if_exposed: if is_worth_showing { if_exposed } else { none } }
+}
+
 // Returns the ride as it ends.
 fn follow_the_model(night: Night, moves: [Move]) -> Ride {
   var ride = Ride(night), riders = model_boarding(night)
@@ -213,6 +245,10 @@ fn follow_the_model(night: Night, moves: [Move]) -> Ride {
     expect ride.play(move) == model_move(edit riders, night, moves[..at + 1])
     expect riders_of(ride) == riders
     expect_true_threads(ride, riders, met: moves[..at + 1].filter_map(made => made.partner()))
+    if ride.phase is :rolling {
+      expect passengers.map(seat => foresight(ride, seat))
+        == passengers.map(seat => model_foresight(riders, night, moves[..at + 1], seat))
+    }
   }
 
   // The planner takes this short cut.
