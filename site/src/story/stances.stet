@@ -1,9 +1,10 @@
 // Where a passenger stands toward everyone else, in words.
+import ../rules/foresight { foresight }
 import ../rules/insight { is_in_view, reason_for }
 import ../rules/ride { Ride, telltale_smell }
 import ../rules/seats { Seat, passengers, you }
 import ../rules/web { Scales }
-import ./dialogue { name_of }
+import ./dialogue { name_of, stops }
 
 pub data Stance {
   key toward: Seat,
@@ -34,6 +35,22 @@ pub fn stances_to_others(ride: Ride, seat: Seat) -> List<Stance> {
   })
 
   others.map(other => stance(ride, seat, other))
+}
+
+// What might yet make a passenger tell on you, if they aren't about to.
+pub fn cautions(ride: Ride, seat: Seat) -> List<Text> {
+  later = foresight(ride, seat)
+  var sentences = List<Text>()
+  if later.as_things_stand is some(leg) {
+    sentences.push("As things stand, will tell on you at {stops[leg]}.")
+  }
+
+  if ride.web.would_drag_you_down(seat) { sentences.push("If exposed, will take you down too.") }
+  if later.if_exposed is some(leg) {
+    sentences.push("If exposed, will turn on you at {stops[leg]}.")
+  }
+
+  sentences
 }
 
 fn about_you(ride: Ride, seat: Seat) -> Text {

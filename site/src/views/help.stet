@@ -34,6 +34,13 @@ pub view Help(on.close) {
         "A secret is exposed only once, and then its owner fears nobody. They gain a grudge of {outrage} against their accuser, and {bitterness} against everyone else. "
         "Their friends and backers turn on the accuser too. If it's you who's exposed, you'll blurt out whatever you know about your accuser."
       </dd>
+      <dt>"Warnings"</dt>
+      <dd>
+        "A card's warnings suppose that you make no more moves, and that nobody else ends the ride first. "
+        "“As things stand, will tell on you at…” names the first later stop at which they would, if they aren't newly exposed. It counts the ripening smell, what that gives away, and growing grudges. "
+        "“If exposed, will turn on you at…” names the stop if they're exposed at the coming one, where that's sooner. If they wouldn't even wait, it says “will take you down too”. "
+        "None of these is shown for someone who will tell on you at the coming stop."
+      </dd>
     </dl>
     <footer><button on.click={on.close()}>"Back to the bus"</button></footer>
   </dialog.Dialog>

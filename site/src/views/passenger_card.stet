@@ -7,7 +7,7 @@ import ../rules/seats { Seat, deck_of, row_of, you }
 import ../rules/secret { secret_of }
 import ../story/mood { mood_of }
 import ../story/offers { Offer }
-import ../story/stances { Stance, stance, stances_to_others }
+import ../story/stances { Stance, cautions, stance, stances_to_others }
 import ../story/voices { secret_sentence, voice_of }
 import ./balance { Balance }
 
@@ -75,9 +75,7 @@ view Feelings(ride: Ride, seat: Seat) {
         }
       </p>
       if ride.web.tie(seat, you).backs { <p class="promise">"Has promised to back you up."</p> }
-      if ride.web.would_drag_you_down(seat) {
-        <p class="caution">"If exposed, will take you down too."</p>
-      }
+      for caution in cautions(ride, seat) { <p class="caution">{caution}</p> }
     </StanceRow>
     for other in stances_to_others(ride, seat) { <StanceRow stance={other}></StanceRow> }
     if not ride.acquaintances[seat].has_met {
