@@ -1,14 +1,19 @@
 // When a passenger would tell on you after the coming stop, if you made no more moves and nobody
 // else ended the ride first.
 import ./night { Leg, leg_count }
+import ./promises { smell_at, smells_right }
 import ./ride { Ride, telltale_smell }
 import ./seats { Seat, you }
 import ./web { bitterness }
+
+part proofs/foresight
 
 // Each warning gives the leg at whose end they'd tell.
 pub data Foresight { as_things_stand: Leg? = none, if_exposed: Leg? = none }
 
 pub fn foresight(ride: Ride, seat: Seat) -> Foresight {
+  claim result == foreseen(ride, seat)
+
   if ride.web.would_tell_on(seat, you) { return Foresight {} }
 
   grudge = ride.web.tie(seat, you).grudge
@@ -19,11 +24,16 @@ pub fn foresight(ride: Ride, seat: Seat) -> Foresight {
 
   // Exposure leaves them bitter and unafraid, so it can only bring the stop forward.
   if_exposed = first_telling(ride, seat, grudge + bitterness, 0)
-  Foresight { as_things_stand, if_exposed: if if_exposed == as_things_stand { none } else { if_exposed } }
+  Foresight {
+    as_things_stand,
+    if_exposed: if if_exposed == as_things_stand { none } else { if_exposed },
+  }
 }
 
 // For someone who leaves the coming stop with this grudge against you, and this fear of you.
 fn first_telling(ride: Ride, seat: Seat, grudge: Int, fear: Int) -> Leg? {
+  claim result == first_leg(ride, seat, grudge, fear)
+
   var knows = ride.web.knows(seat, you)
   for leg in ride.leg + 1..leg_count {
     smell = ride.smell_on(leg, seat)
@@ -33,4 +43,36 @@ fn first_telling(ride: Ride, seat: Seat, grudge: Int, fear: Int) -> Leg? {
   }
 
   none
+}
+
+// The same warnings, in numbers that can't overflow.
+spec fn foreseen(ride: Ride, seat: Seat) -> Foresight {
+  if ride.web.speaks(seat, you) { return Foresight {} }
+
+  grudge = ride.web.tie(seat, you).grudge
+  as_things_stand = first_leg(ride, seat, grudge, ride.web.fear_in(seat, you))
+  if_exposed = first_leg(ride, seat, grudge + bitterness, 0)
+  is_news = not ride.web.is_exposed(seat)
+    and not ride.web.earns_a_warning(seat)
+    and (if_exposed else leg_count) < (as_things_stand else leg_count)
+  Foresight { as_things_stand, if_exposed: if is_news { if_exposed } else { none } }
+}
+
+// The leg at whose end someone's card says that they'll tell on you, if they aren't newly exposed.
+spec fn due(ride: Ride, seat: Seat) -> Leg? {
+  if ride.web.speaks(seat, you) { ride.leg } else { foreseen(ride, seat).as_things_stand }
+}
+
+// Sitting through a stop never changes the date, except to the one that was given for an exposure.
+// So a warning counts down to the very leg on which they speak, and whoever speaks has had that
+// warning ever since your last move.
+pub proof fn warnings_come_true(ride: Ride, seat: Seat) {
+  require seat != you and smells_right(ride)
+  claim if past_the_stop(ride) is some(next) {
+    is_newly_exposed = next.web.is_exposed(seat) and not ride.web.is_exposed(seat)
+    sooner = if is_newly_exposed { foreseen(ride, seat).if_exposed } else { none }
+    due(next, seat) == (if sooner is none { due(ride, seat) } else { sooner })
+  }
+
+  if past_the_stop(ride) is some(next) { keeps_the_date(ride, next, seat) }
 }

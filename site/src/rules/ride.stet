@@ -245,6 +245,7 @@ pub fn Ride.play(edit self, move: Move) -> List<Event> {
     chain.is_empty() == old @web.is_quiet()
       and @web.bears_out_warnings(old @web, chain)
       and @web.has_minded_your_manners(chain)
+      and (@web.is_exposed(you) or @web.has_embittered_only_the_exposed(old @web))
   }
 
   // A move does to everyone's feelings just what it promises.

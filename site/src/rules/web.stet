@@ -229,6 +229,7 @@ pub fn Web.inspect(edit self) -> List<Accusation> {
   claim if old @are_you_polite() {
     @bears_out_warnings(old self, result)
       and @has_minded_your_manners(result)
+      and (@is_exposed(you) or @has_embittered_only_the_exposed(old self))
       and (@is_exposed(you) or @are_you_polite())
   }
 
@@ -320,6 +321,15 @@ pub spec fn Web.bears_out_warnings(self, before: Web, chain: [Accusation]) -> Bo
   (every seat: Seat {
     not before.earns_a_warning(seat) or not @is_exposed(seat) or @is_exposed(you)
   }) and every said in chain { said.owner != you or @was_foreseen(before, said.speaker) }
+}
+
+// All that anyone has gained against you is the bitterness of their own exposure.
+pub spec fn Web.has_embittered_only_the_exposed(self, before: Web) -> Bool {
+  every seat: Seat {
+    is_newly_exposed = @is_exposed(seat) and not before.is_exposed(seat)
+    @tie(seat, you).grudge
+      == before.tie(seat, you).grudge + (if is_newly_exposed { bitterness } else { 0 })
+  }
 }
 
 // You tell only on someone who has told on you, and if you know their secret, it does come out.
