@@ -1,4 +1,4 @@
-import test_tabs { css, open_tab }
+import test_tabs { BrowserTab, css, open_tab }
 import ./steps { scenes, show }
 
 with test_tabs
@@ -8,6 +8,18 @@ test "the whole Timetable button shows on a narrow phone" {
   tab.resize(320, 568)
   button = tab.bounding_box("Timetable")
   expect button.x + button.width <= 320.0
+}
+
+fn is_in_sight(tab: BrowserTab, button: Str, height: Int) -> Bool {
+  box = tab.bounding_box(button)
+  box.y >= 0.0 and box.y + box.height <= F64(height)
+}
+
+test "picking Mina on a phone leaves her Chat button in sight" {
+  tab = open_tab("/")
+  tab.resize(390, 800)
+  tab.click("Mina")
+  expect is_in_sight(tab, "Chat", 800)
 }
 
 // The widths are the narrowest that's supported, and those just past each change of layout.
