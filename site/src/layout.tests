@@ -1,4 +1,5 @@
 import test_tabs { BrowserTab, css, open_tab }
+import ./rules/ride { Move }
 import ./steps { scenes, show }
 
 with test_tabs
@@ -20,6 +21,21 @@ test "picking Mina on a phone leaves her Chat button in sight" {
   tab.resize(390, 800)
   tab.click("Mina")
   expect is_in_sight(tab, "Chat", 800)
+}
+
+// On the second screen, Mina is exposed and has the longest card.
+test "whoever you pick, on whatever screen, their Chat button is in sight" {
+  set_time_limit(120s)
+  (width, height) = each((390, 800), (320, 568), (800, 390), (1280, 600))
+  tab = open_tab("/")
+  tab.resize(width, height)
+  for scene in [List<Move>(), scenes[0]] {
+    show(tab, scene)
+    for passenger in tab.texts(css(".plate")).filter(name => name != "You") {
+      tab.click(passenger)
+      expect (passenger, is_in_sight(tab, "Chat", height)) == (passenger, true)
+    }
+  }
 }
 
 // The widths are the narrowest that's supported, and those just past each change of layout.
