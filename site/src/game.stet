@@ -18,7 +18,11 @@ pub live played = replay(@night, @progress.moves)
 pub live ride = @played.ride
 pub live hint = if @is_hint_showing { @advice } else { none }
 
-pub fn choose(seat: Seat) { @chosen = seat }
+// On a phone, a passenger's card is below the bus, and its first buttons may be off the screen.
+pub fn choose(seat: Seat) {
+  @chosen = seat
+  if seat != you { Window.scroll_into_view("overtures") }
+}
 
 pub fn play(move: Move) {
   if @ride.refusal(move) is not none { return }

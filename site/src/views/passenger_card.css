@@ -20,7 +20,7 @@ h2 small { margin-left: .5rem; font: .8rem var(--font-sans); color: var(--faded-
 .smell b.now { background: var(--durian); color: var(--ink); font-weight: 700 }
 
 .spent { padding: .3rem; border-radius: 8px; background: #eee3c8; text-align: center }
-.offers { display: grid; grid-template-columns: repeat(auto-fit, minmax(6.6rem, 1fr)); gap: .3rem .4rem }
+.offers { display: grid; grid-template-columns: repeat(auto-fit, minmax(6.6rem, 1fr)); gap: .3rem .4rem; scroll-margin: .5rem }
 .offers h3 { grid-column: 1 / -1 }
 .offer {
   display: flex;

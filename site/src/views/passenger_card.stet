@@ -28,6 +28,7 @@ pub view PassengerCard(ride: Ride, seat: Seat, hinted: Move?, on.play: Move) {
     <p class="spent">"There's no more time to talk before this stop."</p>
   }
   <Offers
+    id="overtures"
     title="Win them over"
     offers={offers.overtures(ride, seat)}
     hinted={hinted}
@@ -105,8 +106,8 @@ view StanceRow(stance: Stance, children: view()) {
 }
 
 // A button that's refused keeps the focus, which it would lose if it were disabled outright.
-view Offers(title: Str, offers: [Offer], hinted: Move?, on.play: Move) {
-  <section class="offers">
+view Offers(title: Str, offers: [Offer], hinted: Move?, on.play: Move, ...section) {
+  <section class="offers" ...>
     <h3>{title}</h3>
     for offer in offers {
       <button
