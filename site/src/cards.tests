@@ -62,6 +62,31 @@ test "someone who will tell on you at the coming stop has no warning about a lat
   expect warnings_about(tab, "Mina") == []
 }
 
+test "an exposed passenger's grudges share one row, once you've talked to her" {
+  tab = open_tab("/")
+  pass_a_stop(tab)
+  pass_a_stop(tab)
+  tab.click("Mina")
+  expect tab.count(css(".stance")) == 1
+  tab.click("Chat")
+  expect tab.texts(css(".stance .words"))
+    == ["Knows about the durian, and will tell.", "Resents 6 passengers, but has nothing to tell."]
+  expect tab.texts(css(".grudges")) == [
+    "Growing grudges: Otto 7 (loyalty 1), Yusuf 3, Anjali 3, Lena 3 (loyalty 2), Edith 3, Priya 3",
+  ]
+}
+
+test "a grudge gets its own row back when there's something to tell" {
+  tab = open_tab("/")
+  talk(tab, "Edith", "Chat")
+  pass_a_stop(tab)
+  pass_a_stop(tab)
+  talk(tab, "Mina", "Mention the ferry ticket")
+  expect tab.texts(css(".stance .words"))[1..]
+    == ["Knows Otto's secret, and will tell.", "Resents 5 passengers, but has nothing to tell."]
+  expect not tab.has_text(css(".stance:last-child"), "Otto")
+}
+
 test "the rules explain both warnings" {
   tab = open_tab("/")
   tab.click("Rules")

@@ -26,15 +26,51 @@ pub fn stance(ride: Ride, seat: Seat, toward: Seat) -> Stance {
   }
 }
 
-// The passengers whom this one has any feelings about or hold over, as far as you can tell.
+// The passengers whom this one has any feelings about or hold over, as far as you can tell, apart
+// from those who share the row of idle grudges.
 pub fn stances_to_others(ride: Ride, seat: Seat) -> List<Stance> {
+  gathered = gathered_grudges(ride, seat)
   others = passengers.filter(other => {
     tie = ride.web.tie(seat, other)
     is_in_view(ride, seat, other)
+      and not gathered.has(other)
       and (ride.web.could_tell_on(seat, other) or tie.grudge > 0 or tie.loyalty > 0)
   })
 
   others.map(other => stance(ride, seat, other))
+}
+
+pub data IdleGrudges { words: Text, figures: List<Text> }
+
+// One row for all those whom a passenger resents but can't tell on, with the worst first.
+pub fn idle_grudges(ride: Ride, seat: Seat) -> IdleGrudges? {
+  others = gathered_grudges(ride, seat).sorted_by(other => -ride.web.tie(seat, other).grudge)
+  if others.is_empty() { return none }
+  IdleGrudges {
+    words: "Resents {others.size} passengers, but has nothing to tell.",
+    figures: others.map(other => grudge_figures(ride, seat, other)),
+  }
+}
+
+// A single grudge has nothing to be gathered with, and keeps its own row.
+fn gathered_grudges(ride: Ride, seat: Seat) -> List<Seat> {
+  others = passengers.filter(
+    other => is_in_view(ride, seat, other)
+      and ride.web.tie(seat, other).grudge > 0
+      and not ride.web.could_tell_on(seat, other)
+  )
+
+  if others.size > 1 { others } else { [] }
+}
+
+// "Otto 7", or "Otto 7 (loyalty 1 + fear 3)".
+fn grudge_figures(ride: Ride, seat: Seat, other: Seat) -> Text {
+  scales = ride.web.scales(seat, other)
+  var restraints = List<Text>()
+  if scales.loyalty > 0 { restraints.push("loyalty {scales.loyalty}") }
+  if scales.fear > 0 { restraints.push("fear {scales.fear}") }
+  grudge = "{ride.seating[other].called} {scales.annoyance}"
+  if restraints.is_empty() { grudge } else { "{grudge} ({restraints.join(" + ")})" }
 }
 
 // What might yet make a passenger tell on you, if they aren't about to.

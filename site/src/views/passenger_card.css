@@ -13,6 +13,8 @@ h2 small { margin-left: .5rem; font: .8rem var(--font-sans); color: var(--faded-
 .alarming .words, .caution { color: #b3261e }
 .weighing { --balance-width: 7.6rem; display: flex; align-items: center; gap: .6rem }
 .figures { display: grid; font-size: .78rem; line-height: .95rem; color: var(--faded-ink) }
+.grudges { font-size: .78rem; color: var(--faded-ink) }
+.grudges span { white-space: nowrap }
 .promise { color: #0b7568 }
 .smell, .caution, .promise, .unmet { font-size: .8rem }
 .smell, .unmet { color: var(--faded-ink) }

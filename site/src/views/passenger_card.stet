@@ -7,7 +7,7 @@ import ../rules/seats { Seat, deck_of, row_of, you }
 import ../rules/secret { secret_of }
 import ../story/mood { mood_of }
 import ../story/offers { Offer }
-import ../story/stances { Stance, cautions, stance, stances_to_others }
+import ../story/stances { Stance, cautions, idle_grudges, stance, stances_to_others }
 import ../story/voices { secret_sentence, voice_of }
 import ./balance { Balance }
 
@@ -79,6 +79,18 @@ view Feelings(ride: Ride, seat: Seat) {
       for caution in cautions(ride, seat) { <p class="caution">{caution}</p> }
     </StanceRow>
     for other in stances_to_others(ride, seat) { <StanceRow stance={other}></StanceRow> }
+    if idle_grudges(ride, seat) is some(grudges) {
+      <li class="stance">
+        <p class="words">{grudges.words}</p>
+        <p class="grudges">
+          "Growing grudges:"
+          for at, figure in grudges.figures key at {
+            if at == 0 { " " } else { ", " }
+            <span>{figure}</span>
+          }
+        </p>
+      </li>
+    }
     if not ride.acquaintances[seat].has_met {
       <li class="unmet">"Talk to them to learn how they get on with the others."</li>
     }
