@@ -7,7 +7,7 @@ everyone a reason to keep quiet until the terminus.
 It's written in Stet, whose pages are experimental. It has been tried only in Chromium.
 
     stet run --watch    # serves it at http://127.0.0.1:8080, and needs Node 22.15 or later
-    stet test --scripts # some of the tests need Chromium, and the script needs Python 3 too
+    stet test --scripts # some of the tests need Chromium, and the scripts need Python 3 too
     stet prove
     stet release        # writes the site to site/dist
 
@@ -34,7 +34,13 @@ lines suppose that you make no more moves, and ignore whether someone else would
 
 There are four written nights, and a mystery bus that's dealt at random. The Rules button has the
 details, Hint asks the durian for a move, and Undo takes one back. The ride is saved in the browser.
-The comic's panels appear one by one, and Tab shows them all at once.
+The comic's panels appear one by one, and Tab shows them all at once. Picking a passenger scrolls
+their Chat button into sight.
+
+The hint sees secrets that you haven't learned, but it doesn't try everything. When it finds no way
+home it admits that it may have missed one, and says how many times to press Undo. On random rides,
+a search five times as wide won 10 of the 1,360 that it gave up on. It may miss a silent arrival in
+the same way. Its slowest answer in trials took about a second, and the page waits meanwhile.
 
 ## The rules that it keeps
 
@@ -82,6 +88,14 @@ site/src/rules.
 - "If exposed, will take you down too." is never a false alarm: if that passenger is exposed at the
   coming stop, so are you. Nor is it missing: whoever tells on you was about to already, or had that
   warning and was exposed in the same inspection. It says nothing about later stops.
+- The two later warnings are never a false alarm, and never missing (foresight.stet). If you make no
+  move and the ride goes on past a stop, each passenger's stop stays the same, or becomes the "If
+  exposed" one if they were exposed there. So it counts down to just the leg on which they'd speak.
+  That they're right where someone else would have ended the ride first is only tested.
+- The hint's number of Undos is the fewest that reach a point where its search offers a way
+  (lookout.stet). That the page then keeps to that way, move after move, is only tested.
+- A grumble is about the passenger who's resented most, or the lower seat in a tie
+  (../story/dialogue.stet).
 - The forecast is for silence exactly when nobody would speak (../story/forecast.stet).
 - A secret's picture, and the lines that name it, can be had only with a `Secret`, and there's one
   only for a secret that you've learned or heard exposed (secret.stet).
@@ -101,23 +115,29 @@ site/src/rules.
 Making a night panics unless you sit in your own seat, nobody has two seats, and its history gives you
 no grudge or friendship. The proofs about you and about the start of a night rely on that.
 
+Each way that the hint offers is first played through, and checked to end in the arrival that it
+promises.
+
 ### Only tested
 
 - The amounts, and the feelings that a night starts with. A plain model with its own numbers follows
   every move of some 220 rides, on the written nights and on dealt ones, and the chains of 300 more.
-  The threads, the reasons on the cards, and who tells on whom in the comic are compared with it too.
+  The threads, the reasons and warnings on the cards, and who tells on whom in the comic are compared
+  with it too.
 - That no screen names or draws a secret that you haven't learned and nobody has exposed. Every card,
   hint, comic and ending of ten whole rides is searched for each secret's picture and its telltale
-  words, and so are the rules and the timetable.
+  words, and so are the rules and the timetable. So is every remark, and the answer to every move
+  that could be made on 80 more rides.
+- That small talk follows what you know and never repeats, and that Anjali knows her own sister.
+- That undoing as often as the hint says, and then following it, gets the durian home. That the hint
+  seldom gives up wrongly, and answers within three seconds.
 - That a button can't be pressed before it can be seen, and that none hands the focus to another that
   would change the ride.
-- That the page fits a window 320 pixels wide, and that no sentence treats "You" as a name.
+- That the page fits a window 320 pixels wide, that picking a passenger shows their Chat button, and
+  that no sentence treats "You" as a name.
 - That each written night can end in a silent arrival, and ends in a picnic if you do nothing. A
   mystery night is offered only after the planner has won it in silence.
-- The hints, which honor an ending earns, and everything else that the page draws, says and saves.
-
-The planner behind the hints sees secrets that you haven't learned. It doesn't try everything, so it
-may say that it sees no way home when there is one.
+- Which honor an ending earns, and everything else that the page draws, says and saves.
 
 ## Where the brief was silent
 
@@ -131,6 +151,12 @@ may say that it sees no way home when there is one.
   out your accuser's secret, if you know it.
 - A secret that you never learn stays hidden, even at the terminus. Small talk, first impressions and
   the last words about each passenger may hint at one, but don't name it.
+- Small talk keeps up a pretense while you don't know the speaker's secret, as things stood before
+  the chat. After that it's frank, or rueful once they're exposed. No remark or grumble is repeated
+  within a ride, though the short answers to a secret or a favor may be.
+- Anjali speaks of Priya as her own sister when she's told about her, gossips about her or accuses
+  her. Once she knows, or Priya is exposed, she stops believing in Portugal.
+- On a card, two or more grudges with nothing to tell share one row, which gives any loyalty and fear.
 - Undo and "Try that stretch again" go back to an earlier point of the ride, before anything that
   was said since. They cost no honors, whatever you heard in between.
 
@@ -138,12 +164,12 @@ may say that it sees no way home when there is one.
 
 | In site/src | |
 |-|-|
-| rules/ | The web of secrets, the moves, the nights, the planner, what's saved, and their proofs. It has no vars or views |
+| rules/ | The web of secrets, the moves, the nights, the planner, what's saved, and their proofs. It has no vars or views. The hint's search, lookout.stet, runs as Wasm |
 | story/ | The words: each person's voice, and how a ride becomes dialogue, a comic and an epilogue |
 | art/ | The SVG drawings |
 | views/, app.stet | The page |
 | game.stet | Its state |
-| ../test/ | A script that drives Chromium with the animations running, which a page test can't |
+| ../test/ | Scripts that drive Chromium in real time, which a page test can't, for the animations and the hint's speed |
 
 Of Stet's own parts, it uses the look, the icons and the dialog. It leaves out extra/undo, since a
 ride is saved as its list of moves and Undo just drops the last one, even after a reload. It leaves

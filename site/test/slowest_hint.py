@@ -4,8 +4,8 @@ from browser import run_checks
 
 ONWARD = ["face_conductor", "drive_on"]
 
-# The slowest of some 450 random rides. It's lost at its second move, yet has made every move up to
-# the last stop, so the hint searches 16 points of it.
+# The slowest of several hundred random rides. It's lost at its second move, yet has made every
+# move up to the last stop, so the hint searches 15 of the 16 points that a ride can have.
 ROUTE = {"mystery": 205}
 MOVES = [
     *[{"confide": [5, 6]}, {"chat": 0}, {"confide": [0, 6]}, *ONWARD],
