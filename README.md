@@ -18,7 +18,7 @@ Pick a passenger to see where they stand. You have three moves before each of fo
 - **Chat** for a little loyalty, and perhaps some gossip.
 - **Confide** the durian, or pass on someone else's secret, which gives the listener a hold over them.
 - **Cover** for someone whose secret you know.
-- **Ask a favor:** to open a window, to back you up, or to drop a grudge.
+- **Ask a favor:** to open a window, to back you up, to drop a grudge, or to stop whispering.
 
 Then face the conductor, and read the comic of what happened. One accusation can set off a chain.
 If it reaches you, everyone who has been exposed is put off for a roadside picnic. If it never does
@@ -28,19 +28,43 @@ A passenger's card also looks past the coming stop, unless they'll tell on you t
 lines suppose that you make no more moves, and ignore whether someone else would end the ride first.
 
 - "As things stand, will tell on you at…" names the first later stop at which they would, if they
-  aren't newly exposed. It counts the ripening smell, what that gives away, and growing grudges.
+  aren't newly exposed. It counts the ripening smell, what that gives away, growing grudges, the
+  whispers to come, and the fear that those will cause.
 - "If exposed, will turn on you at…" names that stop if they're exposed at the coming one. It shows
   only where that's sooner, and never for someone who's already exposed or would take you down too.
 
-There are four written nights, and a mystery bus that's dealt at random. The Rules button has the
-details, Hint asks the durian for a move, and Undo takes one back. The ride is saved in the browser.
-The comic's panels appear one by one, and Tab shows them all at once. Picking a passenger scrolls
-their Chat button into sight.
+There are five written nights, and two buses that are dealt at random: The Mystery Bus and The
+Whispering Bus. "Take the next bus" goes through the written nights and on to The Whispering Bus,
+and from a dealt bus to another of its kind. The Rules button has the details, Hint asks the durian
+for a move, and Undo takes one back. The ride is saved in the browser. The comic's panels appear one
+by one, and Tab shows them all at once. Picking a passenger scrolls their Chat button into sight.
 
 The hint sees secrets that you haven't learned, but it doesn't try everything. When it finds no way
 home it admits that it may have missed one, and says how many times to press Undo. On random rides,
 a search five times as wide won 10 of the 1,360 that it gave up on. It may miss a silent arrival in
 the same way. Its slowest answer in trials took about a second, and the page waits meanwhile.
+
+### Whispers
+
+On Pass It On and The Whispering Bus, some passengers are talkers, marked on the bus and on their
+cards.
+
+- As the bus drives on, each talker whispers to the passengers directly in front, behind, above and
+  below. Nobody whispers to you.
+- They pass on every secret that they knew at the stop and the listener didn't, the durian included.
+  They keep back their own, any that's exposed, and any to whose owner they have a loyalty of 2 or
+  more. Their fear and their own exposure don't matter.
+- Whispers all happen at once, before the new leg's smell gives anything away. They change no loyalty
+  or grudge. The listener can use the secret like any other, and it causes the usual fear.
+- **Keep it to yourself** is a favor that stops a talker's whispers for the rest of the night. They
+  still gossip in chats, and can still tell the conductor. It can't be asked twice, or on the last leg.
+- A talker's card says what they'll whisper after the coming stop, and to whom, if you make no more
+  moves and that secret isn't exposed there. The durian always shows, and other secrets once you've
+  talked to them.
+- After driving on, the bus and the dialogue show who whispered to whom. A secret that you haven't
+  learned is only "something". In the comic, a caption says who an accuser heard it from.
+- The Whispering Bus has two or three talkers. A deal is offered only if it's as fair as a mystery
+  night, and somebody would whisper after Gasworks with no moves made.
 
 ## The rules that it keeps
 
@@ -155,7 +179,10 @@ promises.
   the chat. After that it's frank, or rueful once they're exposed. No remark or grumble is repeated
   within a ride, though the short answers to a secret or a favor may be.
 - Anjali speaks of Priya as her own sister when she's told about her, gossips about her or accuses
-  her. Once she knows, or Priya is exposed, she stops believing in Portugal.
+  her. Once she knows, or Priya is exposed, she stops believing in Portugal. Until then she calls her
+  "that woman in the sunglasses". Cards, buttons and captions aren't her words, and still say Priya.
+- The "lower seat" in a tie goes by number: upstairs from the front, and then downstairs. So if two
+  talkers whisper a secret to someone at once, the comic names the one who comes first in that order.
 - On a card, two or more grudges with nothing to tell share one row, which gives any loyalty and fear.
 - Undo and "Try that stretch again" go back to an earlier point of the ride, before anything that
   was said since. They cost no honors, whatever you heard in between.
