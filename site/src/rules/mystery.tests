@@ -1,3 +1,5 @@
+import codec
+import sha256
 import ./seats { row_of }
 
 test "a deal seats eight different people, with the sister in row two" (seed: Int) {
@@ -16,4 +18,28 @@ test "at least a third of deals are fair, and some aren't" {
   }
 
   expect 6 <= fair < 18
+}
+
+// A save holds only a seed, so a change to the deals would spoil it. The planner decides which are
+// offered. These figures were taken before there were any talkers.
+test "the mystery bus deals and offers the same nights as it always has" {
+  set_time_limit(120s)
+  var unfair = List<Int>(), record = ""
+  for seed in 0..40 {
+    night = deal(seed)
+    if not is_fair(night) { unfair.push(seed) }
+    record.add("{night.seating.map(person => person.name).join(" ")} {night.ripeness.sum()}")
+    record.add(night.history.map(fact => spelled(fact)).join(" "))
+  }
+
+  expect unfair == [0, 2, 3, 7, 11, 15, 16, 17, 18, 24, 31, 32, 39]
+  expect codec.hex(sha256.sha256(record))[..16] == "61c73746e7f6fcf1"
+}
+
+fn spelled(fact: History) -> Text {
+  match fact {
+    :knows(a, b) => "{a.name} knows {b.name}"
+    :resents(a, b, amount) => "{a.name} resents {b.name} {amount}"
+    :friends(a, b, amount) => "{a.name} likes {b.name} {amount}"
+  }
 }
