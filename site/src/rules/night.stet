@@ -25,6 +25,7 @@ pub data Night {
   seating: [Person; seat_count],
   ripeness: [Int; leg_count],
   history: List<History>,
+  talkers: List<Person> = [],
 } where seating[you] == :you and has_no_twins(seating) and history.all(is_neutral)
 
 fn has_no_twins(seating: [Person; seat_count]) -> Bool {

@@ -2,8 +2,8 @@
 // the code that makes the moves, so that one slip can't change both.
 import ./night { leg_count }
 import ./ride {
-  Acquaintance, Event, Move, Refusal, Ride, chat_warmth, confiding_warmth, cover_relief,
-  cover_warmth, favor_costs, favor_needs, fresh_air, gossip_warmth, moves_per_leg, telltale_smell,
+  Acquaintance, Event, Move, Refusal, Ride, Whisper, chat_warmth, confiding_warmth, cover_relief,
+  cover_warmth, discreet_loyalty, favor_costs, favor_needs, fresh_air, gossip_warmth, moves_per_leg, telltale_smell,
 }
 import ./seats { Seat, rows_per_deck, steps_between, you }
 import ./web { Web }
@@ -106,10 +106,43 @@ pub spec fn smell_at(ride: Ride, leg: night.Leg, seat: Seat) -> Int {
   max(0, if has_a_draft(ride, seat) { reach - fresh_air } else { reach })
 }
 
-// The only ways to learn a secret on the road: you pass it on, you're told it in the dialogue, or
-// the smell gives yours away.
-pub spec fn teaches(now: Ride, move: Move, events: [Event], who: Seat, owner: Seat) -> Bool {
+// Directly in front, behind, above or below.
+pub spec fn are_neighbors(a: Seat, b: Seat) -> Bool {
+  (share_a_deck(a, b) and (a == b + 1 or b == a + 1))
+    or a == b + rows_per_deck
+    or b == a + rows_per_deck
+}
+
+// A talker keeps back their own secret, an exposed one and a friend's, and whispers to no one but
+// the passengers next to them.
+pub spec fn would_pass_on(ride: Ride, teller: Seat, listener: Seat, owner: Seat) -> Bool {
+  is_kept_back = owner == teller
+    or ride.web.is_exposed(owner)
+    or ride.web.tie(teller, owner).loyalty >= discreet_loyalty
+  ride.talkers.has(teller) and are_neighbors(teller, listener) and listener != you and not is_kept_back
+}
+
+pub spec fn is_due(ride: Ride, whisper: Whisper) -> Bool {
+  whisper.after_leg == ride.leg
+    and ride.leg < leg_count - 1
+    and ride.web.knows(whisper.teller, whisper.owner)
+    and not ride.web.knows(whisper.listener, whisper.owner)
+    and would_pass_on(ride, whisper.teller, whisper.listener, whisper.owner)
+}
+
+pub spec fn hears_a_whisper(ride: Ride, who: Seat, owner: Seat) -> Bool {
+  any teller: Seat { ride.web.knows(teller, owner) and would_pass_on(ride, teller, who, owner) }
+}
+
+pub spec fn sits_by_a_talker_who_knows(ride: Ride, who: Seat, owner: Seat) -> Bool {
+  any teller in ride.talkers { are_neighbors(teller, who) and ride.web.knows(teller, owner) }
+}
+
+// The only ways to learn a secret on the road: you pass it on, a talker whispers it, you're told it
+// in the dialogue, or the smell gives yours away.
+pub spec fn teaches(before: Ride, now: Ride, move: Move, events: [Event], who: Seat, owner: Seat) -> Bool {
   move == :confide(who, owner)
+    or (move is :drive_on and hears_a_whisper(before, who, owner))
     or (who == you and events.has(:confessed(owner)))
     or (who == you and move is :chat(teller) and events.has(:gossiped(teller, owner)))
     or (owner == you and now.web.smell(who) >= telltale_smell)
@@ -121,6 +154,17 @@ pub spec fn only_smell_teaches(before: Web, now: Web) -> Bool {
     every owner: Seat {
       now.knows(who, owner)
         == (before.knows(who, owner) or (owner == you and now.smell(who) >= telltale_smell))
+    }
+  }
+}
+
+pub spec fn only_whispers_and_smell_teach(before: Ride, now: Web) -> Bool {
+  every who: Seat {
+    every owner: Seat {
+      now.knows(who, owner)
+        == (before.web.knows(who, owner)
+          or hears_a_whisper(before, who, owner)
+          or (owner == you and now.smell(who) >= telltale_smell))
     }
   }
 }

@@ -3,7 +3,8 @@ import ./cast { Person }
 import ./night { Leg, Night, leg_count }
 import ./promises
 import ./seats {
-  Deck, Seat, deck_of, everyone, passengers, seat_behind, seat_count, steps_between, you,
+  Deck, Seat, deck_of, everyone, is_in_earshot, passengers, seat_behind, seat_count, steps_between,
+  you,
 }
 import json { Json }
 import ./web { Accusation, Web, bitterness }
@@ -27,6 +28,9 @@ pub const fresh_air = 2
 // Anyone who smells this much works out what it is.
 pub const telltale_smell = 3
 
+// A talker who's this loyal to a secret's owner doesn't whisper it.
+pub const discreet_loyalty = 2
+
 pub type Favor = open_window | back_me | forgive(Seat)
 pub Favor is Json
 
@@ -43,6 +47,9 @@ pub Move is Json
 
 // Something that came of a move.
 pub type Event = gossiped(teller: Seat, owner: Seat) | confessed(Seat) | sniffed(Seat)
+
+// A talker passes on the owner's secret, as the bus leaves the stop at the end of this leg.
+pub data Whisper { after_leg: Leg, teller: Seat, listener: Seat, owner: Seat }
 
 // While the bus is stopped, it holds what was said to the conductor there.
 pub type Phase = rolling | stopped(List<Accusation>)
@@ -69,12 +76,14 @@ pub data Acquaintance { has_met: Bool = false, has_chatted: Bool = false, is_cov
 pub type Ride {
   pub readonly seating: [Person; seat_count],
   pub readonly ripeness: [Int; leg_count],
+  pub readonly talkers: List<Seat>,
   pub readonly web: Web,
   pub readonly leg: Leg = 0,
   pub readonly moves_left: Int = moves_per_leg,
   pub readonly phase: Phase = :rolling,
   pub readonly open_windows: List<Seat> = [],
   pub readonly acquaintances: [Acquaintance; seat_count] = [Acquaintance {}; seat_count],
+  pub readonly whispers: List<Whisper> = [],
 }
   claim 0 <= @moves_left <= moves_per_leg
   // A secret is worth what its owner's card says.
@@ -91,17 +100,23 @@ pub type Ride {
   claim every pub method {
     @seating == old @seating
       and @ripeness == old @ripeness
+      and @talkers == old @talkers
       and (promises.smells_right(self) or not promises.smells_right(old self))
   }
   // These hold for any way to edit a ride that's added later: nobody forgets a secret, a passenger
-  // learns one only if you knew it, and you learn one only at the cost of a move.
+  // learns one only if you knew it or a talker in the next seat did, and you learn one only at the
+  // cost of a move.
   claim every pub method {
     every who: Seat {
       every owner: Seat {
         if old @web.knows(who, owner) {
           @web.knows(who, owner)
         } else if @web.knows(who, owner) {
-          if who == you { @moves_left < old @moves_left } else { old @web.knows(you, owner) }
+          if who == you {
+            @moves_left < old @moves_left
+          } else {
+            old @web.knows(you, owner) or promises.sits_by_a_talker_who_knows(old self, who, owner)
+          }
         }
       }
     }
@@ -110,6 +125,9 @@ pub type Ride {
 pub fn Ride.new(night: Night) -> Ride {
   claim result.seating == night.seating and result.ripeness == night.ripeness
   claim promises.smells_right(result)
+  claim result.whispers.is_empty() and every seat: Seat {
+    result.talkers.has(seat) == (seat != you and night.talkers.has(night.seating[seat]))
+  }
 
   // At the start, people know what the night's history says, and what they can smell.
   claim every who: Seat {
@@ -125,7 +143,8 @@ pub fn Ride.new(night: Night) -> Ride {
 
   // You're too polite to tell on anyone out of mere bitterness.
   for seat in passengers { web.change_loyalty(you, seat, bitterness) }
-  var ride = Ride { seating: night.seating, ripeness: night.ripeness, web }
+  talkers = passengers.filter(seat => night.talkers.has(night.seating[seat]))
+  var ride = Ride { seating: night.seating, ripeness: night.ripeness, talkers, web }
   _ = ride.spread_smell()
   ride
 }
@@ -151,6 +170,40 @@ pub fn Ride.smell_on(self, leg: Leg, seat: Seat) -> web.Points {
 
   draft = if @is_aired(deck_of(seat)) { fresh_air } else { 0 }
   max(0, @ripeness[leg] - steps_between(seat, you) + @seating[seat].nose - draft)
+}
+
+// Whether someone would whisper a secret if they knew it.
+pub fn Ride.would_spread(self, teller: Seat, owner: Seat) -> Bool {
+  @talkers.has(teller)
+    and teller != owner
+    and not @web.is_exposed(owner)
+    and @web.tie(teller, owner).loyalty < discreet_loyalty
+}
+
+// What would be whispered if the bus drove on with things as they stand.
+pub fn Ride.next_whispers(self) -> List<Whisper> {
+  claim every whisper: Whisper { result.has(whisper) == promises.is_due(self, whisper) }
+
+  var due = List<Whisper>()
+  if @leg == leg_count - 1 { return due }
+  for teller in @talkers {
+    for listener in everyone {
+      if not is_in_earshot(teller, listener) { continue }
+      for owner in everyone {
+        is_news = @web.knows(teller, owner) and not @web.knows(listener, owner)
+        if is_news and @would_spread(teller, owner) {
+          due.push(Whisper { after_leg: @leg, teller, listener, owner })
+        }
+      }
+    }
+  }
+
+  due
+}
+
+// What was whispered as this leg began.
+pub fn Ride.latest_whispers(self) -> List<Whisper> {
+  @whispers.filter(whisper => whisper.after_leg == @leg - 1)
 }
 
 // Why a move can't be made now, or none if it can.
@@ -207,7 +260,8 @@ pub fn Ride.play(edit self, move: Move) -> List<Event> {
     every who: Seat {
       every owner: Seat {
         @web.knows(who, owner)
-          == (old @web.knows(who, owner) or promises.teaches(self, move, result, who, owner))
+          == (old @web.knows(who, owner)
+            or promises.teaches(old self, self, move, result, who, owner))
       }
     }
   }
@@ -217,6 +271,14 @@ pub fn Ride.play(edit self, move: Move) -> List<Event> {
   }
 
   claim if succeeds and move is :confide(_, owner) { old @web.knows(you, owner) }
+
+  // The record of whispers grows only as the bus drives on, and by just those that were due.
+  claim @whispers
+    == (if succeeds and move is :drive_on {
+      old @whispers + old @next_whispers()
+    } else {
+      old @whispers
+    })
 
   // You're told whatever there is to tell.
   claim if succeeds and move is :chat(seat) {
@@ -356,31 +418,44 @@ fn Ride.ask(edit self, seat: Seat, favor: Favor) {
   }
 }
 
-// On each new leg the durian is riper, and every passenger's grudges are one worse.
+// The talkers whisper. Then the durian is riper, and every passenger's grudges are one worse.
 fn Ride.drive_on(edit self) -> List<Event> {
   proved require not @web.is_exposed(you)
   claim promises.feels_as_promised(old @web, @web, :drive_on)
   claim promises.keeps_the_books(old self, self, :drive_on)
   claim if promises.smells_right(old self) { promises.smells_right(self) }
-  claim promises.only_smell_teaches(old @web, @web)
+  claim promises.only_whispers_and_smell_teach(old self, @web)
   claim promises.are_sniffs(old @web, @web, result)
+  claim @whispers == old @whispers + old @next_whispers()
 
+  @pass_whispers()
+  spec whispered = @web
   @leg += 1
   @phase = :rolling
   @moves_left = moves_per_leg
   for at, seat in passengers {
     // Your seat is skipped, which changes nothing since you have no grudges.
-    invariant promises.has_festered_up_to(old @web, @web, passengers.get(at) else seat_count, 0)
+    invariant promises.has_festered_up_to(whispered, @web, passengers.get(at) else seat_count, 0)
 
     @acquaintances[seat].has_chatted = false
     for done, other in everyone {
-      invariant promises.has_festered_up_to(old @web, @web, seat, done)
+      invariant promises.has_festered_up_to(whispered, @web, seat, done)
 
       if @web.tie(seat, other).grudge > 0 { @web.change_grudge(seat, other, 1) }
     }
   }
 
   @spread_smell()
+}
+
+// They're all settled before any is heard, so that a secret moves only one seat on each leg.
+fn Ride.pass_whispers(edit self) {
+  due = @next_whispers()
+  for whisper in due {
+    @web.whisper(whisper.teller, whisper.listener, whisper.owner)
+  }
+
+  @whispers.append(due)
 }
 
 fn Ride.spread_smell(edit self) -> List<Event> {

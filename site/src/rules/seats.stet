@@ -29,6 +29,14 @@ pub fn steps_between(a: Seat, b: Seat) -> Int {
   (row_of(a) - row_of(b)).abs() + (if deck_of(a) == deck_of(b) { 0 } else { 1 })
 }
 
+// A whisper reaches the passengers directly in front, behind, above and below, but never you.
+pub fn is_in_earshot(teller: Seat, listener: Seat) -> Bool {
+  listener != you and steps_between(teller, listener) == 1
+}
+
+expect everyone.filter(seat => is_in_earshot(1, seat)) == [0, 2, 5]
+expect everyone.filter(seat => is_in_earshot(3, seat)) == [2, 7]
+expect everyone.filter(seat => is_in_earshot(7, seat)) == [3]
 expect everyone.map(seat => steps_between(seat, you)) == [3, 2, 1, 2, 2, 1, 0, 1]
 expect seat_behind(2) == 3 and seat_behind(3) is none and seat_behind(7) is none
 expect passengers == everyone.filter(seat => seat != you)

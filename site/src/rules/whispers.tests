@@ -1,0 +1,102 @@
+import ./cast { Person }
+import ./night { History, Night, leg_count }
+import ./ride { Move, Ride }
+import ./seats { Seat, everyone, you }
+import ./web
+
+const priya: Seat = 0
+const anjali: Seat = 1
+const mina: Seat = 2
+const edith: Seat = 3
+const yusuf: Seat = 4
+const otto: Seat = 5
+const bruno: Seat = 7
+const onward: List<Move> = [:face_conductor, :drive_on]
+
+fn start(talkers: [Person], history: [History], ripeness: [Int; leg_count] = [0; 4]) -> Ride {
+  seating: [Person; 8] = [:priya, :anjali, :mina, :edith, :yusuf, :otto, :you, :bruno]
+  Ride(Night { title: "", premise: "", seating, ripeness, history, talkers })
+}
+
+fn after(take ride: Ride, moves: [Move]) -> Ride {
+  ride.after(moves) else panic("a move was refused")
+}
+
+// The teller, listener and owner of each whisper that began this leg.
+fn heard(ride: Ride) -> List<(Seat, Seat, Seat)> {
+  ride.latest_whispers().map(it => (it.teller, it.listener, it.owner))
+}
+
+test "a talker whispers to the passengers in front, behind and below, but never to you" {
+  ride = after(start([:mina], [:knows(:mina, :bruno)]), onward)
+  expect heard(ride) == [(mina, anjali, bruno), (mina, edith, bruno)]
+  expect everyone.filter(seat => ride.web.knows(seat, bruno)) == [anjali, mina, edith, bruno]
+  expect heard(after(ride, onward)) == []
+
+  // The back of the top deck isn't next to the front of the bottom one.
+  expect heard(after(start([:yusuf], [:knows(:yusuf, :mina)]), onward))
+    == [(yusuf, priya, mina), (yusuf, otto, mina)]
+}
+
+test "a secret moves one seat on each leg, even along a row of talkers" {
+  ride = after(start([:priya, :anjali], [:knows(:priya, :bruno)]), onward)
+  expect heard(ride) == [(priya, anjali, bruno), (priya, yusuf, bruno)]
+  expect heard(after(ride, onward)) == [(anjali, mina, bruno), (anjali, otto, bruno)]
+}
+
+test "a talker keeps back a secret at a loyalty of 2, but not of 1" {
+  history: List<History> = [
+    :knows(:bruno, :mina),
+    :friends(:bruno, :mina, 2),
+    :knows(:bruno, :otto),
+    :friends(:bruno, :otto, 1),
+  ]
+  expect heard(after(start([:bruno], history), onward)) == [(bruno, edith, otto)]
+}
+
+test "an exposed secret isn't whispered, though an exposed or frightened talker still whispers" {
+  history: List<History> = [
+    :knows(:bruno, :mina),
+    :knows(:bruno, :otto),
+    :knows(:otto, :bruno),
+    :knows(:yusuf, :mina),
+    :resents(:yusuf, :mina, 1),
+  ]
+  afraid = after(start([:bruno], history), onward)
+  expect afraid.web.is_exposed(mina) and afraid.web.scales(bruno, otto).fear > 0
+  expect heard(afraid) == [(bruno, edith, otto)]
+
+  // Otto is exposed at the first stop, and hears Bruno's secret from Yusuf as the bus leaves it.
+  feud: List<History> = [:knows(:mina, :otto), :resents(:mina, :otto, 1), :knows(:yusuf, :bruno)]
+  exposed = after(start([:yusuf, :otto], feud), onward)
+  expect exposed.web.is_exposed(otto)
+  expect exposed.next_whispers().map(it => (it.teller, it.listener, it.owner))
+    == [(otto, anjali, bruno)]
+}
+
+test "whispers come before the new leg's smell" {
+  // Bruno's nose finds the durian as the second leg begins, and he doesn't pass it on just yet.
+  ride = after(start([:bruno], [], ripeness: [0, 3, 3, 3]), onward)
+  expect ride.web.knows(bruno, you) and heard(ride) == []
+
+  // Anjali would have smelled it on this leg, but she has heard it by then.
+  var told =
+    after(start([:priya], [:knows(:priya, :you)], ripeness: [0, 4, 4, 4]), [:face_conductor])
+  expect told.play(:drive_on) == [:sniffed(mina), :sniffed(otto), :sniffed(bruno)]
+  expect heard(told) == [(priya, anjali, you), (priya, yusuf, you)]
+}
+
+test "a whisper changes no feeling, and frightens the secret's owner through your backers too" {
+  backed: List<Move> = [:confide(edith, you), :ask(edith, :back_me)]
+  history: List<History> = [:knows(:bruno, :otto)]
+  ride = after(start([:bruno], history), backed + onward)
+  unheard = after(start([], history), backed + onward)
+  expect ride.web.scales(otto, edith).fear == 3 and ride.web.scales(otto, you).fear == 3
+  expect unheard.web.scales(otto, you).fear == 0
+  for who in everyone {
+    for other in everyone {
+      expect ride.web.tie(who, other)
+        == web.Tie { ..unheard.web.tie(who, other), knows: ride.web.tie(who, other).knows }
+    }
+  }
+}
