@@ -19,6 +19,7 @@ data Rider {
   shame: Int,
   smell: Int,
   is_exposed: Bool,
+  is_talking: Bool,
   knows: List<Bool>,
   backs: List<Bool>,
   grudge: List<Int>,
@@ -32,6 +33,7 @@ fn riders_of(ride: Ride) -> List<Rider> {
       shame: ride.seating[seat].shame,
       smell: ride.web.smell(seat),
       is_exposed: ride.web.accusations.any(said => said.owner == seat),
+      is_talking: ride.talkers.has(seat) and not ride.acquaintances[seat].is_hushed,
       knows: everyone.map(other => other == seat or ties[other].knows),
       backs: ties.map(tie => tie.backs),
       grudge: ties.map(tie => Int(tie.grudge)),
@@ -77,6 +79,7 @@ fn model_boarding(night: Night) -> List<Rider> {
     shame: night.seating[seat].shame,
     smell: 0,
     is_exposed: false,
+    is_talking: night.talkers.has(night.seating[seat]),
     knows: everyone.map(other => other == seat),
     backs: List.filled(8, false),
     grudge: List.filled(8, 0),
@@ -150,6 +153,7 @@ fn model_move(edit riders: List<Rider>, night: Night, moves: [Move]) -> List<Eve
       riders[seat].loyalty[you] -= 1
       match favor {
         :back_me => riders[seat].backs[you] = true
+        :hush => riders[seat].is_talking = false
         :forgive(other) => riders[seat].grudge[other] = 0
         :open_window => if seat is 0 | 1 | 2 | 4 { riders[seat + 1].grudge[seat] += 2 }
       }

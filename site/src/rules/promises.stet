@@ -25,6 +25,8 @@ pub spec fn is_allowed(ride: Ride, move: Move) -> Bool {
         :open_window => not has_a_draft(ride, seat)
         :back_me => not ride.web.tie(seat, you).backs
         :forgive(other) => ride.web.tie(seat, other).grudge > 0
+        :hush =>
+          ride.talkers.has(seat) and not ride.acquaintances[seat].is_hushed and ride.leg < leg_count - 1
       }
   }
 }
@@ -50,6 +52,9 @@ pub spec fn is_the_reason(ride: Ride, move: Move, reason: Refusal) -> Bool {
     :window_is_open => move is :ask(seat, :open_window) and has_a_draft(ride, seat)
     :already_backing => move is :ask(seat, :back_me) and ride.web.tie(seat, you).backs
     :no_grudge => move is :ask(seat, :forgive(other)) and ride.web.tie(seat, other).grudge == 0
+    :not_a_talker => move is :ask(seat, :hush) and not ride.talkers.has(seat)
+    :already_hushed => move is :ask(seat, :hush) and ride.acquaintances[seat].is_hushed
+    :no_whispers_left => move is :ask(_, :hush) and ride.leg == leg_count - 1
   }
 }
 
@@ -92,6 +97,7 @@ spec fn is_remembered(was: Acquaintance, now: Acquaintance, move: Move, seat: Se
   now.has_met == (was.has_met or move.partner() == seat)
     and now.has_chatted == (move == :chat(seat) or (was.has_chatted and move is not :drive_on))
     and now.is_covered == (was.is_covered or move == :cover(seat))
+    and now.is_hushed == (was.is_hushed or move == :ask(seat, :hush))
 }
 
 // Each passenger smells just what reaches their seat on this leg, with the windows as they are.
@@ -119,7 +125,8 @@ pub spec fn would_pass_on(ride: Ride, teller: Seat, listener: Seat, owner: Seat)
   is_kept_back = owner == teller
     or ride.web.is_exposed(owner)
     or ride.web.tie(teller, owner).loyalty >= discreet_loyalty
-  ride.talkers.has(teller) and are_neighbors(teller, listener) and listener != you and not is_kept_back
+  is_talking = ride.talkers.has(teller) and not ride.acquaintances[teller].is_hushed
+  is_talking and are_neighbors(teller, listener) and listener != you and not is_kept_back
 }
 
 pub spec fn is_due(ride: Ride, whisper: Whisper) -> Bool {

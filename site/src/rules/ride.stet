@@ -31,7 +31,7 @@ pub const telltale_smell = 3
 // A talker who's this loyal to a secret's owner doesn't whisper it.
 pub const discreet_loyalty = 2
 
-pub type Favor = open_window | back_me | forgive(Seat)
+pub type Favor = open_window | back_me | forgive(Seat) | hush
 pub Favor is Json
 
 // To confide is to tell the first seat the secret of the second, which may be yours.
@@ -69,9 +69,17 @@ pub type Refusal =
   | window_is_open
   | already_backing
   | no_grudge
+  | not_a_talker
+  | already_hushed
+  | no_whispers_left
 
 // What has passed between you and one passenger.
-pub data Acquaintance { has_met: Bool = false, has_chatted: Bool = false, is_covered: Bool = false }
+pub data Acquaintance {
+  has_met: Bool = false,
+  has_chatted: Bool = false,
+  is_covered: Bool = false,
+  is_hushed: Bool = false,
+}
 
 pub type Ride {
   pub readonly seating: [Person; seat_count],
@@ -175,6 +183,7 @@ pub fn Ride.smell_on(self, leg: Leg, seat: Seat) -> web.Points {
 // Whether someone would whisper a secret if they knew it.
 pub fn Ride.would_spread(self, teller: Seat, owner: Seat) -> Bool {
   @talkers.has(teller)
+    and not @acquaintances[teller].is_hushed
     and teller != owner
     and not @web.is_exposed(owner)
     and @web.tie(teller, owner).loyalty < discreet_loyalty
@@ -240,6 +249,9 @@ fn Ride.objection(self, move: Move) -> Refusal? {
     :ask(seat, :open_window) if @is_aired(deck_of(seat)) => :window_is_open
     :ask(seat, :back_me) if @web.tie(seat, you).backs => :already_backing
     :ask(seat, :forgive(other)) if @web.tie(seat, other).grudge == 0 => :no_grudge
+    :ask(seat, :hush) if not @talkers.has(seat) => :not_a_talker
+    :ask(seat, :hush) if @acquaintances[seat].is_hushed => :already_hushed
+    :ask(_, :hush) if @leg == leg_count - 1 => :no_whispers_left
     :ask(seat, _) if @web.tie(seat, you).loyalty < favor_needs => :not_loyal_enough
     else => none
   }
@@ -399,13 +411,27 @@ fn Ride.cover(edit self, seat: Seat) {
 fn Ride.ask(edit self, seat: Seat, favor: Favor) {
   proved require seat != you and @web.tie(seat, you).loyalty >= favor_costs
   claim promises.feels_as_promised(old @web, @web, :ask(seat, favor))
-  claim identical(self, Ride { ..old self, web: @web, open_windows: @open_windows })
+  claim identical(self, Ride {
+    ..old self,
+    web: @web,
+    open_windows: @open_windows,
+    acquaintances: @acquaintances,
+  })
+
+  claim every other: Seat {
+    @acquaintances[other] == Acquaintance {
+      ..old @acquaintances[other],
+      is_hushed: (other == seat and favor is :hush) or old @acquaintances[other].is_hushed,
+    }
+  }
+
   claim if promises.smells_right(old self) { promises.smells_right(self) }
   claim promises.only_smell_teaches(old @web, @web)
 
   @web.change_loyalty(seat, you, -favor_costs)
   match favor {
     :back_me => @web.back(seat, you)
+    :hush => @acquaintances[seat].is_hushed = true
     :forgive(other) => @web.change_grudge(seat, other, -@web.tie(seat, other).grudge)
     :open_window => {
       @open_windows.push(seat)
@@ -490,6 +516,7 @@ pub fn moves_with(seat: Seat) -> List<Move> {
     :cover(seat),
     :ask(seat, :open_window),
     :ask(seat, :back_me),
+    :ask(seat, :hush),
   ]
   for other in everyone {
     moves.push(:confide(seat, other))

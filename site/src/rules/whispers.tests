@@ -100,3 +100,28 @@ test "a whisper changes no feeling, and frightens the secret's owner through you
     }
   }
 }
+
+const hushing: List<Move> = [:confide(edith, you), :ask(edith, :hush)]
+
+test "a hushed talker whispers nothing for the rest of the night, but still gossips and tells" {
+  history: List<History> = [:knows(:edith, :otto), :knows(:priya, :mina)]
+  var ride = after(start([:priya, :edith], history), hushing + onward)
+  expect ride.web.tie(edith, you).loyalty == 1
+  expect heard(ride) == [(priya, anjali, mina), (priya, yusuf, mina)]
+  expect heard(after(ride, onward)) == [] and heard(after(ride, onward + onward)) == []
+  expect ride.play(:chat(edith)) == [:gossiped(edith, otto)]
+
+  resentful = start([:edith], history + [History.resents(:edith, :otto, 1)])
+  expect after(resentful, hushing + [Move.face_conductor]).web.is_exposed(otto)
+}
+
+test "only a loyal talker can be hushed, only once, and not on the last leg" {
+  ride = start([:edith], [])
+  expect ride.refusal(:ask(edith, :hush)) == :not_loyal_enough
+  expect after(ride, [:confide(otto, you)]).refusal(:ask(otto, :hush)) == :not_a_talker
+  expect after(ride, hushing).refusal(:ask(edith, :hush)) == :already_hushed
+
+  third_leg = after(ride, hushing[..1] + onward + onward)
+  expect third_leg.refusal(:ask(edith, :hush)) is none
+  expect after(third_leg, onward).refusal(:ask(edith, :hush)) == :no_whispers_left
+}

@@ -138,6 +138,7 @@ fn granting(ride: Ride, favor: Favor) -> Text {
   match favor {
     :open_window => "Open my window? Gladly. I can't think why I didn't before."
     :back_me => "If anyone says a word about you, I have a few words of my own."
+    :hush => "Me, whisper? Well, perhaps a little. Not another one tonight, I promise."
     :forgive(other) => "Oh, all right. I suppose {name_of(ride.seating[other])} can't help it."
   }
 }

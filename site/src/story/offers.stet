@@ -22,6 +22,7 @@ pub fn gossip(ride: Ride, seat: Seat) -> List<Offer> {
 
 pub fn favors(ride: Ride, seat: Seat) -> List<Offer> {
   var moves: List<Move> = [:ask(seat, :open_window), :ask(seat, :back_me)]
+  if ride.talkers.has(seat) { moves.push(:ask(seat, :hush)) }
   for other in seats.everyone {
     if ride.acquaintances[seat].has_met and ride.web.tie(seat, other).grudge > 0 {
       moves.push(:ask(seat, :forgive(other)))
@@ -50,6 +51,7 @@ pub fn label(ride: Ride, move: Move) -> Text {
     :cover(_) => "Cover for them"
     :ask(_, :open_window) => "Open your window"
     :ask(_, :back_me) => "Back me up"
+    :ask(_, :hush) => "Keep it to yourself"
     :ask(_, :forgive(other)) if other == you => "Forgive me"
     :ask(_, :forgive(other)) => "Forgive {ride.seating[other].called}"
     :face_conductor => "Face the conductor"
@@ -65,6 +67,7 @@ fn effect(ride: Ride, move: Move) -> Text {
     :cover(_) => "Loyalty +{cover_warmth}, grudges at them −{cover_relief}"
     :ask(seat, :open_window) => "Smell −{fresh_air} {deck_of(seat).name}.{draft(ride, seat)}"
     :ask(_, :back_me) => "Whoever they have a hold over will fear crossing you"
+    :ask(_, :hush) => "No more whispers from them tonight"
     :ask(_, :forgive(_)) => "They drop that grudge"
     :face_conductor | :drive_on => ""
   }
@@ -86,6 +89,8 @@ fn excuse(refusal: Refusal) -> Text {
     :not_loyal_enough => "Needs loyalty {favor_needs}"
     :window_is_open => "One is open on this deck"
     :already_backing => "They already do"
-    :not_now | :no_moves_left | :not_a_passenger | :no_grudge => "Not just now"
+    :already_hushed => "They've already promised"
+    :no_whispers_left => "Nobody whispers after the last leg"
+    :not_now | :no_moves_left | :not_a_passenger | :no_grudge | :not_a_talker => "Not just now"
   }
 }
