@@ -1,5 +1,6 @@
 // When a passenger would tell on you after the coming stop, if you made no more moves and nobody
 // else ended the ride first.
+import ./grapevine { circles, fear_among, fear_of_you, will_know }
 import ./night { Leg, leg_count }
 import ./promises { smell_at, smells_right }
 import ./ride { Ride, telltale_smell }
@@ -17,29 +18,30 @@ pub fn foresight(ride: Ride, seat: Seat) -> Foresight {
   if ride.web.would_tell_on(seat, you) { return Foresight {} }
 
   grudge = ride.web.tie(seat, you).grudge
-  as_things_stand = first_telling(ride, seat, grudge, ride.web.scales(seat, you).fear)
+  as_things_stand = first_telling(ride, seat, grudge, can_fear: true)
   if ride.web.is_exposed(seat) or ride.web.would_drag_you_down(seat) {
     return Foresight { as_things_stand }
   }
 
   // Exposure leaves them bitter and unafraid, so it can only bring the stop forward.
-  if_exposed = first_telling(ride, seat, grudge + bitterness, 0)
+  if_exposed = first_telling(ride, seat, grudge + bitterness, can_fear: false)
   Foresight {
     as_things_stand,
     if_exposed: if if_exposed == as_things_stand { none } else { if_exposed },
   }
 }
 
-// For someone who leaves the coming stop with this grudge against you, and this fear of you.
-fn first_telling(ride: Ride, seat: Seat, grudge: Int, fear: Int) -> Leg? {
-  claim result == first_leg(ride, seat, grudge, fear)
+// For someone who leaves the coming stop with this grudge against you. Whispers may bring them the
+// durian, and may take their own secret to your backers.
+fn first_telling(ride: Ride, seat: Seat, grudge: Int, can_fear: Bool) -> Leg? {
+  claim result == first_leg(ride, seat, grudge, can_fear)
 
-  var knows = ride.web.knows(seat, you)
+  (yours, theirs) = (circles(ride, you), circles(ride, seat))
   for leg in ride.leg + 1..leg_count {
-    smell = ride.smell_on(leg, seat)
-    if smell >= telltale_smell { knows = true }
     grown = if grudge > 0 { grudge + leg - ride.leg } else { 0 }
-    if knows and grown + smell > ride.web.tie(seat, you).loyalty + fear { return leg }
+    fear = if can_fear { fear_among(ride, theirs[leg], seat, you) } else { 0 }
+    is_annoyed_enough = grown + ride.smell_on(leg, seat) > ride.web.tie(seat, you).loyalty + fear
+    if yours[leg][seat] and is_annoyed_enough { return leg }
   }
 
   none
@@ -50,8 +52,8 @@ spec fn foreseen(ride: Ride, seat: Seat) -> Foresight {
   if ride.web.speaks(seat, you) { return Foresight {} }
 
   grudge = ride.web.tie(seat, you).grudge
-  as_things_stand = first_leg(ride, seat, grudge, ride.web.fear_in(seat, you))
-  if_exposed = first_leg(ride, seat, grudge + bitterness, 0)
+  as_things_stand = first_leg(ride, seat, grudge, can_fear: true)
+  if_exposed = first_leg(ride, seat, grudge + bitterness, can_fear: false)
   is_news = not ride.web.is_exposed(seat)
     and not ride.web.earns_a_warning(seat)
     and (if_exposed else leg_count) < (as_things_stand else leg_count)

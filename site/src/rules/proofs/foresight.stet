@@ -48,25 +48,22 @@ spec fn grudge_on_leaving(ride: Ride, next: Ride, seat: Seat) -> Int {
   ride.web.tie(seat, you).grudge + (if is_newly_exposed { bitterness } else { 0 })
 }
 
-spec fn tells_on_leg(ride: Ride, seat: Seat, grudge: Int, fear: Int, leg: Leg) -> Bool {
-  knows = ride.web.knows(seat, you) or any past: Leg {
-    ride.leg < past <= leg and smell_at(ride, past, seat) >= telltale_smell
-  }
-
+spec fn tells_on_leg(ride: Ride, seat: Seat, grudge: Int, can_fear: Bool, leg: Leg) -> Bool {
+  fear = if can_fear { fear_of_you(ride, seat, leg) } else { 0 }
   grown = if grudge > 0 { grudge + leg - ride.leg } else { 0 }
   leg > ride.leg
-    and knows
+    and will_know(ride, seat, you, leg)
     and grown + smell_at(ride, leg, seat) > ride.web.tie(seat, you).loyalty + fear
 }
 
-spec fn first_leg(ride: Ride, seat: Seat, grudge: Int, fear: Int) -> Leg? {
-  if tells_on_leg(ride, seat, grudge, fear, 1) { return 1 }
-  if tells_on_leg(ride, seat, grudge, fear, 2) { return 2 }
-  if tells_on_leg(ride, seat, grudge, fear, 3) { 3 } else { none }
+spec fn first_leg(ride: Ride, seat: Seat, grudge: Int, can_fear: Bool) -> Leg? {
+  if tells_on_leg(ride, seat, grudge, can_fear, 1) { return 1 }
+  if tells_on_leg(ride, seat, grudge, can_fear, 2) { return 2 }
+  if tells_on_leg(ride, seat, grudge, can_fear, 3) { 3 } else { none }
 }
 
 proof fn keeps_the_date(ride: Ride, next: Ride, seat: Seat) {
   require seat != you and has_only_ripened(ride, next) and has_sat_through(ride, next, seat)
   claim due(next, seat)
-    == first_leg(ride, seat, grudge_on_leaving(ride, next, seat), next.web.fear_in(seat, you))
+    == first_leg(ride, seat, grudge_on_leaving(ride, next, seat), not next.web.is_exposed(seat))
 }
