@@ -1,8 +1,17 @@
 // Random rides that get a long way, for the tests that have to see every leg of every night.
 import random
+import ./rules/mystery { deal }
 import ./rules/night { Night }
 import ./rules/planner { plan }
 import ./rules/ride { Move, Ride }
+import ./rules/timetable { nights }
+
+// This many nights without talkers, of which half are written ones, and then as many with
+// talkers. A night's place in the list serves as the seed of its ride.
+pub fn assorted_nights(count: Int) -> List<Night> {
+  List.filled_by(count, seed => if seed % 8 < 4 { nights[seed % 8] } else { deal(seed) })
+    + List.filled_by(count, seed => deal(seed, bus: :whispering))
+}
 
 // The moves of a whole ride, up to its ending. Random talk nearly always ends in an early picnic,
 // so it follows the planner for a while first.

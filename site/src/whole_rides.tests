@@ -123,6 +123,29 @@ fn model_smell(edit riders: List<Rider>, night: Night, moves: [Move]) -> List<Ev
   events
 }
 
+// The passengers in front of, behind, above and below each seat.
+const next_to: List<List<Seat>> = [[1, 4], [0, 2, 5], [1, 3], [2, 7], [0, 5], [1, 4], [], [3]]
+
+// The teller, listener and owner of each whisper, if the bus drove on now.
+fn model_whispers(riders: [Rider]) -> List<(Seat, Seat, Seat)> {
+  var whispers = List<(Seat, Seat, Seat)>()
+  for teller in passengers.filter(seat => riders[seat].is_talking) {
+    secrets = everyone.filter(
+      owner => riders[teller].knows[owner]
+        and owner != teller
+        and not riders[owner].is_exposed
+        and riders[teller].loyalty[owner] < 2
+    )
+    for listener in next_to[teller] {
+      for owner in secrets {
+        if not riders[listener].knows[owner] { whispers.push((teller, listener, owner)) }
+      }
+    }
+  }
+
+  whispers
+}
+
 // Makes the last of these moves.
 fn model_move(edit riders: List<Rider>, night: Night, moves: [Move]) -> List<Event> {
   move = moves[moves.size - 1]
@@ -159,8 +182,11 @@ fn model_move(edit riders: List<Rider>, night: Night, moves: [Move]) -> List<Eve
       }
     }
     :face_conductor => _ = model_chain(edit riders)
-    :drive_on => for edit rider in riders {
-      rider.grudge = rider.grudge.map(grudge => if grudge > 0 { grudge + 1 } else { 0 })
+    :drive_on => {
+      for (_, listener, owner) in model_whispers(riders) { riders[listener].knows[owner] = true }
+      for edit rider in riders {
+        rider.grudge = rider.grudge.map(grudge => if grudge > 0 { grudge + 1 } else { 0 })
+      }
     }
   }
 
@@ -245,9 +271,12 @@ fn model_foresight(riders: [Rider], night: Night, moves: [Move], seat: Seat) -> 
 fn follow_the_model(night: Night, moves: [Move]) -> Ride {
   var ride = Ride(night), riders = model_boarding(night)
   expect riders_of(ride) == riders
+  var whispers = List<(Seat, Seat, Seat)>()
   for at, move in moves {
+    if move is :drive_on { whispers = model_whispers(riders) }
     expect ride.play(move) == model_move(edit riders, night, moves[..at + 1])
     expect riders_of(ride) == riders
+    expect ride.latest_whispers().map(it => (it.teller, it.listener, it.owner)) == whispers
     expect_true_threads(ride, riders, met: moves[..at + 1].filter_map(made => made.partner()))
     if ride.phase is :rolling {
       expect passengers.map(seat => foresight(ride, seat))
@@ -278,6 +307,19 @@ test "every move on every leg of a mystery night does what the model says" {
   }
 
   expect last_legs >= 10 and awkward_arrivals >= 1
+}
+
+test "every move on every leg of a whispering night does what the model says" {
+  set_time_limit(120s)
+  ends = List.filled_by(100, seed => {
+    night = deal(seed, bus: :whispering)
+    follow_the_model(night, random_ride(night, seed))
+  })
+
+  // The rides reached the last leg, a hushed talker and a whisper about the durian.
+  expect ends.count(ride => ride.leg == 3) >= 10
+  expect ends.count(ride => ride.acquaintances.any(it => it.is_hushed)) >= 5
+  expect ends.count(ride => ride.whispers.any(it => it.owner == you)) >= 10
 }
 
 test "every chain matches the model, the forecast and the comic, and you never speak first" {

@@ -1,10 +1,8 @@
 // Reads all the words that whole rides could put on the page. You're in the cast like anyone else,
 // so any sentence that's built from a name has to cope with yours.
-import ./outings { random_ride }
-import ./rules/mystery { deal }
+import ./outings { assorted_nights, random_ride }
 import ./rules/ride { Move, Ride }
 import ./rules/seats { passengers, you }
-import ./rules/timetable { nights }
 import ./secrecy { giveaways, secrets_heard }
 import ./story/comic { panels }
 import ./story/dialogue { lines_for }
@@ -54,8 +52,7 @@ expect not addresses_you_well("Otto tells on You.") and not addresses_you_well("
 test "whatever move you could make, no words treat You as a name" {
   set_time_limit(120s)
   var texts = Set<Text>(), pardons = 0
-  for seed in 0..40 {
-    night = nights.get(seed % 8) else deal(seed)
+  for seed, night in assorted_nights(40) {
     var ride = Ride(night)
     for made in random_ride(night, seed) {
       for move in ride.allowed_moves() {
@@ -77,8 +74,7 @@ test "whatever move you could make, no words treat You as a name" {
 test "whatever move you could make, no line names a secret that you haven't heard by then" {
   set_time_limit(120s)
   var has_heard_a_doubt = false
-  for seed in 0..80 {
-    night = nights.get(seed % 8) else deal(seed)
+  for seed, night in assorted_nights(80) {
     var ride = Ride(night)
     for made in random_ride(night, seed) {
       for move in ride.allowed_moves() {

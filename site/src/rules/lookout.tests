@@ -1,4 +1,4 @@
-import ../outings { random_ride }
+import ../outings { assorted_nights, random_ride }
 import ./mystery { deal }
 import ./timetable { nights }
 
@@ -24,8 +24,9 @@ test "however you open a written night, the hint gives up only where a far wider
 test "on random rides, no more than one give-up in fifty is wrong" {
   set_time_limit(240s)
   var give_ups = 0, mistakes = 0
-  for seed in 0..60 {
-    night = nights.get(seed % 8) else deal(seed)
+  has_talkers = each(false, true)
+  for seed, night in assorted_nights(60) {
+    if night.talkers.is_empty() == has_talkers { continue }
     moves = random_ride(night, seed)
     for made in 0..moves.size {
       if not gives_up(night, moves[..made]) { continue }

@@ -6,8 +6,11 @@ import ./planner { plan }
 import ./ride { Ride }
 import ./seats { Seat, passengers, seat_count, you }
 
-pub const title = "The Mystery Bus"
-pub const premise = "New seats, new grudges, and a different night every time."
+// Each kind of dealt bus keeps its honors under its title.
+pub table DealtBus | title: Str           | premise: Str {
+  mystery          | "The Mystery Bus"    | "New seats, new grudges, and a different night every time."
+  whispering       | "The Whispering Bus" | "A different night every time, and word gets around."
+}
 
 // A night that the planner wins in fewer moves than this is too dull to offer.
 const fewest_moves = 7
@@ -16,11 +19,15 @@ const regulars: List<Person> = [:mina, :otto, :priya]
 const occasionals: List<Person> = [:bruno, :edith, :tall, :lena, :yusuf]
 const ripenings: List<[Int; leg_count]> = [[2, 3, 4, 6], [2, 3, 5, 6], [2, 4, 5, 6], [3, 4, 5, 6]]
 
-pub fn deal(seed: Int) -> Night {
+pub fn deal(seed: Int, bus: DealtBus = :mystery) -> Night {
   var rng = random.new(seed)
   seating = deal_seats(edit rng)
-  history = deal_history(passengers.map(seat => seating[seat]), edit rng)
-  Night { title, premise, seating, ripeness: ripenings[rng.below(ripenings.size)], history }
+  people = passengers.map(seat => seating[seat])
+  history = deal_history(people, edit rng)
+  ripeness = ripenings[rng.below(ripenings.size)]
+  talker_count = if bus == :whispering { rng.between(2, 3) } else { 0 }
+  talkers = rng.sample(people, talker_count)
+  Night { title: bus.title, premise: bus.premise, seating, ripeness, history, talkers }
 }
 
 // Whether a night takes some thought, and can end in a silent arrival.
@@ -28,6 +35,13 @@ pub fn is_fair(night: Night) -> Bool {
   moves = plan(Ride(night)) else return false
   Ride(night).after(moves)?.ending() == :silent_arrival
     and moves.count(move => move.partner() is not none) >= fewest_moves
+}
+
+// Whether somebody would whisper after the first stop, with no moves made. A secret may be exposed
+// there, so the stop is played through.
+pub fn opens_with_a_whisper(night: Night) -> Bool {
+  ride = Ride(night).after([:face_conductor, :drive_on]) else return false
+  not ride.whispers.is_empty()
 }
 
 // Priya's secret is about her sister in row two, so that's where Anjali sits.

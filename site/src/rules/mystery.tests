@@ -1,6 +1,7 @@
 import codec
 import sha256
 import ./seats { row_of }
+import ./timetable { nights }
 
 test "a deal seats eight different people, with the sister in row two" (seed: Int) {
   night = deal(seed)
@@ -41,5 +42,32 @@ fn spelled(fact: History) -> Text {
     :knows(a, b) => "{a.name} knows {b.name}"
     :resents(a, b, amount) => "{a.name} resents {b.name} {amount}"
     :friends(a, b, amount) => "{a.name} likes {b.name} {amount}"
+  }
+}
+
+test "a whispering deal is a mystery one with two or three talkers among the passengers" (
+  seed: Int,
+) {
+  night = deal(seed, bus: :whispering)
+  expect Night { ..night, title: deal(seed).title, premise: deal(seed).premise, talkers: [] }
+    == deal(seed)
+  expect 2 <= night.talkers.size <= 3 and Ride(night).talkers.size == night.talkers.size
+  expect deal(seed, bus: :whispering) == night
+}
+
+test "deals with two talkers and with three are both common" {
+  pairs = List
+    .filled_by(100, seed => deal(seed, bus: :whispering))
+    .count(night => night.talkers.size == 2)
+  expect 30 <= pairs <= 70
+}
+
+test "a night doesn't open with a whisper if the secret, or the durian, comes out at Gasworks" {
+  calm = Night { ..nights[0], history: [:knows(:mina, :otto)], talkers: [:mina] }
+  expect opens_with_a_whisper(calm)
+  expect not opens_with_a_whisper(Night { ..calm, history: [] })
+  for victim in [Person.otto, Person.you] {
+    feud: List<History> = [:knows(:priya, victim), :resents(:priya, victim, 1)]
+    expect not opens_with_a_whisper(Night { ..calm, history: calm.history + feud })
   }
 }

@@ -1,11 +1,9 @@
 // Anjali is the sister whom Priya is hiding from. This listens to whatever could be said next, at
 // every point of some random rides.
-import ../outings { random_ride }
+import ../outings { assorted_nights, random_ride }
 import ../rules/cast { Person }
-import ../rules/mystery { deal }
 import ../rules/night { Night }
 import ../rules/ride { Move, Ride }
-import ../rules/timetable { nights }
 import ./comic { panels }
 import ./dialogue { lines_for }
 
@@ -55,8 +53,7 @@ fn is_in_character(speech: Speech) -> Bool {
 test "Anjali, and nobody else, speaks of Priya as her sister, and she drops Portugal once she knows" {
   set_time_limit(120s)
   var heard = Set<Speech>()
-  for seed in 0..120 {
-    night = nights.get(seed % 8) else deal(seed)
+  for seed, night in assorted_nights(120) {
     var ride = Ride(night)
     for made in random_ride(night, seed) {
       for move in ride.allowed_moves() { heard.extend(speeches(night, ride, move)) }

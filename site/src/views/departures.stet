@@ -1,6 +1,6 @@
 // The list of nights, with how each has ended for you.
 import widgets/dialog
-import ../rules/mystery
+import ../rules/mystery { DealtBus }
 import ../rules/progress { Honors, Progress, Route }
 import ../rules/timetable { nights }
 
@@ -19,9 +19,9 @@ pub view Departures(progress: Progress, on.board: Route, on.mystery, on.close) {
         />
       }
       <Departure
-        title={mystery.title}
-        premise={mystery.premise}
-        honors={progress.honors_for(mystery.title)}
+        title={DealtBus.mystery.title}
+        premise={DealtBus.mystery.premise}
+        honors={progress.honors_for(DealtBus.mystery.title)}
         on.board={on.mystery()}
       />
     </ul>
