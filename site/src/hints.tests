@@ -1,5 +1,5 @@
 import json
-import test_tabs { BrowserTab, becomes_true, css, open_tab }
+import test_tabs { BrowserTab, css, open_tab }
 import ./outings { random_ride }
 import ./rules/night { Night }
 import ./rules/progress { Progress, Route }
@@ -36,7 +36,7 @@ test "following every hint wins the hardest night in silence" {
   follow_the_hints(tab)
   expect tab.texts(css(".finale h2")) == ["A silent arrival"] and tab.is_disabled("Hint")
   tab.click("Take the next bus")
-  expect becomes_true(10s, () => tab.is_visible("The Mystery Bus"))
+  expect tab.texts(css("h2")) == ["Pass It On"]
 }
 
 test "Overripe can still be won in silence after confiding in Priya, and the hints show how" {

@@ -1,5 +1,6 @@
 // Looks for a way to get the durian home. It sees everything, including what you haven't learned.
 // The search keeps only the most promising rides at each move, so it can miss a way that exists.
+import ./grapevine { circles }
 import ./night { leg_count }
 import ./ride { Ending, Move, Ride, telltale_smell }
 import ./seats { Seat, everyone, passengers, you }
@@ -64,14 +65,23 @@ fn trouble(ride: Ride) -> Int {
   1000 * ride.web.accusations.size + 3 * tension(ride) - learned
 }
 
+// Anyone who will know a secret by the last leg may be a threat. The fear that whispers will cause
+// is left for the search to find, since counting it here won no more rides.
 fn tension(ride: Ride) -> Int {
-  passengers.sum(speaker => everyone.sum(owner => threat(ride, speaker, owner)))
+  everyone.sum(owner => {
+    will_know = circles(ride, owner)[last_leg]
+    passengers.sum(speaker => if speaker != owner and will_know[speaker] {
+      threat(ride, speaker, owner)
+    } else {
+      0
+    })
+  })
 }
 
 // How far someone is from keeping quiet, both at this stop and at the last one.
 fn threat(ride: Ride, speaker: Seat, owner: Seat) -> Int {
   last_smell = if owner == you { ride.smell_on(last_leg, speaker) } else { 0 }
-  if not ride.web.could_tell_on(speaker, owner) and last_smell < telltale_smell { return 0 }
+  if ride.web.is_exposed(owner) and last_smell < telltale_smell { return 0 }
 
   scales = ride.web.scales(speaker, owner)
   grudge = ride.web.tie(speaker, owner).grudge

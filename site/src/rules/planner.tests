@@ -1,3 +1,5 @@
+import ./night { Night }
+import ./ride { moves_per_leg }
 import ./timetable { nights }
 
 test "every night on the timetable can end in a silent arrival" {
@@ -43,4 +45,17 @@ test "there's no plan once a bitter neighbor is past winning over" {
   ]
   ride = Ride(nights[0]).after(opening) else panic("the opening was refused")
   expect ride.web.is_exposed(2) and ride.ending() is none and plan(ride) is none
+}
+
+test "the plan hushes a talker in time, when nothing else is amiss" {
+  // Lena would whisper Edith's secret to two passengers who are past appeasing.
+  night = Night {
+    ..nights[4],
+    ripeness: [0; 4],
+    history: [:knows(:lena, :edith), :resents(:anjali, :edith, 9), :resents(:otto, :edith, 9)],
+  }
+
+  moves = plan(Ride(night)) else panic("no plan was found")
+  expect moves[..moves_per_leg].has(:ask(2, :hush))
+  expect Ride(night).after(moves)?.ending() == :silent_arrival
 }

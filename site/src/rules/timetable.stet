@@ -1,4 +1,4 @@
-// The nights that were written by hand, from the gentlest to the hardest.
+// The nights that were written by hand, from the gentlest to the hardest, and then one with talkers.
 import ./night { Night }
 import ./seats { row_of, seat_count, you }
 
@@ -69,6 +69,21 @@ pub const nights: List<Night> = [
       :resents(:tall, :anjali, 2),
       :friends(:otto, :edith, 2),
     ],
+  },
+  Night {
+    title: "Pass It On",
+    premise: "Anjali and Lena are sitting together, and neither has ever kept a thing to herself.",
+    seating: [:tall, :anjali, :lena, :otto, :edith, :mina, :you, :priya],
+    ripeness: [2, 3, 4, 5],
+    history: [
+      :knows(:lena, :edith),
+      :knows(:lena, :priya),
+      :knows(:anjali, :mina),
+      :friends(:lena, :priya, 2),
+      :resents(:tall, :edith, 1),
+      :resents(:otto, :mina, 1),
+    ],
+    talkers: [:anjali, :lena],
   },
 ]
 
