@@ -13,6 +13,7 @@
   --annoyance: #e5483c;
   --loyalty: #1fae9c;
   --fear: #f5b21f;
+  --whisper: #ffc9ec;
   --durian: #b5d44a;
 }
 

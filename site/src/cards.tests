@@ -3,7 +3,7 @@ import ./steps { pass_a_stop, talk }
 
 with test_tabs
 
-fn warnings_about(tab: BrowserTab, passenger: Str) -> List<Text> {
+pub fn warnings_about(tab: BrowserTab, passenger: Str) -> List<Text> {
   tab.click(passenger)
   tab.texts(css(".caution"))
 }

@@ -36,6 +36,11 @@ pub fn talk(tab: BrowserTab, passenger: Str, offer: Str) {
   tab.click(offer)
 }
 
+pub fn board(tab: BrowserTab, title: Str) {
+  tab.click("Timetable")
+  tab.click("Board {title}")
+}
+
 pub fn pass_a_stop(tab: BrowserTab) {
   tab.click("Face the conductor")
   tab.click("Drive on")

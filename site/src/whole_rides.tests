@@ -271,9 +271,15 @@ fn model_foresight(riders: [Rider], night: Night, moves: [Move], seat: Seat) -> 
 fn follow_the_model(night: Night, moves: [Move]) -> Ride {
   var ride = Ride(night), riders = model_boarding(night)
   expect riders_of(ride) == riders
-  var whispers = List<(Seat, Seat, Seat)>()
+  var whispers = List<(Seat, Seat, Seat)>(), first_tellers = Map<(Seat, Seat), Seat>()
   for at, move in moves {
-    if move is :drive_on { whispers = model_whispers(riders) }
+    if move is :drive_on {
+      whispers = model_whispers(riders)
+      for (teller, listener, owner) in reverse whispers {
+        first_tellers[(listener, owner)] = teller
+      }
+    }
+
     expect ride.play(move) == model_move(edit riders, night, moves[..at + 1])
     expect riders_of(ride) == riders
     expect ride.latest_whispers().map(it => (it.teller, it.listener, it.owner)) == whispers
@@ -281,6 +287,15 @@ fn follow_the_model(night: Night, moves: [Move]) -> Ride {
     if ride.phase is :rolling {
       expect passengers.map(seat => foresight(ride, seat))
         == passengers.map(seat => model_foresight(riders, night, moves[..at + 1], seat))
+    }
+
+    if ride.phase is :stopped(chain) {
+      sources = chain.map(
+        said => first_tellers.get((said.speaker, said.owner)).map(
+          teller => "{night.seating[said.speaker].called} heard it from {night.seating[teller].called}."
+        )
+      )
+      expect panels(ride).filter(panel => panel.tone == :outburst).map(it => it.source) == sources
     }
   }
 

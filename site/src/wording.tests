@@ -13,7 +13,8 @@ import ./story/stances { stance, stances_to_others }
 
 // The comic and its ending, or else the forecast and every card.
 fn words_shown(ride: Ride) -> List<Text> {
-  var texts = panels(ride).flat_map(panel => [panel.line, panel.reply, panel.caption])
+  var texts =
+    panels(ride).flat_map(panel => [panel.line, panel.reply, panel.caption, panel.source else ""])
   if epilogue(ride) is some(end) { texts += [end.summary] + end.fates.map(fate => fate.words) }
   if ride.phase is not :rolling { return texts }
 

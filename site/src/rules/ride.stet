@@ -215,6 +215,11 @@ pub fn Ride.latest_whispers(self) -> List<Whisper> {
   @whispers.filter(whisper => whisper.after_leg == @leg - 1)
 }
 
+// Who whispered a secret to someone. If two talkers did at once, it's the one in the lower seat.
+pub fn Ride.heard_from(self, listener: Seat, owner: Seat) -> Seat? {
+  @whispers.filter(it => it.listener == listener and it.owner == owner).map(it => it.teller).min()
+}
+
 // Why a move can't be made now, or none if it can.
 pub fn Ride.refusal(self, move: Move) -> Refusal? {
   claim (result is none) == promises.is_allowed(self, move)

@@ -19,7 +19,8 @@ pub type Actor = conductor(Mood) | rider(Person, Mood)
 // A panel of someone holding their tongue shows what they think, and not what they say.
 pub type Tone = plain | outburst | held_tongue
 
-// The lead stands on the left and has the first bubble. The prop belongs to the other actor.
+// The lead stands on the left and has the first bubble. The prop belongs to the other actor. The
+// source is a second caption, for an accuser who first heard the secret in a whisper.
 pub data Panel {
   tone: Tone = :plain,
   lead: Actor,
@@ -28,6 +29,7 @@ pub data Panel {
   reply: Text = "",
   prop: Secret? = none,
   caption: Text = "",
+  source: Text? = none,
 }
 
 // The comic of the stop that the bus is at, which is empty while it's rolling.
@@ -96,6 +98,8 @@ fn outburst(ride: Ride, said: Accusation, earlier: [Accusation]) -> Panel {
     reply: telling_of(secret).excuse,
     prop: secret,
     caption: "{speaker.called} {if speaker == :you { "tell" } else { "tells" }} on {name_of(owner)}: {weighed(said.scales)}.",
+    source: ride.heard_from(said.speaker, said.owner)
+      .map(teller => "{speaker.called} heard it from {ride.seating[teller].called}."),
   }
 }
 

@@ -38,3 +38,20 @@ test "you hit back at your accuser, and keep the other secrets that you know" {
     "Two can play at that! That man's ticket is for a FERRY!",
   ]
 }
+
+// Who each accuser is said to have heard it from, at the second stop of an odorless night.
+fn sources(talkers: [Person], history: [History], moves: [Move] = []) -> List<Text?> {
+  seating: [Person; 8] = [:priya, :anjali, :mina, :edith, :yusuf, :otto, :you, :bruno]
+  night = Night { title: "", premise: "", seating, ripeness: [0; 4], history, talkers }
+  onward: List<Move> = [:face_conductor, :drive_on, :face_conductor]
+  ride = Ride(night).after(moves + onward) else panic("a move was refused")
+  panels(ride).filter(panel => panel.tone == :outburst).map(panel => panel.source)
+}
+
+test "of two talkers who whisper a secret at once, the caption names the lower seat" {
+  history: List<History> = [
+    :knows(:otto, :bruno), :knows(:mina, :bruno), :resents(:anjali, :bruno, 1),
+  ]
+  expect sources([:otto, :mina], history) == [some("Anjali heard it from Mina.")]
+  expect sources([:otto], history) == [some("Anjali heard it from Otto.")]
+}

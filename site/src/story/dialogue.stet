@@ -52,7 +52,7 @@ pub fn lines_for(ride: Ride, move: Move, events: [Event]) -> List<Line> {
     ]
     :ask(seat, favor) => [said(ride, seat, :calm, granting(ride, favor))]
     :face_conductor => []
-    :drive_on => [Line { text: scenery(ride.leg) }]
+    :drive_on => [Line { text: scenery(ride.leg) }] + whispering(ride)
   }
 
   opener + events.filter_map(event => disclosure(ride, event)) + sniffing(ride, events)
@@ -159,6 +159,27 @@ fn disclosure(ride: Ride, event: Event) -> Line? {
       said(ride, seat, :nervous, telling_of(revealed_secret(ride, seat)).confession)
     :sniffed(_) => none
   }
+}
+
+// Each talker has one line, with a sentence for each listener.
+fn whispering(ride: Ride) -> List<Line> {
+  ride.talkers.filter_map(teller => {
+    sentences = passengers.filter_map(listener => overheard(ride, teller, listener))
+    if sentences.is_empty() { none } else { Line { text: sentences.join(" ") } }
+  })
+}
+
+// You can make out only the secrets that you know already, and can't tell how many others there
+// are.
+fn overheard(ride: Ride, teller: Seat, listener: Seat) -> Text? {
+  whispers = ride.latest_whispers().filter(it => it.teller == teller and it.listener == listener)
+  if whispers.is_empty() { return none }
+  var subjects = whispers.filter_map(whisper => item_of(ride, whisper.owner))
+  if subjects.size < whispers.size {
+    subjects.push(if subjects.is_empty() { "something" } else { "something else" })
+  }
+
+  "{ride.seating[teller].called} whispers to {ride.seating[listener].called} about {listed(subjects)}."
 }
 
 // Several people often work it out at once, and they share a line.

@@ -89,6 +89,18 @@ test "Anjali gossips about Priya as her own sister" {
     .contains("My own sister")
 }
 
+test "a whisper names the secrets that you know, and doesn't count the others" {
+  history: List<History> = [
+    :knows(:priya, :you),
+    :knows(:priya, :mina),
+    :knows(:priya, :otto),
+    :knows(:priya, :edith),
+    :knows(:you, :otto),
+  ]
+  expect heard(onward, night: Night { ..odorless(history), talkers: [:priya] })[1..]
+    == ["-: Priya whispers to Lena about the ferry ticket, the durian and something else."]
+}
+
 test "every passenger has all of their everyday lines" {
   for person in Person.all.filter(person => person != :you) {
     voice = voice_of(person)

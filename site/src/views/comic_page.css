@@ -53,6 +53,7 @@ ol { display: flex; flex-wrap: wrap; justify-content: center; gap: .9rem; margin
 .held_tongue .bubble::after { bottom: -17px; border-width: 2px; border-radius: 50% }
 
 .caption { display: flex; align-items: center; min-height: 3rem; padding: .3rem .6rem; border-top: 2.5px solid var(--ink); background: #fffdf7; font-size: .84rem; line-height: 1.25 }
+.source { padding: .25rem .6rem; border-bottom: 2.5px solid var(--ink); background: var(--whisper); font-size: .84rem; font-style: italic }
 .afterward { display: grid; gap: .9rem; animation: appear .35s backwards }
 
 /* A button mustn't be pressed unseen. It has no size to click on until it appears, and tabbing to it

@@ -22,6 +22,7 @@ pub view ComicPage(ride: Ride, children: view()) {
 
 view Frame(panel: Panel, ...li) {
   <li class="frame {panel.tone.name}" ...>
+    if panel.source is some(source) { <p class="source">{source}</p> }
     <div class="drawing">
       <p class="bubble">{panel.line}</p>
       if not panel.reply.is_empty() { <p class="bubble reply">{panel.reply}</p> }
