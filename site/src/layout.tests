@@ -1,6 +1,6 @@
 import test_tabs { BrowserTab, css, open_tab }
 import ./rules/ride { Move }
-import ./steps { scenes, show }
+import ./steps { board, pass_a_stop, scenes, show, talk }
 
 with test_tabs
 
@@ -53,4 +53,17 @@ test "no screen or dialog has to be scrolled sideways, at any width" {
     expect not tab.overflows_horizontally(css("dialog"))
     tab.press("escape")
   }
+}
+
+test "a talker's card and the whispers fit the narrowest phone, with Chat in sight" {
+  tab = open_tab("/")
+  tab.resize(320, 568)
+  board(tab, "Pass It On")
+  talk(tab, "Lena", "Confide the durian")
+  tab.click("Back me up")
+  pass_a_stop(tab)
+  talk(tab, "Anjali", "Chat")
+  tab.click("Anjali")
+  expect tab.count(css(".whisper")) == 2 and is_in_sight(tab, "Chat", 568)
+  expect not tab.overflows_horizontally(css("html, .sheet"))
 }

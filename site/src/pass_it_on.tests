@@ -1,6 +1,7 @@
 // Talkers and whispers, as the page shows them on the fifth night.
 import test_tabs { BrowserTab, css, open_tab }
 import ./cards { warnings_about }
+import ./rules/seats { everyone }
 import ./steps { board, pass_a_stop, talk }
 
 with test_tabs
@@ -14,9 +15,59 @@ fn boarded() -> BrowserTab {
 // What follows the scenery, just after driving on.
 fn narration(tab: BrowserTab) -> List<Text> { tab.texts(css(".narration"))[1..] }
 
+fn arrows(tab: BrowserTab) -> List<Text> {
+  ends = everyone.flat_map(teller => everyone.map(listener => "{teller}>{listener}"))
+  ends.filter(pair => tab.count(css(".whisper-arrow[data-ends='{pair}']")) > 0)
+}
+
+fn seats_with(tab: BrowserTab, mark: Str) -> List<Int> {
+  everyone
+    .filter(seat => tab.count(css(".pane[data-seat='{seat}'] {mark}")) > 0)
+    .map(seat => Int(seat))
+}
+
+fn whispers_on_card(tab: BrowserTab, passenger: Str) -> List<Text> {
+  tab.click(passenger)
+  tab.texts(css(".whisper"))
+}
+
 // Each accusation's captions, without its scales.
 fn accusations(tab: BrowserTab) -> List<Text> {
   tab.texts(css(".outburst :is(.source, .caption)")).map(caption => Text(caption.cut(':').0))
+}
+
+test "the talkers are marked from the start, but their cards show no whisper until you talk" {
+  tab = boarded()
+  expect seats_with(tab, ".talker-mark") == [1, 2] and seats_with(tab, ".hushed") == []
+  expect arrows(tab) == [] and tab.is_visible("Talkers")
+  for talker in ["Anjali", "Lena"] {
+    expect whispers_on_card(tab, talker) == []
+    expect tab.is_visible("A talker, who whispers to the next seats.")
+    expect tab.attribute(talker, "aria-description")?.starts_with("A talker") == true
+  }
+
+  tab.click("Otto")
+  expect tab.count(css(".talker")) == 0
+}
+
+test "a night without talkers has no sign of them" {
+  tab = open_tab("/")
+  expect not tab.is_visible("Talkers")
+  pass_a_stop(tab)
+  tab.click("Lena")
+  expect tab.count(css(".talker-mark, .whisper-arrow")) == 0
+  expect not tab.is_visible("Keep it to yourself")
+}
+
+test "a whisper about the durian shows on the card of a talker whom you haven't met" {
+  tab = boarded()
+  talk(tab, "Lena", "Confide the durian")
+  tab.click("Back me up")
+  pass_a_stop(tab)
+
+  // Anjali will whisper Edith's secret too.
+  expect whispers_on_card(tab, "Anjali")
+    == ["After Owl Bridge, will whisper the durian to Mr. Tall and Mina."]
 }
 
 test "with no moves, the talkers whisper something, and you learn nothing" {
@@ -27,14 +78,22 @@ test "with no moves, the talkers whisper something, and you learn nothing" {
     "Lena whispers to Anjali about something. Lena whispers to Otto about something.",
   ]
   expect tab.is_visible("Secrets learned: 0 of 7")
+  expect arrows(tab) == ["1>0", "1>2", "2>1", "2>3"]
+
+  // The arrows outlast the dialogue.
+  talk(tab, "Priya", "Chat")
+  expect arrows(tab).size == 4
 }
 
 test "a whisper names a secret that you've learned, even after a reload, and can be undone" {
   tab = boarded()
   talk(tab, "Lena", "Chat")
   expect tab.has_text(css("#dialogue"), "Edith is a spy for the railway.")
+  expect whispers_on_card(tab, "Lena")
+    == ["After Gasworks, will whisper Edith's secret to Anjali and Otto."]
   pass_a_stop(tab)
   for _ in 0..2 {
+    expect arrows(tab) == ["1>0", "1>2", "2>1", "2>3"]
     expect narration(tab) == [
       "Anjali whispers to Mr. Tall about something. Anjali whispers to Lena about something.",
       "Lena whispers to Anjali about the railway badge. Lena whispers to Otto about the railway badge.",
@@ -56,6 +115,7 @@ test "secrets travel on, and the comic says who each accuser heard it from" {
     "Lena whispers to Otto about something.",
     "Anjali, Lena, Mina and Priya have traced the smell to your seat.",
   ]
+  expect arrows(tab) == ["1>0", "1>5", "2>3"]
   for passenger in ["Mr. Tall", "Otto"] {
     tab.click(passenger)
     expect tab.has_text(css(".stances"), "Doesn't know about the durian")
@@ -74,7 +134,11 @@ test "secrets travel on, and the comic says who each accuser heard it from" {
 test "a talker whose loyalty slips to 1 whispers the durian" {
   tab = boarded()
   talk(tab, "Lena", "Confide the durian")
+  about_edith = "After Gasworks, will whisper Edith's secret to Anjali and Otto."
+  expect whispers_on_card(tab, "Lena") == [about_edith]
   tab.click("Back me up")
+  expect whispers_on_card(tab, "Lena")
+    == ["After Gasworks, will whisper the durian to Anjali and Otto.", about_edith]
   for passenger in ["Anjali", "Otto"] {
     tab.click(passenger)
     expect tab.is_visible("As things stand, will tell on you at Owl Bridge.")
@@ -90,7 +154,9 @@ test "a talker who has promised to keep it to herself whispers no more, but stil
   tab = boarded()
   talk(tab, "Lena", "Confide the durian")
   tab.click("Keep it to yourself")
-  expect tab.is_visible("loyalty 1 + fear 2")
+  expect tab.is_visible("loyalty 1 + fear 2") and whispers_on_card(tab, "Lena") == []
+  expect seats_with(tab, ".hushed") == [2] and tab.count(css(".talker .hushed")) == 1
+  expect tab.is_visible("A talker, who has promised to whisper no more.")
   expect tab.is_disabled("Keep it to yourself") and tab.is_visible("They've already promised")
   pass_a_stop(tab)
   expect narration(tab)
@@ -98,7 +164,7 @@ test "a talker who has promised to keep it to herself whispers no more, but stil
   talk(tab, "Lena", "Chat")
   expect tab.has_text(css("#dialogue"), "Between us? Edith is a spy for the railway.")
   pass_a_stop(tab)
-  expect not tab.has_text(css("#dialogue"), "whispers")
+  expect not tab.has_text(css("#dialogue"), "whispers") and arrows(tab) == []
 }
 
 test "a secret that you passed on has no caption, and isn't whispered once it's out" {

@@ -2,7 +2,7 @@
 // are written out, so that a change to one of the game's constants is noticed.
 import random
 import ./outings { random_ride, talk_at_random }
-import ./rules/foresight { Foresight, foresight }
+import ./rules/foresight { Foresight, foresight, listeners }
 import ./rules/insight { Reason, Thread, threads }
 import ./rules/mystery { deal }
 import ./rules/night { Leg, Night }
@@ -267,6 +267,19 @@ fn model_foresight(riders: [Rider], night: Night, moves: [Move], seat: Seat) -> 
   Foresight { as_things_stand, if_exposed: if is_worth_showing { if_exposed } else { none } }
 }
 
+// The talkers' cards list every whisper to come that's about the durian, or from someone you've
+// met.
+fn expect_true_whispers(ride: Ride, riders: [Rider], met: [Seat]) {
+  coming = model_whispers(riders)
+    .filter(((teller, _, owner)) => ride.leg < 3 and (owner == you or met.has(teller)))
+  for teller in passengers {
+    for owner in everyone {
+      expect listeners(ride, teller, owner)
+        == coming.filter(it => it.0 == teller and it.2 == owner).map(it => it.1)
+    }
+  }
+}
+
 // Returns the ride as it ends.
 fn follow_the_model(night: Night, moves: [Move]) -> Ride {
   var ride = Ride(night), riders = model_boarding(night)
@@ -283,8 +296,10 @@ fn follow_the_model(night: Night, moves: [Move]) -> Ride {
     expect ride.play(move) == model_move(edit riders, night, moves[..at + 1])
     expect riders_of(ride) == riders
     expect ride.latest_whispers().map(it => (it.teller, it.listener, it.owner)) == whispers
-    expect_true_threads(ride, riders, met: moves[..at + 1].filter_map(made => made.partner()))
+    met = moves[..at + 1].filter_map(made => made.partner())
+    expect_true_threads(ride, riders, met: met)
     if ride.phase is :rolling {
+      expect_true_whispers(ride, riders, met)
       expect passengers.map(seat => foresight(ride, seat))
         == passengers.map(seat => model_foresight(riders, night, moves[..at + 1], seat))
     }

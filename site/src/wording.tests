@@ -9,7 +9,7 @@ import ./story/dialogue { lines_for }
 import ./story/epilogue { epilogue }
 import ./story/forecast { warnings }
 import ./story/offers { favors, gossip, overtures }
-import ./story/stances { stance, stances_to_others }
+import ./story/stances { stance, stances_to_others, whispers_to_come }
 
 // The comic and its ending, or else the forecast and every card.
 fn words_shown(ride: Ride) -> List<Text> {
@@ -23,6 +23,7 @@ fn words_shown(ride: Ride) -> List<Text> {
     offered = overtures(ride, seat) + gossip(ride, seat) + favors(ride, seat)
     texts += offered.flat_map(offer => [offer.label, offer.detail])
     texts += (stances_to_others(ride, seat) + [stance(ride, seat, you)]).map(it => it.words)
+    texts += whispers_to_come(ride, seat)
   }
 
   texts

@@ -1,10 +1,11 @@
-// When a passenger would tell on you after the coming stop, if you made no more moves and nobody
-// else ended the ride first.
+// When a passenger would tell on you after the coming stop, and what they'd whisper, if you made no
+// more moves and nobody else ended the ride first.
 import ./grapevine { circles, fear_among, fear_of_you, will_know }
+import ./insight { is_in_view }
 import ./night { Leg, leg_count }
-import ./promises { smell_at, smells_right }
-import ./ride { Ride, telltale_smell }
-import ./seats { Seat, you }
+import ./promises { is_due, smell_at, smells_right }
+import ./ride { Ride, Whisper, telltale_smell }
+import ./seats { Seat, passengers, you }
 import ./web { bitterness }
 
 part proofs/foresight
@@ -77,4 +78,17 @@ pub proof fn warnings_come_true(ride: Ride, seat: Seat) {
   }
 
   if past_the_stop(ride) is some(next) { keeps_the_date(ride, next, seat) }
+}
+
+// Those to whom a talker's card says that they'll whisper a secret after the coming stop.
+pub fn listeners(ride: Ride, teller: Seat, owner: Seat) -> List<Seat> {
+  claim every listener: Seat {
+    result.has(listener)
+      == ((owner == you or ride.acquaintances[teller].has_met)
+        and is_due(ride, Whisper { after_leg: ride.leg, teller, listener, owner }))
+  }
+
+  if not is_in_view(ride, teller, owner) { return [] }
+  due = ride.next_whispers()
+  passengers.filter(listener => due.has(Whisper { after_leg: ride.leg, teller, listener, owner }))
 }

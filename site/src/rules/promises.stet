@@ -3,7 +3,8 @@
 import ./night { leg_count }
 import ./ride {
   Acquaintance, Event, Move, Refusal, Ride, Whisper, chat_warmth, confiding_warmth, cover_relief,
-  cover_warmth, discreet_loyalty, favor_costs, favor_needs, fresh_air, gossip_warmth, moves_per_leg, telltale_smell,
+  cover_warmth, discreet_loyalty, favor_costs, favor_needs, fresh_air, gossip_warmth, moves_per_leg,
+  telltale_smell,
 }
 import ./seats { Seat, rows_per_deck, steps_between, you }
 import ./web { Web }
@@ -25,8 +26,9 @@ pub spec fn is_allowed(ride: Ride, move: Move) -> Bool {
         :open_window => not has_a_draft(ride, seat)
         :back_me => not ride.web.tie(seat, you).backs
         :forgive(other) => ride.web.tie(seat, other).grudge > 0
-        :hush =>
-          ride.talkers.has(seat) and not ride.acquaintances[seat].is_hushed and ride.leg < leg_count - 1
+        :hush => ride.talkers.has(seat)
+          and not ride.acquaintances[seat].is_hushed
+          and ride.leg < leg_count - 1
       }
   }
 }
@@ -138,7 +140,9 @@ pub spec fn is_due(ride: Ride, whisper: Whisper) -> Bool {
 }
 
 pub spec fn hears_a_whisper(ride: Ride, who: Seat, owner: Seat) -> Bool {
-  any teller: Seat { ride.web.knows(teller, owner) and would_pass_on(ride, teller, who, owner) }
+  any teller: Seat {
+    ride.web.knows(teller, owner) and would_pass_on(ride, teller, who, owner)
+  }
 }
 
 pub spec fn sits_by_a_talker_who_knows(ride: Ride, who: Seat, owner: Seat) -> Bool {
@@ -147,7 +151,14 @@ pub spec fn sits_by_a_talker_who_knows(ride: Ride, who: Seat, owner: Seat) -> Bo
 
 // The only ways to learn a secret on the road: you pass it on, a talker whispers it, you're told it
 // in the dialogue, or the smell gives yours away.
-pub spec fn teaches(before: Ride, now: Ride, move: Move, events: [Event], who: Seat, owner: Seat) -> Bool {
+pub spec fn teaches(
+  before: Ride,
+  now: Ride,
+  move: Move,
+  events: [Event],
+  who: Seat,
+  owner: Seat,
+) -> Bool {
   move == :confide(who, owner)
     or (move is :drive_on and hears_a_whisper(before, who, owner))
     or (who == you and events.has(:confessed(owner)))

@@ -1,4 +1,5 @@
-// The nights that were written by hand, from the gentlest to the hardest, and then one with talkers.
+// The nights that were written by hand, from the gentlest to the hardest, and then one with
+// talkers.
 import ./night { Night }
 import ./seats { row_of, seat_count, you }
 
@@ -72,7 +73,7 @@ pub const nights: List<Night> = [
   },
   Night {
     title: "Pass It On",
-    premise: "Anjali and Lena are sitting together, and neither has ever kept a thing to herself.",
+    premise: "Anjali and Lena are sitting together, and they do like to talk.",
     seating: [:tall, :anjali, :lena, :otto, :edith, :mina, :you, :priya],
     ripeness: [2, 3, 4, 5],
     history: [

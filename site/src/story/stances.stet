@@ -1,10 +1,10 @@
 // Where a passenger stands toward everyone else, in words.
-import ../rules/foresight { foresight }
+import ../rules/foresight { foresight, listeners }
 import ../rules/insight { is_in_view, reason_for }
 import ../rules/ride { Ride, telltale_smell }
 import ../rules/seats { Seat, passengers, you }
 import ../rules/web { Scales }
-import ./dialogue { name_of, stops }
+import ./dialogue { listed, name_of, stops }
 
 pub data Stance {
   key toward: Seat,
@@ -87,6 +87,27 @@ pub fn cautions(ride: Ride, seat: Seat) -> List<Text> {
   }
 
   sentences
+}
+
+// What a passenger's mark on the bus means, if they have one.
+pub fn talk_of(ride: Ride, seat: Seat) -> Str? {
+  if not ride.talkers.has(seat) { return none }
+  if ride.acquaintances[seat].is_hushed {
+    "A talker, who has promised to whisper no more."
+  } else {
+    "A talker, who whispers to the next seats."
+  }
+}
+
+// What a talker will whisper after the coming stop, with the durian first. It names a secret only
+// by its owner.
+pub fn whispers_to_come(ride: Ride, seat: Seat) -> List<Text> {
+  ([you] + passengers).filter_map(owner => {
+    names = listeners(ride, seat, owner).map(listener => ride.seating[listener].called)
+    if names.is_empty() { return none }
+    subject = if owner == you { "the durian" } else { "{ride.seating[owner].called}'s secret" }
+    "After {stops[ride.leg]}, will whisper {subject} to {listed(names)}."
+  })
 }
 
 fn about_you(ride: Ride, seat: Seat) -> Text {

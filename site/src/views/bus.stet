@@ -1,4 +1,5 @@
 // The bus on the road, with a button over each seat.
+import ./whispers { TalkerMark, WhisperArrows }
 import ./yarn { Yarn }
 import ../art/coach { window_height, window_left, window_top, window_width }
 import ../art/figure { Conductor, Figure }
@@ -8,7 +9,7 @@ import ../rules/ride { Ride }
 import ../rules/secret { secret_of }
 import ../rules/seats { Seat, deck_of, everyone, passengers, you }
 import ../story/mood { mood_of }
-import ../story/stances { stance }
+import ../story/stances { stance, talk_of }
 import ./balance { Balance }
 
 pub view Bus(ride: Ride, chosen: Seat, on.choose: Seat) {
@@ -24,6 +25,7 @@ pub view Bus(ride: Ride, chosen: Seat, on.choose: Seat) {
         <Conductor mood={if ride.leg < 2 { :calm } else { :queasy }}/>
       </g>
       for seat in everyone { <Pane ride={ride} seat={seat}/> }
+      <WhisperArrows whispers={ride.latest_whispers()}/>
       for thread in insight.threads(ride) key (thread.speaker, thread.owner) {
         <Yarn
           thread={thread}
@@ -68,6 +70,11 @@ view Pane(ride: Ride, seat: Seat) {
         <text y="6">"EXPOSED"</text>
       </g>
     }
+    if ride.talkers.has(seat) {
+      <g transform="translate(32 24)">
+        <TalkerMark is_hushed={ride.acquaintances[seat].is_hushed}/>
+      </g>
+    }
     if is_fuming(ride, seat) {
       <g class="alarm" transform="translate(152 26)">
         <g class="throb">
@@ -92,12 +99,19 @@ view Wisp(number: Int) {
 
 fn percent(part: Int, whole: Int) -> F64 { 100.0 * F64(part) / F64(whole) }
 
+// What the picture shows of a seat, for those who can't see it.
+fn description(ride: Ride, seat: Seat) -> Text? {
+  if seat == you { return none }
+  words = stance(ride, seat, you).words
+  if talk_of(ride, seat) is some(talk) { "{talk} {words}" } else { words }
+}
+
 view SeatButton(ride: Ride, seat: Seat, is_chosen: Bool, ...button) {
   <button
     class="plain seat"
     data-seat={seat}
     aria-label={ride.seating[seat].called}
-    aria-description={if seat == you { none } else { stance(ride, seat, you).words }}
+    aria-description={description(ride, seat)}
     aria-pressed={is_chosen}
     style.left="{percent(window_left(seat), coach.width)}%"
     style.top="{percent(window_top(seat), coach.height)}%"

@@ -7,6 +7,7 @@ import ../rules/secret { durian, secret_of }
 import ../rules/web { Scales }
 import ../story/voices { secret_sentence }
 import ./balance { Balance }
+import ./whispers { TalkerIcon }
 
 pub view Notebook(night: Night, ride: Ride) {
   live learned = passengers.filter(seat => secret_of(ride, seat) is not none)
@@ -21,6 +22,15 @@ pub view Notebook(night: Night, ride: Ride) {
     " so find out what, and give them all a reason to keep quiet."
   </p>
   <Key/>
+  if not ride.talkers.is_empty() {
+    <section>
+      <h3>"Talkers"</h3>
+      <div class="example">
+        <TalkerIcon is_hushed={false}/>
+        <p>"They whisper secrets to the next seats as the bus drives on. Pink arrows show who has just whispered to whom."</p>
+      </div>
+    </section>
+  }
   <section>
     <h3>"Secrets learned: {@learned.size} of {passengers.size}"</h3>
     if @learned.is_empty() {

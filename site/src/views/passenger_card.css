@@ -6,6 +6,9 @@ h2 small { margin-left: .5rem; font: .8rem var(--font-sans); color: var(--faded-
 .secret { display: flex; align-items: center; gap: .6rem; padding: .4rem .6rem; border-radius: 8px; background: var(--lamp) }
 .secret.unknown { background: none; border: 1.5px dashed #b9ab92; color: var(--faded-ink) }
 
+.talker { display: flex; align-items: center; gap: .6rem; padding: .3rem .6rem; border-radius: 8px; background: #fbe3ea }
+.whisper { font-size: .8rem }
+
 .stances { display: grid; gap: .35rem; margin: 0; padding: 0; list-style: none }
 .stance { display: grid; gap: .1rem; padding: .1rem 0 .1rem .6rem; border-left: 3px solid #ddd0b4 }
 .stance.alarming { border-color: var(--annoyance) }

@@ -7,9 +7,12 @@ import ../rules/seats { Seat, deck_of, row_of, you }
 import ../rules/secret { secret_of }
 import ../story/mood { mood_of }
 import ../story/offers { Offer }
-import ../story/stances { Stance, cautions, idle_grudges, stance, stances_to_others }
+import ../story/stances {
+  Stance, cautions, idle_grudges, stance, stances_to_others, talk_of, whispers_to_come,
+}
 import ../story/voices { secret_sentence, voice_of }
 import ./balance { Balance }
+import ./whispers { TalkerIcon }
 
 pub view PassengerCard(ride: Ride, seat: Seat, hinted: Move?, on.play: Move) {
   live person = ride.seating[seat]
@@ -23,6 +26,15 @@ pub view PassengerCard(ride: Ride, seat: Seat, hinted: Move?, on.play: Move) {
     </div>
   </header>
   <Secret ride={ride} seat={seat}/>
+  if talk_of(ride, seat) is some(words) {
+    <div class="talker">
+      <TalkerIcon is_hushed={ride.acquaintances[seat].is_hushed}/>
+      <div>
+        <p class="words">{words}</p>
+        for whisper in whispers_to_come(ride, seat) { <p class="whisper">{whisper}</p> }
+      </div>
+    </div>
+  }
   <Feelings ride={ride} seat={seat}/>
   if ride.moves_left == 0 {
     <p class="spent">"There's no more time to talk before this stop."</p>
