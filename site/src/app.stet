@@ -25,8 +25,8 @@ view Page() {
     <Masthead/>
     <main tabindex="-1">
       match game.ride.phase {
-        _ if game.board_mystery_bus.running => <p class="waiting" role="status">
-          "Waiting for the mystery bus…"
+        _ if game.board_dealt_bus.running => <p class="waiting" role="status">
+          "Waiting for the {game.awaited_bus.name} bus…"
         </p>
         :rolling => <OnTheRoad/>
         :stopped(_) => <ComicPage ride={game.ride}><Onward/></ComicPage>
@@ -40,9 +40,9 @@ view Page() {
           @is_at_timetable = false
           game.board(value)
         }
-        on.mystery={
+        on.deal={
           @is_at_timetable = false
-          game.board_mystery_bus()
+          game.board_dealt_bus(value)
         }
         on.close={@is_at_timetable = false}
       />

@@ -1,7 +1,7 @@
 // The page's state.
 import storage
-import ./rules/mystery
-import ./rules/progress { Progress, Route }
+import ./rules/mystery { DealtBus }
+import ./rules/progress { Progress, Route, dealt_route }
 import ./rules/ride { Move }
 import ./rules/seats { Seat, you }
 import ./story/advice { Advice, advise }
@@ -11,6 +11,7 @@ live saved = storage.slot("night-bus", Progress(), on.outside_change: forget_adv
 pub var chosen: Seat = you
 var advice: Advice? = none
 var is_hint_showing = false
+pub var awaited_bus = DealtBus.mystery
 
 pub live progress = @saved.value
 pub live night = @progress.route.night()
@@ -52,23 +53,28 @@ pub fn rewind() {
 }
 
 pub fn board(route: Route) {
-  board_mystery_bus.stop()
+  board_dealt_bus.stop()
   change_bus(route)
 }
 
-// After the last night on the timetable, there's always the mystery bus.
 pub fn board_next() {
-  if @progress.route.next() is some(route) { board(route) } else { board_mystery_bus() }
+  if @progress.route.next() is some(route) {
+    board(route)
+  } else {
+    board_dealt_bus(@progress.route.next_dealt())
+  }
 }
 
-// Deals nights until one is fair, and lets the page draw between them.
-pub action board_mystery_bus() {
-  skip if running
+// Deals nights until one can be offered, and lets the page draw between them. You may pick the
+// other dealt bus while you wait.
+pub action board_dealt_bus(bus: DealtBus) {
+  restart if running
 
+  @awaited_bus = bus
   loop {
     await sleep(20ms)
     seed = Random.below(1_000_000_000)
-    if mystery.is_fair(mystery.deal(seed)) { return change_bus(:mystery(seed)) }
+    if mystery.is_offered(seed, bus) { return change_bus(dealt_route(bus, seed)) }
   }
 }
 

@@ -1,15 +1,15 @@
 import json
 import test_tabs { BrowserTab, css, open_tab }
-import ./outings { random_ride }
+import ./outings { assorted_routes, random_ride }
 import ./rules/night { Night }
-import ./rules/progress { Progress, Route }
+import ./rules/progress { Progress }
 import ./rules/ride { Move, Ride }
 import ./steps { pass_a_stop, talk }
 
 with test_tabs
 
 // Does what each hint says, until the night ends.
-fn follow_the_hints(tab: BrowserTab, caveat: Str = "") {
+pub fn follow_the_hints(tab: BrowserTab, caveat: Str = "") {
   while tab.count(css(".finale")) == 0 {
     if tab.is_visible("Drive on") { tab.click("Drive on") }
     tab.click("Hint")
@@ -81,8 +81,7 @@ fn undos_advised(tab: BrowserTab) -> Int? {
 
 test "undoing as often as the hint says, and no less, leads to hints that get the durian home" {
   set_time_limit(120s)
-  seed = each(0..8)
-  route: Route = if seed < 4 { :timetabled(seed) } else { :mystery(seed) }
+  route = assorted_routes[each(0..assorted_routes.size)]
   tab = open_tab("/")
   tab.store(
     :local,

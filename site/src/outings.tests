@@ -3,8 +3,16 @@ import random
 import ./rules/mystery { deal }
 import ./rules/night { Night }
 import ./rules/planner { plan }
+import ./rules/progress { Route }
 import ./rules/ride { Move, Ride }
 import ./rules/timetable { nights }
+
+// For the page tests, which take longer. The last three have talkers.
+pub const assorted_routes: List<Route> = [
+  :timetabled(0), :timetabled(1), :timetabled(2), :timetabled(3),
+  :mystery(4), :mystery(5), :mystery(6), :mystery(7),
+  :timetabled(4), :whispering(1), :whispering(4),
+]
 
 // This many nights without talkers, of which half are written ones, and then as many with
 // talkers. A night's place in the list serves as the seed of its ride.

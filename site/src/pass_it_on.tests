@@ -1,6 +1,7 @@
 // Talkers and whispers, as the page shows them on the fifth night.
-import test_tabs { BrowserTab, css, open_tab }
+import test_tabs { BrowserTab, becomes_true, css, open_tab }
 import ./cards { warnings_about }
+import ./hints { follow_the_hints }
 import ./rules/seats { everyone }
 import ./steps { board, pass_a_stop, talk }
 
@@ -199,4 +200,44 @@ test "the warnings count the fear that a whisper to your backer will cause" {
     tab.click(passenger)
     expect tab.is_visible("loyalty 0 + fear {fear}")
   }
+}
+
+test "a silent arrival earns this night's honors alone, and leads to The Whispering Bus" {
+  set_time_limit(120s)
+  tab = boarded()
+  talk(tab, "Otto", "Confide the durian")
+  tab.click("Open your window")
+  talk(tab, "Mina", "Mention the ferry ticket")
+  pass_a_stop(tab)
+  talk(tab, "Priya", "Confide the durian")
+  talk(tab, "Anjali", "Chat")
+  talk(tab, "Edith", "Cover for them")
+  pass_a_stop(tab)
+  talk(tab, "Mina", "Cover for them")
+  talk(tab, "Anjali", "Confide the durian")
+  talk(tab, "Lena", "Confide the durian")
+  pass_a_stop(tab)
+  expect whispers_on_card(tab, "Anjali") == [] and tab.is_disabled("Keep it to yourself")
+  expect tab.is_visible("Nobody whispers after the last leg")
+  talk(tab, "Mr. Tall", "Chat")
+  tab.click("Confide the durian")
+  tab.click("Cover for them")
+  tab.click("Face the conductor")
+  expect tab.texts(css(".finale h2")) == ["A silent arrival"]
+
+  tab.click("Timetable")
+  expect tab.texts(css(".departure h3"))[4..]
+    == ["Pass It On", "The Mystery Bus", "The Whispering Bus"]
+  expect tab.texts(css(".departure:nth-child(5) .honor")) == ["Arrived", "Not a word"]
+  expect tab.count(css(".honor")) == 2
+  tab.press("escape")
+  tab.click("Take the next bus")
+  expect becomes_true(10s, () => tab.texts(css("h2")) == ["The Whispering Bus"])
+}
+
+test "following the hints from the start ends in a silent arrival" {
+  set_time_limit(120s)
+  tab = boarded()
+  follow_the_hints(tab)
+  expect tab.texts(css(".finale h2")) == ["A silent arrival"]
 }

@@ -1,9 +1,10 @@
 import json
 import test_tabs { becomes_true, css, open_tab }
+import ./hints { follow_the_hints }
 import ./rules/planner { plan }
 import ./rules/progress { Progress }
 import ./rules/ride { Ride }
-import ./steps { arrive_in_silence, pass_a_stop, talk }
+import ./steps { arrive_in_silence, board, pass_a_stop, talk }
 
 with test_tabs
 
@@ -106,4 +107,58 @@ test "every mystery bus that's offered can arrive in silence" {
   }
 
   expect routes.size == 6
+}
+
+test "every whispering bus that's offered has talkers, opens with a whisper, and survives a reload" {
+  set_time_limit(120s)
+  tab = open_tab("/")
+  for _ in 0..6 {
+    board(tab, "The Whispering Bus")
+    expect becomes_true(10s, () => tab.texts(css("h2")) == ["The Whispering Bus"])
+    expect 2 <= tab.count(css(".pane .talker-mark")) <= 3
+    pass_a_stop(tab)
+    expect tab.has_text(css("#dialogue"), " whispers to ")
+    screen = tab.screen()
+    tab.reload()
+    expect tab.screen() == screen
+  }
+}
+
+test "a dealt bus keeps its own honors, and leads to another of its kind" {
+  set_time_limit(120s)
+  (title, row) = each(("The Mystery Bus", 6), ("The Whispering Bus", 7))
+  tab = open_tab("/")
+  board(tab, title)
+  expect becomes_true(10s, () => tab.texts(css("h2")) == [title])
+  follow_the_hints(tab)
+  first = json.decode<Progress>(tab.stored(:local, "night-bus") else "").route
+  tab.click("Take the next bus")
+  expect becomes_true(10s, () => tab.texts(css("h2")) == [title])
+  expect json.decode<Progress>(tab.stored(:local, "night-bus") else "").route != first
+
+  tab.click("Timetable")
+  expect tab.texts(css(".departure:nth-child({row}) .honor")) == ["Arrived", "Not a word"]
+  expect tab.count(css(".honor")) == 2
+}
+
+test "picking the other dealt bus while you wait boards that one" {
+  tab = open_tab("/")
+  board(tab, "The Mystery Bus")
+  expect tab.is_visible("Waiting for the mystery bus…")
+  board(tab, "The Whispering Bus")
+  expect tab.is_visible("Waiting for the whispering bus…")
+  expect becomes_true(10s, () => tab.texts(css("h2")) == ["The Whispering Bus"])
+}
+
+test "a ride and honors that were saved before there were talkers still open" {
+  tab = open_tab("/")
+  tab.store(
+    :local,
+    "night-bus",
+    `{"route":{"timetabled":3},"moves":[{"confide":[7,6]},{"ask":[7,"back_me"]}],"honors":{"The Mystery Bus":{"has_arrived":true}}}`,
+  )
+  tab.reload()
+  expect tab.is_visible("Overripe") and tab.is_visible("1 move left")
+  tab.click("Timetable")
+  expect tab.texts(css(".departure:nth-child(6) .honor")) == ["Arrived"]
 }

@@ -1,7 +1,7 @@
 // Reads every screen of whole rides, for any sign of a secret that you haven't learned.
 import json
 import test_tabs { BrowserTab, css, open_tab }
-import ./outings { random_ride }
+import ./outings { assorted_routes, random_ride }
 import ./rules/cast { Person }
 import ./rules/planner { plan }
 import ./rules/progress { Progress, Route }
@@ -70,14 +70,14 @@ fn read_every_screen(route: Route, moves: [Move]) {
 
 test "no screen of a silent arrival shows a secret that you haven't learned" {
   set_time_limit(120s)
-  route = Route.timetabled(each(0, 3))
+  route = Route.timetabled(each(0, 3, 4))
   read_every_screen(route, plan(Ride(route.night())) else panic("no plan was found"))
 }
 
 test "no screen of a random ride shows a secret that you haven't learned and nobody has told" {
   set_time_limit(120s)
-  seed = each(0..8)
-  route: Route = if seed < 4 { :timetabled(seed) } else { :mystery(seed) }
+  seed = each(0..assorted_routes.size)
+  route = assorted_routes[seed]
   read_every_screen(route, random_ride(route.night(), seed))
 }
 

@@ -30,8 +30,13 @@ pub fn deal(seed: Int, bus: DealtBus = :mystery) -> Night {
   Night { title: bus.title, premise: bus.premise, seating, ripeness, history, talkers }
 }
 
+pub fn is_offered(seed: Int, bus: DealtBus) -> Bool {
+  night = deal(seed, bus: bus)
+  (bus == :mystery or opens_with_a_whisper(night)) and is_fair(night)
+}
+
 // Whether a night takes some thought, and can end in a silent arrival.
-pub fn is_fair(night: Night) -> Bool {
+fn is_fair(night: Night) -> Bool {
   moves = plan(Ride(night)) else return false
   Ride(night).after(moves)?.ending() == :silent_arrival
     and moves.count(move => move.partner() is not none) >= fewest_moves
@@ -39,7 +44,7 @@ pub fn is_fair(night: Night) -> Bool {
 
 // Whether somebody would whisper after the first stop, with no moves made. A secret may be exposed
 // there, so the stop is played through.
-pub fn opens_with_a_whisper(night: Night) -> Bool {
+fn opens_with_a_whisper(night: Night) -> Bool {
   ride = Ride(night).after([:face_conductor, :drive_on]) else return false
   not ride.whispers.is_empty()
 }

@@ -28,7 +28,7 @@ test "the mystery bus deals and offers the same nights as it always has" {
   var unfair = List<Int>(), record = ""
   for seed in 0..40 {
     night = deal(seed)
-    if not is_fair(night) { unfair.push(seed) }
+    if not is_offered(seed, :mystery) { unfair.push(seed) }
     record.add("{night.seating.map(person => person.name).join(" ")} {night.ripeness.sum()}")
     record.add(night.history.map(fact => spelled(fact)).join(" "))
   }
@@ -70,4 +70,17 @@ test "a night doesn't open with a whisper if the secret, or the durian, comes ou
     feud: List<History> = [:knows(:priya, victim), :resents(:priya, victim, 1)]
     expect not opens_with_a_whisper(Night { ..calm, history: calm.history + feud })
   }
+}
+
+test "a whispering deal is offered only if it's fair and opens with a whisper, and a quarter are" {
+  set_time_limit(120s)
+  kinds = List.filled_by(60, seed => {
+    night = deal(seed, bus: :whispering)
+    kind = (is_fair(night), opens_with_a_whisper(night))
+    expect is_offered(seed, :whispering) == (kind == (true, true))
+    kind
+  })
+
+  expect kinds.count(kind => kind == (true, true)) >= 15
+  expect kinds.has((true, false)) and kinds.has((false, true))
 }

@@ -1,11 +1,11 @@
 // What's kept in the browser: the night that you're on, your moves so far, and how nights ended.
 import json { Json }
-import ./mystery
+import ./mystery { DealtBus }
 import ./night { Night }
 import ./ride { Move, Ride }
 import ./timetable { nights }
 
-pub type Route = timetabled(Int) | mystery(seed: Int)
+pub type Route = timetabled(Int) | mystery(seed: Int) | whispering(seed: Int)
 pub Route is Json
 
 pub data Honors { has_arrived: Bool = false, was_silent: Bool = false, biggest_picnic: Int = 0 }
@@ -38,6 +38,7 @@ pub fn Route.night(self) -> Night {
   match self {
     :timetabled(number) => nights.get(number) else nights[0]
     :mystery(seed) => mystery.deal(seed)
+    :whispering(seed) => mystery.deal(seed, bus: :whispering)
   }
 }
 
@@ -45,6 +46,18 @@ pub fn Route.night(self) -> Night {
 pub fn Route.next(self) -> Route? {
   :timetabled(number) = self else return none
   if 0 <= number < nights.size - 1 { :timetabled(number + 1) } else { none }
+}
+
+// The bus to deal when there isn't. The timetable ends with talkers, and leads on to more.
+pub fn Route.next_dealt(self) -> DealtBus {
+  if self is :mystery(_) { :mystery } else { :whispering }
+}
+
+pub fn dealt_route(bus: DealtBus, seed: Int) -> Route {
+  match bus {
+    :mystery => :mystery(seed)
+    :whispering => :whispering(seed)
+  }
 }
 
 pub fn Progress.honors_for(self, title: Str) -> Honors { @honors.get(title) else Honors {} }

@@ -4,11 +4,13 @@ import ../rules/mystery { DealtBus }
 import ../rules/progress { Honors, Progress, Route }
 import ../rules/timetable { nights }
 
-pub view Departures(progress: Progress, on.board: Route, on.mystery, on.close) {
+pub view Departures(progress: Progress, on.board: Route, on.deal: DealtBus, on.close) {
   <dialog.Dialog aria-label="Timetable" on.close={on.close()}>
     // The focus would otherwise start on a Board button, where a stray key would end the ride.
     <h2 tabindex="-1" autofocus>"Timetable"</h2>
-    <p>"The nights get harder as they go. Boarding one leaves the ride that you're on."</p>
+    <p>
+      "The first four nights get harder as they go. Boarding a bus leaves the ride that you're on."
+    </p>
     <ul>
       for number, night in nights key number {
         <Departure
@@ -18,12 +20,14 @@ pub view Departures(progress: Progress, on.board: Route, on.mystery, on.close) {
           on.board={on.board(:timetabled(number))}
         />
       }
-      <Departure
-        title={DealtBus.mystery.title}
-        premise={DealtBus.mystery.premise}
-        honors={progress.honors_for(DealtBus.mystery.title)}
-        on.board={on.mystery()}
-      />
+      for bus in DealtBus.all {
+        <Departure
+          title={bus.title}
+          premise={bus.premise}
+          honors={progress.honors_for(bus.title)}
+          on.board={on.deal(bus)}
+        />
+      }
     </ul>
     <footer><button on.click={on.close()}>"Stay on this bus"</button></footer>
   </dialog.Dialog>

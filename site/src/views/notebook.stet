@@ -27,7 +27,9 @@ pub view Notebook(night: Night, ride: Ride) {
       <h3>"Talkers"</h3>
       <div class="example">
         <TalkerIcon is_hushed={false}/>
-        <p>"They whisper secrets to the next seats as the bus drives on. Pink arrows show who has just whispered to whom."</p>
+        <p>
+          "They whisper secrets to the next seats as the bus drives on. Pink arrows show who has just whispered to whom."
+        </p>
       </div>
     </section>
   }

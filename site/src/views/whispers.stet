@@ -37,7 +37,8 @@ view Arrow(teller: Seat, listener: Seat) {
 }
 
 // Each arrow bridges the gap between two windows. Two talkers may whisper to each other, so the two
-// directions have their own places. Between decks, its head has to clear a phone's taller name plate.
+// directions have their own places. Between decks, its head has to clear a phone's taller name
+// plate.
 fn placing(teller: Seat, listener: Seat) -> Text {
   is_outward = teller < listener
   if deck_of(teller) == deck_of(listener) {
