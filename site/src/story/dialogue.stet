@@ -6,7 +6,8 @@ import ../rules/seats { Seat, passengers, you }
 import ../rules/secret { is_revealed, revealed_secret, secret_of }
 import ./mood { Mood }
 import ./voices {
-  belief_in_portugal, doubt_of_portugal, retelling_of, secret_sentence, telling_of, voice_of,
+  belief_in_portugal, doubt_of_portugal, retelling_of, secret_sentence, stranger_in_sunglasses,
+  telling_of, voice_of,
 }
 
 // A line with no speaker is narration.
@@ -50,7 +51,7 @@ pub fn lines_for(ride: Ride, move: Move, events: [Event]) -> List<Line> {
       Line { text: telling_of(revealed_secret(ride, seat)).cover_story },
       said(ride, seat, :happy, "I won't forget that."),
     ]
-    :ask(seat, favor) => [said(ride, seat, :calm, granting(ride, favor))]
+    :ask(seat, favor) => [said(ride, seat, :calm, granting(ride, seat, favor))]
     :face_conductor => []
     :drive_on => [Line { text: scenery(ride.leg) }] + whispering(ride)
   }
@@ -82,6 +83,13 @@ fn sees_through_priya(ride: Ride, seat: Seat) -> Bool {
   ride.web.knows(seat, priya) or ride.web.is_exposed(priya)
 }
 
+// What one passenger calls another, in the middle of a sentence.
+fn spoken_name(ride: Ride, speaker: Seat, other: Seat) -> Str {
+  is_her_sister = ride.seating[speaker] == :anjali and ride.seating[other] == :priya
+  if is_her_sister and not sees_through_priya(ride, speaker) { return stranger_in_sunglasses }
+  name_of(ride.seating[other])
+}
+
 // The passenger whom someone grumbles about.
 fn most_resented(ride: Ride, seat: Seat) -> Seat? {
   claim (result is none) == every other in passengers { ride.web.tie(seat, other).grudge == 0 }
@@ -109,8 +117,8 @@ table deadline(leg: Leg) -> Str {
 fn small_talk(ride: Ride, seat: Seat, events: [Event]) -> Text {
   remark = remark_of(ride, seat, events)
   other = most_resented(ride, seat) else return remark
-  nuisance = ride.seating[other]
-  "{remark} And if {nuisance.called} doesn't stop {voice_of(nuisance).habit}{deadline(ride.leg)}…"
+  habit = voice_of(ride.seating[other]).habit
+  "{remark} And if {spoken_name(ride, seat, other)} doesn't stop {habit}{deadline(ride.leg)}…"
 }
 
 fn confiding(ride: Ride, seat: Seat, owner: Seat) -> List<Line> {
@@ -134,12 +142,12 @@ fn confiding(ride: Ride, seat: Seat, owner: Seat) -> List<Line> {
   [said(ride, you, :calm, "You didn't hear it from me. {secret_sentence(secret)}"), reply]
 }
 
-fn granting(ride: Ride, favor: Favor) -> Text {
+fn granting(ride: Ride, seat: Seat, favor: Favor) -> Text {
   match favor {
     :open_window => "Open my window? Gladly. I can't think why I didn't before."
     :back_me => "If anyone says a word about you, I have a few words of my own."
     :hush => "Me, whisper? Well, perhaps a little. Not another one tonight, I promise."
-    :forgive(other) => "Oh, all right. I suppose {name_of(ride.seating[other])} can't help it."
+    :forgive(other) => "Oh, all right. I suppose {spoken_name(ride, seat, other)} can't help it."
   }
 }
 

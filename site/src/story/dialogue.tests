@@ -84,6 +84,20 @@ test "Anjali believes in Portugal for as long as only you know better" {
   expect heard([:confide(priya, you), :chat(anjali)])[0].contains("My sister is in Portugal.")
 }
 
+test "Anjali calls Priya that woman in the sunglasses, until she sees through her" {
+  grudge: List<History> = [:resents(:anjali, :priya, 1), :friends(:anjali, :priya, 1)]
+  pardon: List<Move> = [:confide(anjali, you), :ask(anjali, :forgive(priya))]
+  expect heard([:chat(anjali)], night: odorless(grudge))[0]
+    .ends_with("And if that woman in the sunglasses doesn't stop ducking and bobbing…")
+  expect heard(pardon, night: odorless(grudge))
+    == ["Anjali: Oh, all right. I suppose that woman in the sunglasses can't help it."]
+
+  // A whisper opens her eyes as well as anything does.
+  told = Night { ..odorless(grudge + [History.knows(:mina, :priya)]), talkers: [:mina] }
+  expect heard(onward + [Move.chat(anjali)], night: told)[0].contains("And if Priya doesn't stop")
+  expect heard(onward + pardon, night: told)[0].contains("I suppose Priya can't help it.")
+}
+
 test "Anjali gossips about Priya as her own sister" {
   expect heard([:chat(anjali)], night: odorless([:knows(:anjali, :priya)]))[1]
     .contains("My own sister")

@@ -42,11 +42,12 @@ fn speeches(night: Night, take ride: Ride, move: Move) -> List<Speech> {
 fn is_in_character(speech: Speech) -> Bool {
   words = speech.words.lower_ascii()
   is_sisterly = words.contains("my own sister")
-  if speech.speaker != :anjali { return not is_sisterly }
+  is_distant = words.contains("that woman in the sunglasses")
+  if speech.speaker != :anjali { return not is_sisterly and not is_distant }
   match speech.occasion {
     :told | :gossiping | :accusing => is_sisterly and not words.contains("her sister")
-    :undeceived => not words.contains("portugal")
-    :other => not is_sisterly
+    :undeceived => not words.contains("portugal") and not is_distant
+    :other => not is_sisterly and not words.contains("priya")
   }
 }
 
@@ -62,6 +63,7 @@ test "Anjali, and nobody else, speaks of Priya as her sister, and she drops Port
   }
 
   expect heard.filter(speech => not is_in_character(speech)) == Set()
+  expect heard.any(speech => speech.words.contains("that woman in the sunglasses"))
   for occasion in Occasion.all {
     expect heard.any(speech => speech.speaker == :anjali and speech.occasion == occasion)
   }

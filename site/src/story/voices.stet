@@ -191,6 +191,9 @@ const priya = Voice {
 pub const belief_in_portugal = "My sister is in Portugal. She never sends a photograph."
 pub const doubt_of_portugal = "I have given up waiting for postcards. I have my reasons."
 
+// What she calls Priya until then.
+pub const stranger_in_sunglasses = "that woman in the sunglasses"
+
 const about_her_sister = Retelling {
   quiet_reply: "My own sister? On this bus? Well. I shall let her think that I haven't noticed.",
   angry_reply: "My own sister? On this bus? I'll give her Portugal. Where's that conductor?",
