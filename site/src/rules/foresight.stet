@@ -1,9 +1,9 @@
 // When a passenger would tell on you after the coming stop, and what they'd whisper, if you made no
 // more moves and nobody else ended the ride first.
-import ./grapevine { circles, fear_among, fear_of_you, will_know }
+import ./grapevine { circles, fear_of_you, fear_on, will_know }
 import ./insight { is_in_view }
 import ./night { Leg, leg_count }
-import ./promises { is_due, smell_at, smells_right }
+import ./promises { hears_a_whisper, is_due, smell_at, smells_right, would_pass_on }
 import ./ride { Ride, Whisper, telltale_smell }
 import ./seats { Seat, passengers, you }
 import ./web { bitterness }
@@ -37,12 +37,14 @@ pub fn foresight(ride: Ride, seat: Seat) -> Foresight {
 fn first_telling(ride: Ride, seat: Seat, grudge: Int, can_fear: Bool) -> Leg? {
   claim result == first_leg(ride, seat, grudge, can_fear)
 
-  (yours, theirs) = (circles(ride, you), circles(ride, seat))
+  knows = circles(ride, you)
   for leg in ride.leg + 1..leg_count {
+    invariant every past in 0..leg { not tells_on_leg(ride, seat, grudge, can_fear, past) }
+
     grown = if grudge > 0 { grudge + leg - ride.leg } else { 0 }
-    fear = if can_fear { fear_among(ride, theirs[leg], seat, you) } else { 0 }
+    fear = if can_fear { fear_on(ride, seat, leg) } else { 0 }
     is_annoyed_enough = grown + ride.smell_on(leg, seat) > ride.web.tie(seat, you).loyalty + fear
-    if yours[leg][seat] and is_annoyed_enough { return leg }
+    if knows[leg][seat] and is_annoyed_enough { return leg }
   }
 
   none
@@ -72,8 +74,7 @@ spec fn due(ride: Ride, seat: Seat) -> Leg? {
 pub proof fn warnings_come_true(ride: Ride, seat: Seat) {
   require seat != you and smells_right(ride)
   claim if past_the_stop(ride) is some(next) {
-    is_newly_exposed = next.web.is_exposed(seat) and not ride.web.is_exposed(seat)
-    sooner = if is_newly_exposed { foreseen(ride, seat).if_exposed } else { none }
+    sooner = if is_newly_exposed(ride, next, seat) { foreseen(ride, seat).if_exposed } else { none }
     due(next, seat) == (if sooner is none { due(ride, seat) } else { sooner })
   }
 
@@ -91,4 +92,13 @@ pub fn listeners(ride: Ride, teller: Seat, owner: Seat) -> List<Seat> {
   if not is_in_view(ride, teller, owner) { return [] }
   due = ride.next_whispers()
   passengers.filter(listener => due.has(Whisper { after_leg: ride.leg, teller, listener, owner }))
+}
+
+// A talker's card lists a whisper exactly when it's then made, unless that secret is exposed at the
+// stop, or it isn't yours and you haven't met them.
+pub proof fn whispers_come_true(ride: Ride, teller: Seat, listener: Seat, owner: Seat) {
+  claim if past_the_stop(ride) is some(next) and is_in_view(ride, teller, owner) {
+    next.latest_whispers().has(Whisper { after_leg: ride.leg, teller, listener, owner })
+      == (listeners(ride, teller, owner).has(listener) and not next.web.is_exposed(owner))
+  }
 }

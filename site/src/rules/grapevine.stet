@@ -3,7 +3,7 @@
 import ./night { Leg, leg_count }
 import ./promises { smell_at, would_pass_on }
 import ./ride { Ride, telltale_smell }
-import ./seats { Seat, everyone, is_in_earshot, seat_count, you }
+import ./seats { Seat, is_in_earshot, seat_count, you }
 
 // For each seat, whether they know one secret.
 pub type Circle = [Bool; seat_count]
@@ -15,40 +15,61 @@ pub fn circles(ride: Ride, owner: Seat) -> [Circle; leg_count] {
   }
 
   var now: Circle = [false; seat_count]
-  for who in 0..seat_count { now[who] = ride.web.knows(who, owner) }
+  for who in 0..seat_count {
+    invariant every done in 0..who { now[done] == ride.web.knows(done, owner) }
+
+    now[who] = ride.web.knows(who, owner)
+  }
+
   var by_leg = [now; leg_count]
-  for leg in ride.leg + 1..leg_count { by_leg[leg] = widened(ride, owner, by_leg[leg - 1], leg) }
+  for leg in ride.leg + 1..leg_count {
+    invariant every past in 0..leg {
+      every who: Seat { by_leg[past][who] == will_know(ride, who, owner, past) }
+    }
+
+    by_leg[leg] = widened(ride, owner, by_leg[leg - 1], leg)
+  }
+
   by_leg
 }
 
 // Who knows once this leg has begun, given who knew at the stop before it.
 fn widened(ride: Ride, owner: Seat, knew: Circle, leg: Leg) -> Circle {
-  var knows = knew
-  for teller in ride.talkers {
-    if not knew[teller] or not ride.would_spread(teller, owner) { continue }
-    for who in 0..seat_count {
-      if is_in_earshot(teller, who) { knows[who] = true }
-    }
-  }
+  proved require leg > ride.leg
+  proved require every who: Seat { knew[who] == will_know(ride, who, owner, leg - 1) }
+  claim every who: Seat { result[who] == will_know(ride, who, owner, leg) }
 
-  if owner == you {
-    for who in 0..seat_count {
-      if ride.smell_on(leg, who) >= telltale_smell { knows[who] = true }
+  var knows = knew
+  for who in 0..seat_count {
+    invariant every other: Seat {
+      knows[other] == (if other < who { will_know(ride, other, owner, leg) } else { knew[other] })
     }
+
+    knows[who] = knew[who]
+      or ride.talkers.any(
+        teller => knew[teller] and is_in_earshot(teller, who) and ride.would_spread(teller, owner)
+      )
+      or (owner == you and ride.smell_on(leg, who) >= telltale_smell)
   }
 
   knows
 }
 
-// The fear that would keep the speaker quiet about the owner, if these people knew the speaker's
-// secret.
-pub fn fear_among(ride: Ride, circle: Circle, speaker: Seat, owner: Seat) -> Int {
-  if ride.web.is_exposed(speaker) { return 0 }
-  ride.web.shame(speaker) * everyone.count(
-    holder => holder != speaker
-      and circle[holder]
-      and (holder == owner or ride.web.tie(holder, owner).backs)
-  )
+// A passenger's fear of you on some leg, which grows as their secret reaches your backers.
+pub fn fear_on(ride: Ride, seat: Seat, leg: Leg) -> Int {
+  claim result == fear_of_you(ride, seat, leg)
+
+  if ride.web.is_exposed(seat) { return 0 }
+  circle = circles(ride, seat)[leg]
+  var threats = 0
+  for holder in 0..seat_count {
+    invariant threats == range_list(0, holder).count(other => is_feared(ride, other, seat, leg))
+
+    is_on_your_side = holder == you or ride.web.tie(holder, you).backs
+    if holder != seat and circle[holder] and is_on_your_side { threats += 1 }
+  }
+
+  ride.web.shame(seat) * threats
 }
 
 pub spec fn will_know(ride: Ride, who: Seat, owner: Seat, leg: Leg) -> Bool {
@@ -62,11 +83,12 @@ pub spec fn will_know(ride: Ride, who: Seat, owner: Seat, leg: Leg) -> Bool {
 
 // A passenger's fear of you on some leg, if they aren't newly exposed.
 pub spec fn fear_of_you(ride: Ride, seat: Seat, leg: Leg) -> Int {
-  holders = range_list(0, seat_count).count(
-    other => other != seat
-      and will_know(ride, other, seat, leg)
-      and (other == you or ride.web.tie(other, you).backs)
-  )
-
+  holders = range_list(0, seat_count).count(other => is_feared(ride, other, seat, leg))
   if ride.web.is_exposed(seat) { 0 } else { ride.web.shame(seat) * holders }
+}
+
+spec fn is_feared(ride: Ride, holder: Seat, seat: Seat, leg: Leg) -> Bool {
+  holder != seat
+    and will_know(ride, holder, seat, leg)
+    and (holder == you or ride.web.tie(holder, you).backs)
 }

@@ -104,6 +104,13 @@ pub type Ride {
   }
   // A strong enough smell always gives the durian away.
   claim every seat: Seat { @web.smell(seat) < telltale_smell or @web.knows(seat, you) }
+  // Each whisper that's on record went from a talker to the next seat, and never to you.
+  claim every whisper in @whispers {
+    whisper.after_leg < @leg
+      and @talkers.has(whisper.teller)
+      and promises.are_neighbors(whisper.teller, whisper.listener)
+      and whisper.listener != you
+  }
   // Nobody changes seats, and the smell keeps up with the ripening and the windows.
   claim every pub method {
     @seating == old @seating
@@ -195,10 +202,17 @@ pub fn Ride.next_whispers(self) -> List<Whisper> {
 
   var due = List<Whisper>()
   if @leg == leg_count - 1 { return due }
-  for teller in @talkers {
-    for listener in everyone {
+  for teller in 0..seat_count {
+    invariant promises.are_due_up_to(self, due, teller, 0, 0)
+
+    if not @talkers.has(teller) { continue }
+    for listener in 0..seat_count {
+      invariant promises.are_due_up_to(self, due, teller, listener, 0)
+
       if not is_in_earshot(teller, listener) { continue }
-      for owner in everyone {
+      for owner in 0..seat_count {
+        invariant promises.are_due_up_to(self, due, teller, listener, owner)
+
         is_news = @web.knows(teller, owner) and not @web.knows(listener, owner)
         if is_news and @would_spread(teller, owner) {
           due.push(Whisper { after_leg: @leg, teller, listener, owner })
@@ -451,7 +465,7 @@ fn Ride.ask(edit self, seat: Seat, favor: Favor) {
 
 // The talkers whisper. Then the durian is riper, and every passenger's grudges are one worse.
 fn Ride.drive_on(edit self) -> List<Event> {
-  proved require not @web.is_exposed(you)
+  proved require not @web.is_exposed(you) and @leg < leg_count - 1
   claim promises.feels_as_promised(old @web, @web, :drive_on)
   claim promises.keeps_the_books(old self, self, :drive_on)
   claim if promises.smells_right(old self) { promises.smells_right(self) }
@@ -459,9 +473,13 @@ fn Ride.drive_on(edit self) -> List<Event> {
   claim promises.are_sniffs(old @web, @web, result)
   claim @whispers == old @whispers + old @next_whispers()
 
-  @pass_whispers()
+  // The whispers are all settled before any is heard, so a secret moves only one seat on each leg.
+  due = @next_whispers()
+  hear(edit @web, due)
   spec whispered = @web
+  proof promises.what_is_due_is_heard(old self, whispered, due)
   @leg += 1
+  @whispers.append(due)
   @phase = :rolling
   @moves_left = moves_per_leg
   for at, seat in passengers {
@@ -479,14 +497,15 @@ fn Ride.drive_on(edit self) -> List<Event> {
   @spread_smell()
 }
 
-// They're all settled before any is heard, so that a secret moves only one seat on each leg.
-fn Ride.pass_whispers(edit self) {
-  due = @next_whispers()
-  for whisper in due {
-    @web.whisper(whisper.teller, whisper.listener, whisper.owner)
-  }
+fn hear(edit web: Web, whispers: [Whisper]) {
+  proved require every whisper in whispers { web.knows(whisper.teller, whisper.owner) }
+  claim promises.has_heard(old web, web, whispers)
 
-  @whispers.append(due)
+  for at, whisper in whispers {
+    invariant promises.has_heard(old web, web, whispers[..at])
+
+    web.whisper(whisper.teller, whisper.listener, whisper.owner)
+  }
 }
 
 fn Ride.spread_smell(edit self) -> List<Event> {
