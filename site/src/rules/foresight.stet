@@ -39,8 +39,6 @@ fn first_telling(ride: Ride, seat: Seat, grudge: Int, can_fear: Bool) -> Leg? {
 
   knows = circles(ride, you)
   for leg in ride.leg + 1..leg_count {
-    invariant every past in 0..leg { not tells_on_leg(ride, seat, grudge, can_fear, past) }
-
     grown = if grudge > 0 { grudge + leg - ride.leg } else { 0 }
     fear = if can_fear { fear_on(ride, seat, leg) } else { 0 }
     is_annoyed_enough = grown + ride.smell_on(leg, seat) > ride.web.tie(seat, you).loyalty + fear

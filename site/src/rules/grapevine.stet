@@ -15,11 +15,7 @@ pub fn circles(ride: Ride, owner: Seat) -> [Circle; leg_count] {
   }
 
   var now: Circle = [false; seat_count]
-  for who in 0..seat_count {
-    invariant every done in 0..who { now[done] == ride.web.knows(done, owner) }
-
-    now[who] = ride.web.knows(who, owner)
-  }
+  for who in 0..seat_count { now[who] = ride.web.knows(who, owner) }
 
   var by_leg = [now; leg_count]
   for leg in ride.leg + 1..leg_count {
@@ -41,10 +37,6 @@ fn widened(ride: Ride, owner: Seat, knew: Circle, leg: Leg) -> Circle {
 
   var knows = knew
   for who in 0..seat_count {
-    invariant every other: Seat {
-      knows[other] == (if other < who { will_know(ride, other, owner, leg) } else { knew[other] })
-    }
-
     knows[who] = knew[who]
       or ride.talkers.any(
         teller => knew[teller] and is_in_earshot(teller, who) and ride.would_spread(teller, owner)
@@ -63,8 +55,6 @@ pub fn fear_on(ride: Ride, seat: Seat, leg: Leg) -> Int {
   circle = circles(ride, seat)[leg]
   var threats = 0
   for holder in 0..seat_count {
-    invariant threats == range_list(0, holder).count(other => is_feared(ride, other, seat, leg))
-
     is_on_your_side = holder == you or ride.web.tie(holder, you).backs
     if holder != seat and circle[holder] and is_on_your_side { threats += 1 }
   }

@@ -203,6 +203,7 @@ pub fn Ride.next_whispers(self) -> List<Whisper> {
   var due = List<Whisper>()
   if @leg == leg_count - 1 { return due }
   for teller in 0..seat_count {
+    // At each depth, the list has just the due whispers that come earlier in seat order.
     invariant promises.are_due_up_to(self, due, teller, 0, 0)
 
     if not @talkers.has(teller) { continue }
@@ -501,11 +502,7 @@ fn hear(edit web: Web, whispers: [Whisper]) {
   proved require every whisper in whispers { web.knows(whisper.teller, whisper.owner) }
   claim promises.has_heard(old web, web, whispers)
 
-  for at, whisper in whispers {
-    invariant promises.has_heard(old web, web, whispers[..at])
-
-    web.whisper(whisper.teller, whisper.listener, whisper.owner)
-  }
+  for whisper in whispers { web.whisper(whisper.teller, whisper.listener, whisper.owner) }
 }
 
 fn Ride.spread_smell(edit self) -> List<Event> {
