@@ -241,3 +241,14 @@ test "following the hints from the start ends in a silent arrival" {
   follow_the_hints(tab)
   expect tab.texts(css(".finale h2")) == ["A silent arrival"]
 }
+
+test "the hint can suggest keeping it to yourself" {
+  set_time_limit(120s)
+  tab = boarded()
+  talk(tab, "Mr. Tall", "Confide the durian")
+  talk(tab, "Anjali", "Confide the durian")
+  tab.click("Hint")
+  expect tab.texts(css(".hint")) == ["The durian: Go to Anjali, and try “Keep it to yourself”."]
+  follow_the_hints(tab)
+  expect tab.texts(css(".finale h2")) == ["A silent arrival"]
+}
