@@ -40,9 +40,10 @@ for a move, and Undo takes one back. The ride is saved in the browser. The comic
 by one, and Tab shows them all at once. Picking a passenger scrolls their Chat button into sight.
 
 The hint sees secrets that you haven't learned, but it doesn't try everything. When it finds no way
-home it admits that it may have missed one, and says how many times to press Undo. On random rides,
-a search five times as wide won 10 of the 1,360 that it gave up on. It may miss a silent arrival in
-the same way. Its slowest answer in trials took about a second, and the page waits meanwhile.
+home it admits that it may have missed one, and says how many times to press Undo. On random rides
+without talkers, a search five times as wide won 10 of the 1,360 that it gave up on. It may miss a
+silent arrival in the same way. It allows for whispers. Its slowest answer in trials took a second
+and a half, and the page waits meanwhile.
 
 ### Whispers
 
@@ -90,9 +91,13 @@ site/src/rules.
 **Learning** (night.stet and ride.stet)
 
 - A night starts with people knowing just what its history says, and what they can smell.
-- After that, a passenger learns a secret only when you pass on one that you know, or when the smell
-  at their seat gives the durian away. You learn one only from its owner, once they're loyal enough,
-  or in a chat with someone who knows it and isn't fond of the owner. Nobody forgets one.
+- After that, a passenger learns a secret only when you pass on one that you know, when a talker
+  whispers it, or when the smell at their seat gives the durian away. You learn one only from its
+  owner, once they're loyal enough, or in a chat with someone who knows it and isn't fond of the
+  owner. Nobody forgets one.
+- A whisper carries only a secret that the talker knew at the stop, only to the next seat, and never
+  to you. Every such secret is whispered to each neighbor who didn't know it, unless it's one that
+  the talker keeps back, or they've promised to stop. That promise lasts the night.
 
 **Moves** (ride.stet, with the terms in promises.stet)
 
@@ -115,7 +120,11 @@ site/src/rules.
 - The two later warnings are never a false alarm, and never missing (foresight.stet). If you make no
   move and the ride goes on past a stop, each passenger's stop stays the same, or becomes the "If
   exposed" one if they were exposed there. So it counts down to just the leg on which they'd speak.
-  That they're right where someone else would have ended the ride first is only tested.
+  That holds with talkers aboard too. That they're right where someone else would have ended the ride
+  first is only tested.
+- The whispers for a talker's card are never false, and never missing (foresight.stet). If you make no
+  move and the ride goes on, they whisper just what it lists, less any secret that was exposed at the
+  stop. Until you've talked to them, it lists only the durian.
 - The hint's number of Undos is the fewest that reach a point where its search offers a way
   (lookout.stet). That the page then keeps to that way, move after move, is only tested.
 - A grumble is about the passenger who's resented most, or the lower seat in a tie
@@ -145,13 +154,13 @@ promises.
 ### Only tested
 
 - The amounts, and the feelings that a night starts with. A plain model with its own numbers follows
-  every move of some 220 rides, on the written nights and on dealt ones, and the chains of 300 more.
-  The threads, the reasons and warnings on the cards, and who tells on whom in the comic are compared
-  with it too.
+  every move of some 350 rides, on the written nights and on both dealt buses, and the chains of 300
+  more. The threads, the reasons, warnings and whispers on the cards, and who tells on whom in the
+  comic and who they heard it from, are compared with it too.
 - That no screen names or draws a secret that you haven't learned and nobody has exposed. Every card,
-  hint, comic and ending of ten whole rides is searched for each secret's picture and its telltale
+  hint, comic and ending of 14 whole rides is searched for each secret's picture and its telltale
   words, and so are the rules and the timetable. So is every remark, and the answer to every move
-  that could be made on 80 more rides.
+  that could be made on 160 more rides, half of them with talkers.
 - That small talk follows what you know and never repeats, and that Anjali knows her own sister.
 - That undoing as often as the hint says, and then following it, gets the durian home. That the hint
   seldom gives up wrongly, and answers within three seconds.
@@ -160,7 +169,8 @@ promises.
 - That the page fits a window 320 pixels wide, that picking a passenger shows their Chat button, and
   that no sentence treats "You" as a name.
 - That each written night can end in a silent arrival, and ends in a picnic if you do nothing. A
-  mystery night is offered only after the planner has won it in silence.
+  dealt night is offered only after the planner has won it in silence, and a whispering one only if
+  it opens with a whisper. The mystery bus deals the nights that it always did.
 - Which honor an ending earns, and everything else that the page draws, says and saves.
 
 ## Where the brief was silent
@@ -183,6 +193,9 @@ promises.
   "that woman in the sunglasses". Cards, buttons and captions aren't her words, and still say Priya.
 - The "lower seat" in a tie goes by number: upstairs from the front, and then downstairs. So if two
   talkers whisper a secret to someone at once, the comic names the one who comes first in that order.
+- The arrows for a leg's whispers stay on the bus until the next stop. Several secrets that you
+  haven't learned are one "something", or "something else" beside one that you have.
+- A talker's card lists no whispers on the last leg, since the bus doesn't drive on.
 - On a card, two or more grudges with nothing to tell share one row, which gives any loyalty and fear.
 - Undo and "Try that stretch again" go back to an earlier point of the ride, before anything that
   was said since. They cost no honors, whatever you heard in between.
@@ -191,7 +204,7 @@ promises.
 
 | In site/src | |
 |-|-|
-| rules/ | The web of secrets, the moves, the nights, the planner, what's saved, and their proofs. It has no vars or views. The hint's search, lookout.stet, runs as Wasm |
+| rules/ | The web of secrets, the moves, the whispers, the nights, the planner, what's saved, and their proofs. It has no vars or views. The hint's search, lookout.stet, runs as Wasm |
 | story/ | The words: each person's voice, and how a ride becomes dialogue, a comic and an epilogue |
 | art/ | The SVG drawings |
 | views/, app.stet | The page |
