@@ -124,7 +124,7 @@ site/src/rules.
   first is only tested.
 - The whispers for a talker's card are never false, and never missing (foresight.stet). If you make no
   move and the ride goes on, they whisper just what it lists, less any secret that was exposed at the
-  stop. Until you've talked to them, it lists only the durian.
+  stop. Until you've talked to them, that goes only for the durian, and no other secret is listed.
 - The hint's number of Undos is the fewest that reach a point where its search offers a way
   (lookout.stet). That the page then keeps to that way, move after move, is only tested.
 - A grumble is about the passenger who's resented most, or the lower seat in a tie
