@@ -45,6 +45,22 @@ without talkers, a search five times as wide won 10 of the 1,360 that it gave up
 silent arrival in the same way. It allows for whispers. Its slowest answer in trials took a second
 and a half, and the page waits meanwhile.
 
+### The forecast
+
+Under the bus, the forecast lists every accusation that facing the conductor now would bring, in the
+comic's order. Looking ahead changes nothing in the ride, and earns no honor.
+
+- Each sentence says who tells on whom, and about what: "Otto will tell on Mina about the kitten."
+  Later ones begin with "Then". Passengers whom you haven't talked to are listed too, and so are you,
+  if you'd blurt out your accuser's secret.
+- A secret is called what it's called on the "Mention" buttons, and yours is "the durian". One that
+  you haven't learned is only "something", since no screen may name it before it's exposed.
+- Someone who'd be beaten to it isn't listed. They keep their mark on the bus, and their card still
+  says that they'll tell.
+- If the chain reaches you, the forecast is red, and ends with "You'll be put off for a picnic."
+  Otherwise it's amber, and ends with "The durian stays hidden."
+- With no accusation it's blue, and reads "As things stand, nobody will say a word."
+
 ### Whispers
 
 On Pass It On and The Whispering Bus, some passengers are talkers, marked on the bus and on their
@@ -65,7 +81,8 @@ cards.
 - After driving on, the bus and the dialogue show who whispered to whom. A secret that you haven't
   learned is only "something". In the comic, a caption says who an accuser heard it from.
 - The Whispering Bus has two or three talkers. A deal is offered only if it's as fair as a mystery
-  night, and somebody would whisper after Gasworks with no moves made.
+  night, and somebody would whisper after Gasworks with no moves made. Priya may be dealt as a talker,
+  and a deal needn't make "Keep it to yourself" necessary.
 
 ## The rules that it keeps
 
