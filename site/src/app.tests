@@ -1,5 +1,5 @@
 import test_tabs { BrowserTab, css, open_tab }
-import ./steps { pass_a_stop, talk }
+import ./steps { forecast, pass_a_stop, talk }
 import ./rules/seats { everyone }
 
 with test_tabs
@@ -71,14 +71,15 @@ test "the route shows the next stop, and the moves run out and come back" {
   expect tab.texts(css("[aria-current=step]")) == ["Owl Bridge"] and tab.is_visible("3 moves left")
 }
 
-test "the forecast names a target only once you've met the speaker, and the comic bears it out" {
+test "the forecast names a target before you've met the speaker, and the comic bears it out" {
   tab = open_tab("/")
   expect forecast(tab) == "As things stand, nobody will say a word."
   pass_a_stop(tab)
-  expect forecast(tab) == "Otto will tell on somebody."
+  expect forecast(tab) == "Otto will tell on Mina about something. The durian stays hidden."
   expect tab.count(css(".alarm")) == 1 and tab.count(css(".pane[data-seat='5'] .alarm")) == 1
+  expect tab.count(css(".yarn[data-ends='5>2']")) == 0
   talk(tab, "Otto", "Chat")
-  expect forecast(tab) == "Otto will tell on Mina."
+  expect forecast(tab) == "Otto will tell on Mina about something. The durian stays hidden."
   expect tab.count(css(".yarn.about_to_tell[data-ends='5>2']")) == 1
 
   tab.click("Face the conductor")
@@ -92,10 +93,10 @@ test "the forecast names a target only once you've met the speaker, and the comi
 
   tab.click("Drive on")
   expect tab.count(css(".stamp")) == 1 and tab.count(css(".pane[data-seat='2'] .stamp")) == 1
-  expect forecast(tab) == "Anjali, Mina, Otto and Priya will tell on you."
+  expect forecast(tab) == "Mina will tell on you about the durian. You'll be put off for a picnic."
+  expect everyone.filter(seat => tab.count(css(".pane[data-seat='{seat}'] .alarm")) == 1)
+    == [1, 2, 5, 7]
 }
-
-fn forecast(tab: BrowserTab) -> Text { tab.texts(css(".forecast p")).join("") }
 
 test "a quiet stop shows who came closest to speaking, and why they didn't" {
   tab = open_tab("/")

@@ -3,7 +3,7 @@ import test_tabs { BrowserTab, becomes_true, css, open_tab }
 import ./cards { warnings_about }
 import ./hints { follow_the_hints }
 import ./rules/seats { everyone }
-import ./steps { board, pass_a_stop, talk }
+import ./steps { accusations, board, pass_a_stop, talk }
 
 with test_tabs
 
@@ -30,11 +30,6 @@ fn seats_with(tab: BrowserTab, mark: Str) -> List<Int> {
 fn whispers_on_card(tab: BrowserTab, passenger: Str) -> List<Text> {
   tab.click(passenger)
   tab.texts(css(".whisper"))
-}
-
-// Each accusation's captions, without its scales.
-fn accusations(tab: BrowserTab) -> List<Text> {
-  tab.texts(css(".outburst :is(.source, .caption)")).map(caption => Text(caption.cut(':').0))
 }
 
 test "the talkers are marked from the start, but their cards show no whisper until you talk" {

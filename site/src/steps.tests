@@ -46,6 +46,13 @@ pub fn pass_a_stop(tab: BrowserTab) {
   tab.click("Drive on")
 }
 
+pub fn forecast(tab: BrowserTab) -> Text { tab.texts(css(".forecast p")).join("") }
+
+// Each accusation's captions, without its scales.
+pub fn accusations(tab: BrowserTab) -> List<Text> {
+  tab.texts(css(".outburst :is(.source, .caption)")).map(caption => Text(caption.cut(':').0))
+}
+
 // Wins the first night without a word being said.
 pub fn arrive_in_silence(tab: BrowserTab) {
   talk(tab, "Otto", "Confide the durian")

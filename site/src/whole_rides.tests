@@ -2,6 +2,7 @@
 // are written out, so that a change to one of the game's constants is noticed.
 import random
 import ./outings { random_ride, talk_at_random }
+import ./rules/cast { Person }
 import ./rules/foresight { Foresight, foresight, listeners }
 import ./rules/insight { Reason, Thread, threads }
 import ./rules/mystery { deal }
@@ -11,7 +12,7 @@ import ./rules/ride { Event, Move, Ride }
 import ./rules/seats { Seat, everyone, passengers, you }
 import ./rules/timetable { nights }
 import ./story/comic { panels }
-import ./story/forecast { warnings }
+import ./story/forecast { forecast }
 import ./story/stances { stance }
 
 // A person as the model sees them. Each list has an entry for every seat.
@@ -280,6 +281,36 @@ fn expect_true_whispers(ride: Ride, riders: [Rider], met: [Seat]) {
   }
 }
 
+table item(person: Person) -> Str {
+  :you    => "the durian"
+  :mina   => "the kitten"
+  :otto   => "the ferry ticket"
+  :priya  => "the disguise"
+  :anjali => "the teapot"
+  :bruno  => "the sandwich"
+  :edith  => "the railway badge"
+  :tall   => "the other child"
+  :lena   => "the wedding cake"
+  :yusuf  => "the bell"
+}
+
+fn model_forecast(take riders: List<Rider>, seating: [Person]) -> List<Text> {
+  chain = model_chain(edit riders)
+  if chain.is_empty() { return ["As things stand, nobody will say a word."] }
+  names = seating.map(person => Text(if person == :you { "you" } else { person.called }))
+  var sentences = List<Text>()
+  for at, (a, b) in chain {
+    subject = if riders[you].knows[b] { item(seating[b]) } else { "something" }
+    sentences.push(
+      "{if at > 0 { "Then " } else { "" }}{names[a]} will tell on {names[b]} about {subject}."
+    )
+  }
+
+  reaches_you = chain.any(((_, b)) => b == you)
+  sentences
+    + [if reaches_you { "You'll be put off for a picnic." } else { "The durian stays hidden." }]
+}
+
 // Returns the ride as it ends.
 fn follow_the_model(night: Night, moves: [Move]) -> Ride {
   var ride = Ride(night), riders = model_boarding(night)
@@ -299,6 +330,7 @@ fn follow_the_model(night: Night, moves: [Move]) -> Ride {
     met = moves[..at + 1].filter_map(made => made.partner())
     expect_true_threads(ride, riders, met: met)
     if ride.phase is :rolling {
+      expect forecast(ride).sentences() == model_forecast(riders, night.seating)
       expect_true_whispers(ride, riders, met)
       expect passengers.map(seat => foresight(ride, seat))
         == passengers.map(seat => model_foresight(riders, night, moves[..at + 1], seat))
@@ -362,7 +394,7 @@ test "every chain matches the model, the forecast and the comic, and you never s
       _ = talk_at_random(edit ride, edit rng)
       var riders = riders_of(ride)
       expected = model_chain(edit riders)
-      expect warnings(ride).is_empty() == expected.is_empty()
+      expect forecast(ride).sentences() == model_forecast(riders_of(ride), ride.seating)
 
       _ = ride.play(:face_conductor)
       :stopped(chain) = ride.phase else panic("the bus didn't stop")

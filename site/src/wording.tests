@@ -7,7 +7,7 @@ import ./secrecy { giveaways, secrets_heard }
 import ./story/comic { panels }
 import ./story/dialogue { lines_for }
 import ./story/epilogue { epilogue }
-import ./story/forecast { warnings }
+import ./story/forecast { forecast }
 import ./story/offers { favors, gossip, overtures }
 import ./story/stances { stance, stances_to_others, whispers_to_come }
 
@@ -18,7 +18,7 @@ fn words_shown(ride: Ride) -> List<Text> {
   if epilogue(ride) is some(end) { texts += [end.summary] + end.fates.map(fate => fate.words) }
   if ride.phase is not :rolling { return texts }
 
-  texts += warnings(ride)
+  texts += forecast(ride).sentences()
   for seat in passengers {
     offered = overtures(ride, seat) + gossip(ride, seat) + favors(ride, seat)
     texts += offered.flat_map(offer => [offer.label, offer.detail])
@@ -71,6 +71,7 @@ test "whatever move you could make, no words treat You as a name" {
 
   // The rides reached the rarer lines that are about you.
   expect pardons > 0 and texts.any(text => text.starts_with("You tell on "))
+  expect texts.any(text => text.starts_with("Then you will tell on "))
 }
 
 test "whatever move you could make, no line names a secret that you haven't heard by then" {

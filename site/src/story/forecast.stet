@@ -1,35 +1,46 @@
-// What you can tell about the next inspection. It covers who would speak first, and not the chain.
-import ../rules/insight { is_fuming, threads }
+// Every accusation that facing the conductor now would bring, and how that would leave you.
+import ../rules/cast { Person }
 import ../rules/ride { Ride }
-import ../rules/seats { Seat, everyone, passengers, you }
-import ./dialogue { listed, name_of }
+import ../rules/seats { you }
+import ../rules/secret { Secret, secret_of }
+import ./dialogue { name_of }
+import ./voices { telling_of }
 
-pub fn warnings(ride: Ride) -> List<Text> {
+// One accusation to come. It has the secret only if you know it already.
+pub data Link { speaker: Person, owner: Person, secret: Secret? }
+
+pub table Outcome | words: Str {
+  silence | "As things stand, nobody will say a word."
+  fuss    | "The durian stays hidden."
+  picnic  | "You'll be put off for a picnic."
+}
+
+pub data Prospect { links: List<Link>, outcome: Outcome }
+
+pub fn forecast(ride: Ride) -> Prospect {
   // The forecast is for silence exactly when nobody would speak.
-  claim ride.web.is_exposed(you) or result.is_empty() == ride.web.is_quiet()
+  claim (result.outcome == :silence) == ride.web.is_quiet()
 
-  alarms = threads(ride).filter(thread => thread.reason == :about_to_tell)
+  var web = copy ride.web
+  chain = web.inspect()
+  links = chain.map(said => Link {
+    speaker: ride.seating[said.speaker],
+    owner: ride.seating[said.owner],
+    secret: secret_of(ride, said.owner),
+  })
+
+  if chain.is_empty() { return Prospect { links, outcome: :silence } }
+  Prospect { links, outcome: if web.is_exposed(you) { :picnic } else { :fuss } }
+}
+
+// One sentence for each accusation, and then one for the outcome.
+pub fn Prospect.sentences(self) -> List<Text> {
   var sentences = List<Text>()
-  for at, owner in everyone {
-    invariant sentences.is_empty() == every alarm in alarms { alarm.owner >= at }
-
-    speakers =
-      alarms.filter(alarm => alarm.owner == owner).map(alarm => ride.seating[alarm.speaker].called)
-    if not speakers.is_empty() {
-      sentences.push("{listed(speakers)} will tell on {name_of(ride.seating[owner])}.")
-    }
+  for at, link in @links {
+    speaker: Text = if at == 0 { link.speaker.called } else { "Then {name_of(link.speaker)}" }
+    item = if link.secret is some(secret) { telling_of(secret).item } else { "something" }
+    sentences.push("{speaker} will tell on {name_of(link.owner)} about {item}.")
   }
 
-  for at, seat in passengers {
-    invariant sentences.is_empty()
-      == (alarms.is_empty() and every done in passengers[..at] {
-        every owner: Seat { not ride.web.speaks(done, owner) }
-      })
-
-    if is_fuming(ride, seat) and not alarms.any(alarm => alarm.speaker == seat) {
-      sentences.push("{ride.seating[seat].called} will tell on somebody.")
-    }
-  }
-
-  sentences
+  sentences + [@outcome.words]
 }

@@ -1,7 +1,7 @@
 // How far the bus has come, how many moves are left, and what would happen at the next stop.
 import ../rules/ride { Ride, moves_per_leg }
 import ../story/dialogue { stops }
-import ../story/forecast { warnings }
+import ../story/forecast { forecast }
 
 pub view RouteBar(ride: Ride) {
   <div class="route">
@@ -23,16 +23,10 @@ pub view RouteBar(ride: Ride) {
 }
 
 pub view Forecast(ride: Ride, on.face) {
-  live sentences = warnings(ride)
+  live prospect = forecast(ride)
 
-  <div class="forecast" class.stormy={not @sentences.is_empty()}>
-    <p role="status">
-      if @sentences.is_empty() {
-        "As things stand, nobody will say a word."
-      } else {
-        {@sentences.join(" ")}
-      }
-    </p>
+  <div class="forecast" class.stormy={@prospect.outcome != :silence}>
+    <p role="status">{@prospect.sentences().join(" ")}</p>
     <button class="call" class.quiet={ride.moves_left > 0} on.click={on.face()}>
       "Face the conductor"
     </button>

@@ -1,0 +1,116 @@
+// The forecast of the whole chain, as the page shows it.
+import test_tabs { BrowserTab, css, open_tab }
+import ./steps { accusations, board, forecast, pass_a_stop, talk }
+
+with test_tabs
+
+const silence = "As things stand, nobody will say a word."
+
+fn boarded(title: Str) -> BrowserTab {
+  tab = open_tab("/")
+  board(tab, title)
+  tab
+}
+
+test "a chain that ends in your picnic is told in full, and looking ahead changes nothing" {
+  tab = boarded("Pass It On")
+  talk(tab, "Priya", "Confide the durian")
+  talk(tab, "Mina", "Mention the disguise")
+  expect forecast(tab) == silence
+
+  talk(tab, "Otto", "Mention the kitten")
+  chain = "Otto will tell on Mina about the kitten. "
+    + "Then Mina will tell on Priya about the disguise. "
+    + "Then Priya will tell on you about the durian. You'll be put off for a picnic."
+  expect forecast(tab) == chain
+
+  tab.reload()
+  expect forecast(tab) == chain and tab.count(css(".stamp")) == 0
+  tab.click("Timetable")
+  expect tab.count(css(".departure")) == 7 and tab.count(css(".honor")) == 0
+  tab.click("Stay on this bus")
+  tab.click("Undo")
+  expect forecast(tab) == silence
+}
+
+test "a passenger whom you haven't talked to is listed, in a chain that misses you" {
+  tab = boarded("The Last Bus Home")
+  pass_a_stop(tab)
+  talk(tab, "Yusuf", "Chat")
+  talk(tab, "Mina", "Mention the teapot")
+  expect forecast(tab)
+    == "Otto will tell on Mina about the kitten. Then Mina will tell on Anjali about the teapot. "
+      + "The durian stays hidden."
+
+  talk(tab, "Mina", "Cover for them")
+  expect forecast(tab) == silence
+}
+
+test "someone who'd be beaten to it isn't listed, but keeps their mark and their card" {
+  tab = boarded("Pass It On")
+  talk(tab, "Lena", "Confide the durian")
+  tab.click("Back me up")
+  pass_a_stop(tab)
+  expect forecast(tab)
+    == "Anjali will tell on you about the durian. You'll be put off for a picnic."
+
+  expect tab.count(css(".pane[data-seat='3'] .alarm")) == 1
+  tab.click("Otto")
+  expect tab.texts(css(".stance .words")) == ["Knows about the durian, and will tell."]
+}
+
+test "you're listed when you'd blurt out your accuser's secret" {
+  tab = boarded("Family Matters")
+  talk(tab, "Priya", "Confide the durian")
+  tab.click("Back me up")
+  talk(tab, "Anjali", "Mention the disguise")
+  pass_a_stop(tab)
+  talk(tab, "Lena", "Chat")
+  expect forecast(tab)
+    == "Bruno will tell on you about the durian. Then you will tell on Bruno about the sandwich. "
+      + "You'll be put off for a picnic."
+}
+
+test "the list goes on past your own exposure, in the comic's order" {
+  tab = boarded("Pass It On")
+  pass_a_stop(tab)
+  pass_a_stop(tab)
+  talk(tab, "Mina", "Chat")
+  expect forecast(tab)
+    == "Mr. Tall will tell on Edith about the railway badge. "
+      + "Then Anjali will tell on you about the durian. "
+      + "Then Otto will tell on Mina about the kitten. You'll be put off for a picnic."
+
+  tab.click("Face the conductor")
+  expect accusations(tab).filter(caption => not caption.contains("heard it from"))
+    == ["Mr. Tall tells on Edith", "Anjali tells on you", "Otto tells on Mina"]
+}
+
+test "what was said at an earlier stop isn't listed again" {
+  tab = boarded("Pass It On")
+  talk(tab, "Lena", "Chat")
+  talk(tab, "Anjali", "Chat")
+  talk(tab, "Otto", "Mention the kitten")
+  tab.click("Face the conductor")
+  expect accusations(tab) == ["Otto tells on Mina"]
+
+  tab.click("Drive on")
+  talk(tab, "Mr. Tall", "Mention the railway badge")
+  expect forecast(tab)
+    == "Mr. Tall will tell on Edith about the railway badge. The durian stays hidden."
+}
+
+test "a secret that you haven't learned is only something, beside those that you have" {
+  tab = boarded("Pass It On")
+  pass_a_stop(tab)
+  pass_a_stop(tab)
+  expect forecast(tab)
+    == "Mr. Tall will tell on Edith about something. Then Anjali will tell on you about the durian. "
+      + "Then Otto will tell on Mina about something. You'll be put off for a picnic."
+
+  talk(tab, "Lena", "Chat")
+  expect forecast(tab)
+    == "Mr. Tall will tell on Edith about the railway badge. "
+      + "Then Anjali will tell on you about the durian. "
+      + "Then Otto will tell on Mina about something. You'll be put off for a picnic."
+}
