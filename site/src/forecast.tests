@@ -12,6 +12,11 @@ fn boarded(title: Str) -> BrowserTab {
   tab
 }
 
+// ../test/forecast_colors.py checks that these really are different colors.
+fn colors(tab: BrowserTab) -> List<Str> {
+  ["silence", "fuss", "picnic"].filter(outcome => tab.count(css(".forecast.{outcome}")) == 1)
+}
+
 test "a chain that ends in your picnic is told in full, and looking ahead changes nothing" {
   tab = boarded("Pass It On")
   talk(tab, "Priya", "Confide the durian")
@@ -22,7 +27,7 @@ test "a chain that ends in your picnic is told in full, and looking ahead change
   chain = "Otto will tell on Mina about the kitten. "
     + "Then Mina will tell on Priya about the disguise. "
     + "Then Priya will tell on you about the durian. You'll be put off for a picnic."
-  expect forecast(tab) == chain
+  expect forecast(tab) == chain and colors(tab) == ["picnic"]
 
   tab.reload()
   expect forecast(tab) == chain and tab.count(css(".stamp")) == 0
@@ -41,9 +46,10 @@ test "a passenger whom you haven't talked to is listed, in a chain that misses y
   expect forecast(tab)
     == "Otto will tell on Mina about the kitten. Then Mina will tell on Anjali about the teapot. "
       + "The durian stays hidden."
+  expect colors(tab) == ["fuss"]
 
   talk(tab, "Mina", "Cover for them")
-  expect forecast(tab) == silence
+  expect forecast(tab) == silence and colors(tab) == ["silence"]
 }
 
 test "someone who'd be beaten to it isn't listed, but keeps their mark and their card" {

@@ -10,9 +10,9 @@ import ./voices { telling_of }
 pub data Link { speaker: Person, owner: Person, secret: Secret? }
 
 pub table Outcome | words: Str {
-  silence | "As things stand, nobody will say a word."
-  fuss    | "The durian stays hidden."
-  picnic  | "You'll be put off for a picnic."
+  silence         | "As things stand, nobody will say a word."
+  fuss            | "The durian stays hidden."
+  picnic          | "You'll be put off for a picnic."
 }
 
 pub data Prospect { links: List<Link>, outcome: Outcome }

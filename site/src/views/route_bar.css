@@ -16,7 +16,9 @@ li[aria-current]::before, li[aria-current]::after { border-color: var(--lamp) }
 .moves i.spent { border-color: #4a4e8c; background: none }
 
 .forecast { display: flex; align-items: center; justify-content: space-between; gap: .75rem; padding: .4rem .4rem .4rem .9rem; border-radius: 12px; background: var(--dusk); color: #a8eadf; line-height: 1.25 }
-.forecast.stormy { background: #55202e; color: #ffd9d2; font-weight: 700 }
+/* The amber is light and the red is dark, so that they differ by more than their hue. */
+.forecast.fuss { background: #f7c95c; color: var(--ink) }
+.forecast.picnic { background: #8c1f2f; color: #fff0ec }
 
 @media (width < 36rem) {
   .route { flex-direction: column; align-items: stretch }
