@@ -1,6 +1,8 @@
+import json
 import test_tabs { BrowserTab, css, open_tab }
+import ./rules/progress { Progress }
 import ./rules/ride { Move }
-import ./steps { board, pass_a_stop, scenes, show, talk }
+import ./steps { board, forecast, pass_a_stop, scenes, show, talk }
 
 with test_tabs
 
@@ -66,4 +68,54 @@ test "a talker's card and the whispers fit the narrowest phone, with Chat in sig
   tab.click("Anjali")
   expect tab.count(css(".whisper")) == 2 and is_in_sight(tab, "Chat", 568)
   expect not tab.overflows_horizontally(css("html, .sheet"))
+}
+
+// The whole forecast is in the window, and the button is in sight below it.
+fn expect_a_readable_forecast(tab: BrowserTab, width: Int, height: Int) {
+  words = tab.bounding_box(css(".forecast p"))
+  expect words.y >= 0.0 and words.width > 0.8 * F64(width)
+  expect words.y + words.height <= tab.bounding_box("Face the conductor").y
+  expect is_in_sight(tab, "Face the conductor", height)
+  expect not tab.overflows_horizontally(css("html, .forecast, .forecast p"))
+}
+
+test "a chain of five fits the narrowest phone along with the bus and its button" {
+  tab = open_tab("/")
+  tab.resize(320, 568)
+  board(tab, "Family Matters")
+  talk(tab, "Mina", "Chat")
+  talk(tab, "Anjali", "Mention the kitten")
+  tab.click("Confide the durian")
+  pass_a_stop(tab)
+  talk(tab, "Bruno", "Chat")
+  talk(tab, "Anjali", "Mention the sandwich")
+  expect forecast(tab)
+    == "Priya will tell on Anjali about the teapot. Then Anjali will tell on Mina about the kitten. "
+      + "Then Mina will tell on Priya about the disguise. "
+      + "Then Anjali will tell on Bruno about the sandwich. "
+      + "Then Bruno will tell on you about the durian. You'll be put off for a picnic."
+
+  // A move scrolls to its dialogue, which is below the forecast.
+  tab.scroll_by(css("#dialogue"), 0.0, -1000.0)
+  expect_a_readable_forecast(tab, 320, 568)
+}
+
+// On Dominoes, these lead to a chain that exposes all eight.
+const longest_chain: List<Move> = [
+  :chat(7), :confide(1, 2), :confide(7, 1), :face_conductor, :drive_on,
+  :ask(7, :open_window), :chat(0), :confide(0, 1), :face_conductor, :drive_on,
+  :confide(4, 1), :confide(3, 5), :confide(5, 0),
+]
+
+test "the longest chain can be read on a phone, and never pushes its button out of sight" {
+  (width, height) = each((320, 568), (390, 800))
+  tab = open_tab("/")
+  tab.resize(width, height)
+  tab.store(:local, "night-bus", json.encode(Progress(route: :timetabled(2), moves: longest_chain)))
+  tab.reload()
+  expect forecast(tab).split_text("will tell on").list().size == 9
+  expect is_in_sight(tab, "Face the conductor", height)
+
+  tab.scroll_by(css(".bus"), 0.0, 200.0)
+  expect_a_readable_forecast(tab, width, height)
 }

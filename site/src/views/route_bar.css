@@ -25,4 +25,8 @@ li[aria-current]::before, li[aria-current]::after { border-color: var(--lamp) }
   li { font-size: .72rem }
   .moves { justify-content: center }
   .forecast { font-size: .88rem }
+
+  /* A chain gets the whole width, and its button stays on the screen while you scroll through it. */
+  .forecast:not(.silence) { flex-direction: column; align-items: stretch; gap: .5rem; padding: .6rem .75rem; line-height: 1.35 }
+  .forecast:not(.silence) .call { position: sticky; bottom: 0 }
 }
