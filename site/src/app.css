@@ -10,6 +10,8 @@ main { outline: none }
 
 .road { display: grid; grid-template-columns: minmax(0, 1fr) 27rem; align-items: start; gap: 1rem }
 .scene { position: sticky; top: .5rem; display: grid; gap: .6rem }
+/* A long forecast may make the scene taller than the window. It then gives up its top, and not the dialogue. */
+.scene:has(:global(.forecast.long)) { top: min(.5rem, 100dvh - 42rem) }
 .sheet { display: grid; gap: .6rem; padding: .9rem 1rem 1rem; border-radius: 14px; background: var(--paper); color: var(--ink); font-size: .9rem; line-height: 1.35 }
 
 .waiting { padding: 25dvh 0; font: italic 1.4rem var(--font-heading); color: var(--lamp); text-align: center }

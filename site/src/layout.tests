@@ -107,15 +107,28 @@ const longest_chain: List<Move> = [
   :confide(4, 1), :confide(3, 5), :confide(5, 0),
 ]
 
+fn resume_dominoes(tab: BrowserTab, moves: [Move]) {
+  tab.store(:local, "night-bus", json.encode(Progress(route: :timetabled(2), moves: moves)))
+  tab.reload()
+}
+
 test "the longest chain can be read on a phone, and never pushes its button out of sight" {
   (width, height) = each((320, 568), (390, 800))
   tab = open_tab("/")
   tab.resize(width, height)
-  tab.store(:local, "night-bus", json.encode(Progress(route: :timetabled(2), moves: longest_chain)))
-  tab.reload()
+  resume_dominoes(tab, longest_chain)
   expect forecast(tab).split_text("will tell on").list().size == 9
   expect is_in_sight(tab, "Face the conductor", height)
 
   tab.scroll_by(css(".bus"), 0.0, 200.0)
   expect_a_readable_forecast(tab, width, height)
+}
+
+test "the move that makes the longest chain still shows its dialogue on a laptop" {
+  height = each(600, 650, 800)
+  tab = open_tab("/")
+  tab.resize(1280, height)
+  resume_dominoes(tab, longest_chain[..longest_chain.size - 1])
+  talk(tab, "Anjali", "Mention the disguise")
+  expect is_in_sight(tab, css("#dialogue"), height) and is_in_sight(tab, css(".forecast"), height)
 }

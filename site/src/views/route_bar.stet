@@ -25,7 +25,7 @@ pub view RouteBar(ride: Ride) {
 pub view Forecast(ride: Ride, on.face) {
   live prospect = forecast(ride)
 
-  <div class="forecast {@prospect.outcome.name}">
+  <div class="forecast {@prospect.outcome.name}" class.long={@prospect.links.size > 2}>
     <p role="status">{@prospect.sentences().join(" ")}</p>
     <button class="call" class.quiet={ride.moves_left > 0} on.click={on.face()}>
       "Face the conductor"
