@@ -120,3 +120,10 @@ test "a secret that you haven't learned is only something, beside those that you
       + "Then Anjali will tell on you about the durian. "
       + "Then Otto will tell on Mina about something. You'll be put off for a picnic."
 }
+
+test "the rules explain the forecast and its colors" {
+  tab = open_tab("/")
+  tab.click("Rules")
+  expect tab.has_text(css("dialog"), "every accusation that facing the conductor now would bring")
+  expect tab.has_text(css("dialog"), "red if the chain ends in your picnic, amber if the durian")
+}

@@ -34,6 +34,12 @@ pub view Help(on.close) {
         "A secret is exposed only once, and then its owner fears nobody. They gain a grudge of {outrage} against their accuser, and {bitterness} against everyone else. "
         "Their friends and backers turn on the accuser too. If it's you who's exposed, you'll blurt out whatever you know about your accuser."
       </dd>
+      <dt>"Forecast"</dt>
+      <dd>
+        "Under the bus, it lists every accusation that facing the conductor now would bring, in order. A secret that you haven't learned is only “something”. "
+        "Someone who'd be beaten to it isn't listed, though they keep their mark, and their card still says that they'll tell. "
+        "It's red if the chain ends in your picnic, amber if the durian stays hidden, and blue if nobody will say a word."
+      </dd>
       <dt>"Whispers"</dt>
       <dd>
         "On some nights, the passengers marked “psst” are talkers. As the bus drives on, each whispers to the passengers directly in front, behind, above and below, but never to you. "
