@@ -34,9 +34,18 @@ pub data Panel {
 
 // The comic of the stop that the bus is at, which is empty while it's rolling.
 pub fn panels(ride: Ride) -> List<Panel> {
+  // It shows each accusation that was made there, in order, and no other.
+  claim if ride.phase is :stopped(chain) {
+    quarrels(result)
+      == chain.map(said => quarrel(ride.seating[said.speaker], ride.seating[said.owner]))
+  }
+
   :stopped(chain) = ride.phase else return []
   var story: List<Panel> = [entrance(ride.leg)]
   for at, said in chain {
+    invariant quarrels(story)
+      == chain[..at].map(done => quarrel(ride.seating[done.speaker], ride.seating[done.owner]))
+
     story.push(outburst(ride, said, chain[..at]))
     if said.owner != you and chain.size <= longest_leisurely_chain {
       story.push(ruling(revealed_secret(ride, said.owner)))
@@ -47,6 +56,15 @@ pub fn panels(ride: Ride) -> List<Panel> {
   story
     + close_calls(ride).map(thread => held_tongue(ride, thread))
     + [exit(ride.leg, chain.is_empty())]
+}
+
+// The two who are drawn in each outburst.
+pub spec fn quarrels(story: [Panel]) -> [(Actor, Actor?)] {
+  story.filter(panel => panel.tone == :outburst).map(panel => (panel.lead, panel.other))
+}
+
+pub spec fn quarrel(accuser: Person, accused: Person) -> (Actor, Actor?) {
+  (:rider(accuser, :shouting), :rider(accused, :shocked))
 }
 
 table greeting(leg: Leg) -> Str {
