@@ -146,7 +146,11 @@ site/src/rules.
   (lookout.stet). That the page then keeps to that way, move after move, is only tested.
 - A grumble is about the passenger who's resented most, or the lower seat in a tie
   (../story/dialogue.stet).
-- The forecast is for silence exactly when nobody would speak (../story/forecast.stet).
+- The forecast has just the accusations that the comic then draws, in the same order. It's for a
+  picnic exactly when facing the conductor ends in one, and for silence exactly when nobody would
+  speak. It holds a secret exactly when you know that one already (../story/forecast.stet). Putting
+  all that into sentences and colors is only tested. It's given the ride only to read, so it can't
+  change it.
 - A secret's picture, and the lines that name it, can be had only with a `Secret`, and there's one
   only for a secret that you've learned or heard exposed (secret.stet).
 
@@ -172,8 +176,8 @@ promises.
 
 - The amounts, and the feelings that a night starts with. A plain model with its own numbers follows
   every move of some 350 rides, on the written nights and on both dealt buses, and the chains of 300
-  more. The threads, the reasons, warnings and whispers on the cards, and who tells on whom in the
-  comic and who they heard it from, are compared with it too.
+  more. The threads, the reasons, warnings and whispers on the cards, the forecast's sentences, and
+  who tells on whom in the comic and who they heard it from, are compared with it too.
 - That no screen names or draws a secret that you haven't learned and nobody has exposed. Every card,
   hint, comic and ending of 14 whole rides is searched for each secret's picture and its telltale
   words, and so are the rules and the timetable. So is every remark, and the answer to every move
@@ -185,6 +189,8 @@ promises.
   would change the ride.
 - That the page fits a window 320 pixels wide, that picking a passenger shows their Chat button, and
   that no sentence treats "You" as a name.
+- That the forecast's three colors differ, and that a chain of all eight leaves "Face the conductor" in
+  sight on a phone, and the dialogue in sight on a laptop.
 - That each written night can end in a silent arrival, and ends in a picnic if you do nothing. A
   dealt night is offered only after the planner has won it in silence, and a whispering one only if
   it opens with a whisper. The mystery bus deals the nights that it always did.
@@ -226,7 +232,7 @@ promises.
 | art/ | The SVG drawings |
 | views/, app.stet | The page |
 | game.stet | Its state |
-| ../test/ | Scripts that drive Chromium in real time, which a page test can't, for the animations and the hint's speed |
+| ../test/ | Scripts that drive Chromium in real time, which a page test can't, for the animations, the forecast's colors and the hint's speed |
 
 Of Stet's own parts, it uses the look, the icons and the dialog. It leaves out extra/undo, since a
 ride is saved as its list of moves and Undo just drops the last one, even after a reload. It leaves
