@@ -88,8 +88,7 @@ cards.
 
 ### Proved
 
-These hold for every state that the bus could be in, on any night and any leg. The files are in
-site/src/rules.
+These hold on any night and any leg. The files are in site/src/rules.
 
 **Speaking up** (web.stet, the only file that can record an accusation)
 
@@ -97,72 +96,82 @@ site/src/rules.
 - Somebody speaks up only when their annoyance is more than their loyalty and fear added together,
   as those stand at that moment. The keenest speaks first. An inspection always ends, and not while
   anyone would still speak.
-- The annoyance and loyalty are the speaker's own, toward that owner, and the smell counts only
-  against you. The fear is what the speaker's secret is worth, once for the owner and once for each
-  of the owner's backers who has learned it. A bystander who knows it causes none.
-- A secret is exposed once at most, and only when you face the conductor. An accusation is never
-  taken back within a ride.
+- The annoyance and loyalty are the speaker's own, toward the person they'd tell on. The smell counts
+  only against you.
+- The fear is what the speaker's own secret is worth. It counts once if the person they'd tell on has
+  learned that secret, and once for each of that person's backers who has. A bystander causes none.
+- A secret is exposed once at most, and only when you face the conductor. No later move hides it again.
 - Once a secret is exposed, its owner fears nobody, so it protects nobody.
 - You never speak first, and tell on nobody but your accuser. If you know their secret, it comes out.
 
-**Learning** (night.stet and ride.stet)
+**Learning** (night.stet and ride.stet). Hearing a secret exposed doesn't count as learning it, since
+it can't be used after that.
 
 - A night starts with people knowing just what its history says, and what they can smell.
 - After that, a passenger learns a secret only when you pass on one that you know, when a talker
-  whispers it, or when the smell at their seat gives the durian away. You learn one only from its
-  owner, once they're loyal enough, or in a chat with someone who knows it and isn't fond of the
-  owner. Nobody forgets one.
+  whispers it, or when the smell at their seat gives the durian away.
+- You learn one only from its owner, once they're loyal enough, or in a chat with someone who knows it
+  and isn't fond of the owner.
+- Nobody forgets a secret.
 - A whisper carries only a secret that the talker knew at the stop, only to the next seat, and never
   to you. Every such secret is whispered to each neighbor who didn't know it, unless it's one that
   the talker keeps back, or they've promised to stop. That promise lasts the night.
 
-**Moves** (ride.stet, with the terms in promises.stet)
+**Moves** (ride.stet, with each move's conditions and effects in promises.stet)
 
-- A move is allowed exactly when its conditions are met, and a refused one changes nothing. The reason
-  for a refusal is true. It's to wait only before the last leg, and to learn a secret only while that
-  hasn't been exposed.
-- Talking and driving on change each grudge, loyalty, promise and smell by just what the move
-  promises, and leave the rest alone. So covering for someone eases every grudge at them.
-- An inspection teaches nobody anything, and changes no feeling except to raise grudges, by exactly
-  what its accusations add.
+- A move is allowed exactly when its conditions are met, and a refused one changes nothing.
+- The reason for a refusal is true. You're never told to wait on the last leg, or to learn a secret
+  that's already out.
+- Talking and driving on change grudges, loyalties, promises and the smell by just that move's
+  effects, and leave the rest alone. For example, covering for someone eases every grudge at them.
+- An inspection changes no feeling except to raise grudges, by exactly what its accusations add.
 - A night ends in a picnic exactly when you're exposed, and an arrival is silent exactly when nobody
   was.
-- No move, Undo, second try or change of bus loses an honor (progress.stet).
+- No move, Undo, second try or change of bus loses an honor (progress.stet). Earning one is only
+  tested.
 
-**What the page is given to show**
+**The forecast** (../story/forecast.stet)
+
+- It has the same people telling on the same people as the comic then does, in the same order. That
+  the comic names the right secret each time is only tested.
+- It's for a picnic exactly when facing the conductor ends in one, and for silence exactly when nobody
+  would speak.
+- It can name just the secrets that you already know.
+- Looking ahead can't change the ride, since the forecast only reads it.
+
+**A card's warnings** (web.stet and foresight.stet). Each supposes that you make no more moves.
 
 - "If exposed, will take you down too." is never a false alarm: if that passenger is exposed at the
-  coming stop, so are you. Nor is it missing: whoever tells on you was about to already, or had that
-  warning and was exposed in the same inspection. It says nothing about later stops.
-- The two later warnings are never a false alarm, and never missing (foresight.stet). If you make no
-  move and the ride goes on past a stop, each passenger's stop stays the same, or becomes the "If
-  exposed" one if they were exposed there. So it counts down to just the leg on which they'd speak.
-  That holds with talkers aboard too. That they're right where someone else would have ended the ride
-  first is only tested.
-- The whispers for a talker's card are never false, and never missing (foresight.stet). If you make no
-  move and the ride goes on, they whisper just what it lists, less any secret that was exposed at the
-  stop. Until you've talked to them, that goes only for the durian, and no other secret is listed.
-- The hint's number of Undos is the fewest that reach a point where its search offers a way
-  (lookout.stet). That the page then keeps to that way, move after move, is only tested.
+  coming stop, so are you. Nor is it missing: whoever tells on you there was about to already, or had
+  that warning and was exposed in the same inspection.
+- "As things stand, will tell on you at…" names just the stop at which they'll be ready to tell, even
+  with talkers aboard. If they're exposed at the coming stop and have an "If exposed, will turn on you
+  at…" line, it's that line's stop instead. Neither line is ever missing. This is proved for as long as
+  the ride goes on. Where someone else would end it first, it's only tested.
+- If the ride goes on, a talker whispers just what their card lists, less any secret that was exposed
+  at the stop. Until you've talked to them, the card lists only whispers about the durian.
+
+**The hint and the story**
+
+- The hint's number of Undos is the fewest that reach a point where its search finds a way home
+  (lookout.stet). That it finds one at all, and that the page then keeps to it, is only tested.
 - A grumble is about the passenger who's resented most, or the lower seat in a tie
   (../story/dialogue.stet).
-- The forecast has just the accusations that the comic then draws, in the same order. It's for a
-  picnic exactly when facing the conductor ends in one, and for silence exactly when nobody would
-  speak. It holds a secret exactly when you know that one already (../story/forecast.stet). Putting
-  all that into sentences and colors is only tested. It's given the ride only to read, so it can't
-  change it.
-- A secret's picture, and the lines that name it, can be had only with a `Secret`, and there's one
-  only for a secret that you've learned or heard exposed (secret.stet).
+- The page can look up a secret's picture and its lines only once you've learned it or heard it
+  exposed (secret.stet).
 
 ### Where the proofs stop
 
+- They cover what the game works out, and not how the page shows it. That the right warning, forecast
+  or effect reaches the screen, in the right words and colors, is only tested. So is that no other
+  line or picture gives a secret away.
+- They follow a ride forward. Undo and a second try go back to an earlier point, where less has been
+  learned and exposed. That those and a reload bring back the right ride is only tested.
+- Honors are kept only while the browser keeps the save. If any part of it can't be read, the page
+  starts afresh without them, and doesn't say so.
 - The claims take their amounts from the game's own constants, and share its count of the steps
   between two seats. Those numbers are only tested.
-- Honors are kept only while the browser keeps the save. If any part of it can't be read, the page
-  starts afresh, without them.
-- No claim says what a view draws, or what a line of text means. A view could still spell a secret out
-  by hand, or use a `Secret` from some other ride.
-- They're about calls that return, so they say nothing of a number too large for 64 bits.
+- They say nothing of a number too large for 64 bits.
 
 ### Checked at run time
 
@@ -190,7 +199,8 @@ promises.
 - That the page fits a window 320 pixels wide, that picking a passenger shows their Chat button, and
   that no sentence treats "You" as a name.
 - That the forecast's three colors differ, and that a chain of all eight leaves "Face the conductor" in
-  sight on a phone, and the dialogue in sight on a laptop.
+  sight from the top of the page on a phone, and the dialogue in sight on a laptop. On a small phone,
+  a move scrolls past the forecast and that button, to its dialogue.
 - That each written night can end in a silent arrival, and ends in a picnic if you do nothing. A
   dealt night is offered only after the planner has won it in silence, and a whispering one only if
   it opens with a whisper. The mystery bus deals the nights that it always did.
