@@ -47,3 +47,60 @@ README.md or its author already owns up to these. Each was tried, and could both
 - Two tabs, Undo past the start, storage that's full or cleared, and 50 deals, none over 0.2 seconds.
 - A chain of eight in 11 sizes of window from 320 pixels wide, and dark mode.
 - Making a `Secret`, or reading its words, from another file. The compiler refuses both.
+
+## 2027-01-09, at 3c6406d
+
+A second look at the same code, where the first didn't go: the keyboard, touch, browser settings and
+the hint's other answers. Two small bugs, both to do with the focus. Neither loses anything or changes
+a ride. None in the rules, the forecast or the saves.
+
+### Bug: from the keyboard, Undo stops answering at each stop
+
+- **Input.** On The Last Bus Home, pass two stops with no moves, and press Hint. It says "Press Undo 2
+  times". Tab to Undo, and press Enter twice, or Space twice.
+- **Right answer.** Two steps are taken back, as they are with two clicks or two taps.
+- **What it did.** One step is taken back. The focus then leaves Undo for the comic's heading, with no
+  ring to show it, and further presses do nothing. It takes four of Shift+Tab to get back to Undo, at
+  every stop that you undo through.
+
+### Bug: a comic that Tab has shown vanishes again
+
+- **Input.** On The Last Bus Home, pass a stop and face the conductor. Press Tab at once, which shows
+  the whole comic. Then press Shift+Tab, or click on the comic's heading.
+- **Right answer.** The panels stay. README.md says that "Tab shows them all at once", and you're
+  reading them.
+- **What it did.** The panels whose turn hadn't yet come disappear, along with "Drive on", and come
+  back one by one. That ends 2.4 seconds after the comic began, or 5.7 with a chain of eight.
+
+### For the owner to decide
+
+- **Without WebAssembly, the whole page is blank.** In Chromium with `--js-flags=--jitless`, which
+  stands in for a browser's strictest security setting, nothing is drawn and nothing says why.
+  README.md names Wasm only for the hint's search.
+- **The notebook counts an exposed secret as learned.** On The Last Bus Home, pass two stops and talk
+  to nobody. It says "Secrets learned: 1 of 7", with the kitten struck out, though README.md says that
+  hearing a secret exposed doesn't count as learning it.
+- **In high-contrast mode, the key to the threads has no colors.** Its four samples look the same,
+  while the threads on the bus keep theirs. The forecast loses its color too, but its words still tell.
+- **With very large text, a phone scrolls sideways.** With Anjali's card open on a long chain, that's
+  by 39 pixels at 320 wide with the browser's font at 24, and by 88 at 390 wide with it at 32. At 20
+  it fits.
+
+### What was tried
+
+All but the hint's searches ran on the released site, in Chromium.
+
+- 17,000 random steps, with hints, Undo, second tries and changes of bus. At 1,263 points the page was
+  the same, element for element, as after a reload. There was no error, and undoing as often as the
+  hint said always led to a way home. The sentences that were made from names and numbers read rightly.
+- "I can get us home, but not in silence", on 156 rides where nobody was exposed yet. A search eight
+  times as wide found no silent arrival.
+- Asking afresh at each step of some 1,500 of the hint's ways, as after a reload. It never gave up or
+  lost the silence.
+- A touch screen, whose buttons are larger than in the tests, in 12 sizes. Nothing scrolled sideways,
+  and the hint came into sight. So it did in 7 sizes of laptop window.
+- 833 double taps and double clicks on seats and moves, and some on "Forgive", which makes way for the
+  next button. None made a second move. Eight quick presses of Undo took back eight steps. In 234
+  sizes of window, no Board button opens under the Timetable button.
+- Storage that's blocked, where the game goes on and says that it can't save. The Back button, after
+  the ride had changed on a later page. Hint and Undo while a bus is being dealt.
