@@ -70,6 +70,26 @@ test "a talker's card and the whispers fit the narrowest phone, with Chat in sig
   expect not tab.overflows_horizontally(css("html, .sheet"))
 }
 
+// Those of the forecast, its button and the dialogue that aren't wholly in the window.
+fn out_of_sight(tab: BrowserTab, height: Int) -> List<Text> {
+  parts: List<Text> = [css(".forecast p"), "Face the conductor", css("#dialogue")]
+  parts.filter(part => not is_in_sight(tab, part, height))
+}
+
+test "on a phone, each move leaves its forecast, the button and the dialogue in sight" {
+  (width, height) = each((375, 667), (360, 640), (320, 568), (667, 375))
+  tab = open_tab("/")
+  tab.resize(width, height)
+  board(tab, "Pass It On")
+  talk(tab, "Priya", "Confide the durian")
+  expect out_of_sight(tab, height) == []
+  talk(tab, "Mina", "Mention the disguise")
+  expect out_of_sight(tab, height) == []
+  talk(tab, "Otto", "Mention the kitten")
+  expect out_of_sight(tab, height) == []
+  expect forecast(tab).ends_with("You'll be put off for a picnic.")
+}
+
 // The whole forecast is in the window, and the button is in sight below it.
 fn expect_a_readable_forecast(tab: BrowserTab, width: Int, height: Int) {
   words = tab.bounding_box(css(".forecast p"))
@@ -79,9 +99,7 @@ fn expect_a_readable_forecast(tab: BrowserTab, width: Int, height: Int) {
   expect not tab.overflows_horizontally(css("html, .forecast, .forecast p"))
 }
 
-test "a chain of five fits the narrowest phone along with the bus and its button" {
-  tab = open_tab("/")
-  tab.resize(320, 568)
+fn start_a_chain_of_five(tab: BrowserTab) {
   board(tab, "Family Matters")
   talk(tab, "Mina", "Chat")
   talk(tab, "Anjali", "Mention the kitten")
@@ -94,8 +112,22 @@ test "a chain of five fits the narrowest phone along with the bus and its button
       + "Then Mina will tell on Priya about the disguise. "
       + "Then Anjali will tell on Bruno about the sandwich. "
       + "Then Bruno will tell on you about the durian. You'll be put off for a picnic."
+}
 
-  // A move scrolls to its dialogue, which is below the forecast.
+test "the move that starts a chain of five shows all of it, and the dialogue" {
+  (width, height) = each((320, 568), (1280, 600))
+  tab = open_tab("/")
+  tab.resize(width, height)
+  start_a_chain_of_five(tab)
+  expect out_of_sight(tab, height) == []
+}
+
+test "a chain of five fits the narrowest phone along with the bus and its button" {
+  tab = open_tab("/")
+  tab.resize(320, 568)
+  start_a_chain_of_five(tab)
+
+  // The move has scrolled the bus away.
   tab.scroll_by(css("#dialogue"), 0.0, -1000.0)
   expect_a_readable_forecast(tab, 320, 568)
 }
