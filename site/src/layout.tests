@@ -2,7 +2,7 @@ import json
 import test_tabs { BrowserTab, css, open_tab }
 import ./rules/progress { Progress }
 import ./rules/ride { Move }
-import ./steps { board, forecast, pass_a_stop, scenes, show, talk }
+import ./steps { board, forecast, longest_chain, pass_a_stop, scenes, show, talk }
 
 with test_tabs
 
@@ -131,13 +131,6 @@ test "a chain of five fits the narrowest phone along with the bus and its button
   tab.scroll_by(css("#dialogue"), 0.0, -1000.0)
   expect_a_readable_forecast(tab, 320, 568)
 }
-
-// On Dominoes, these lead to a chain that exposes all eight.
-const longest_chain: List<Move> = [
-  :chat(7), :confide(1, 2), :confide(7, 1), :face_conductor, :drive_on,
-  :ask(7, :open_window), :chat(0), :confide(0, 1), :face_conductor, :drive_on,
-  :confide(4, 1), :confide(3, 5), :confide(5, 0),
-]
 
 fn resume_dominoes(tab: BrowserTab, moves: [Move]) {
   tab.store(:local, "night-bus", json.encode(Progress(route: :timetabled(2), moves: moves)))

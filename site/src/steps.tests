@@ -24,6 +24,13 @@ pub const scenes: List<List<Move>> = [
     + [:face_conductor],
 ]
 
+// On Dominoes, these lead to a chain that exposes all eight.
+pub const longest_chain: List<Move> = [
+  :chat(7), :confide(1, 2), :confide(7, 1), :face_conductor, :drive_on,
+  :ask(7, :open_window), :chat(0), :confide(0, 1), :face_conductor, :drive_on,
+  :confide(4, 1), :confide(3, 5), :confide(5, 0),
+]
+
 // On the bus, this opens Mina's card.
 pub fn show(tab: BrowserTab, scene: [Move]) {
   tab.store(:local, "night-bus", json.encode(Progress(moves: scene)))
