@@ -60,6 +60,8 @@ comic's order. Looking ahead changes nothing in the ride, and earns no honor.
 - If the chain reaches you, the forecast is red, and ends with "You'll be put off for a picnic."
   Otherwise it's amber, and ends with "The durian stays hidden."
 - With no accusation it's blue, and reads "As things stand, nobody will say a word."
+- A move on a card scrolls the whole forecast, its button and the whole dialogue into the window.
+  Where they can't all fit, you get at least the forecast's last sentence and the dialogue's first line.
 
 ### Whispers
 
@@ -199,8 +201,9 @@ promises.
 - That the page fits a window 320 pixels wide, that picking a passenger shows their Chat button, and
   that no sentence treats "You" as a name.
 - That the forecast's three colors differ, and that a chain of all eight leaves "Face the conductor" in
-  sight from the top of the page on a phone, and the dialogue in sight on a laptop. On a small phone,
-  a move scrolls past the forecast and that button, to its dialogue.
+  sight from the top of the page on a phone, and the dialogue in sight on a laptop.
+- That a move on a card shows its forecast and its dialogue, at every move of two rides in each of
+  nine windows. That a double tap or click makes one move, even if "Face the conductor" comes under it.
 - That each written night can end in a silent arrival, and ends in a picnic if you do nothing. A
   dealt night is offered only after the planner has won it in silence, and a whispering one only if
   it opens with a whisper. The mystery bus deals the nights that it always did.

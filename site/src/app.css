@@ -9,9 +9,7 @@ h1 { font-size: clamp(1.25rem, 4.5vw, 1.7rem); font-style: italic; color: var(--
 main { outline: none }
 
 .road { display: grid; grid-template-columns: minmax(0, 1fr) 27rem; align-items: start; gap: 1rem }
-.scene { position: sticky; top: .5rem; display: grid; gap: .6rem }
-/* A long forecast may make the scene taller than the window. It then gives up its top, and not the dialogue. */
-.scene:has(:global(.forecast.long)) { top: min(.5rem, 100dvh - 42rem) }
+.scene { display: grid; align-content: start; gap: .6rem }
 .sheet { display: grid; gap: .6rem; padding: .9rem 1rem 1rem; border-radius: 14px; background: var(--paper); color: var(--ink); font-size: .9rem; line-height: 1.35 }
 
 .waiting { padding: 25dvh 0; font: italic 1.4rem var(--font-heading); color: var(--lamp); text-align: center }
@@ -20,5 +18,10 @@ main { outline: none }
 @media (width < 62rem) {
   .page { padding-inline: .5rem }
   .road { grid-template-columns: minmax(0, 1fr) }
-  .scene { position: static }
+}
+
+/* The scene stays in sight beside a long card. It's held by its foot, so that if it's taller than the
+   window it gives up its top, and not the dialogue. A low window has to scroll to any part of it. */
+@media (width >= 62rem) and (height >= 32rem) {
+  .scene { position: sticky; bottom: .5rem; align-self: end; min-height: min(100%, 100dvh - 1rem) }
 }

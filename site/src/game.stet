@@ -30,7 +30,7 @@ pub fn play(move: Move) {
   @saved.change(it => it.play(move))
   @advice = @advice?.after(move)
   @is_hint_showing = false
-  if move.partner() is not none { show_dialogue() } else { look_around() }
+  if move.partner() is not none { show_what_came_of_it() } else { look_around() }
 }
 
 pub fn ask_for_hint() {
@@ -91,6 +91,12 @@ fn forget_advice() {
 
 // On a phone, the dialogue is above the buttons and may be off the screen.
 fn show_dialogue() { Window.scroll_into_view("dialogue") }
+
+// Each scroll goes only as far as it must, so all of these show if they fit. If they don't, the later
+// ones win.
+fn show_what_came_of_it() {
+  for id in ["dialogue", "forecast", "first-line", "outcome"] { Window.scroll_into_view(id) }
+}
 
 // A new scene starts at the top of the page, with nobody picked.
 fn look_around() {

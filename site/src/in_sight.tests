@@ -34,7 +34,7 @@ fn expect_the_outcome_in_sight(tab: BrowserTab, height: Int) {
   expect first_line.y + first_line.height <= F64(height)
 }
 
-test "every move on a card shows how the stop will end, and a double click makes only one" {
+test "every move on a card shows how the stop will end" {
   set_time_limit(120s)
   at = each(0..windows.size)
   (width, height) = windows[at]
@@ -46,16 +46,15 @@ test "every move on a card shows how the stop will end, and a double click makes
   tab.resize(width, height)
   tab.store(:local, "night-bus", json.encode(Progress(route: route)))
   var ride = Ride(route.night())
-  for made, move in moves {
+  for move in moves {
     if move.partner() is some(seat) {
       tab.click(ride.seating[seat].called)
-      tab.double_click(label(ride, move))
+      tab.click(label(ride, move))
       expect_the_outcome_in_sight(tab, height)
     } else {
       tab.click(label(ride, move))
     }
 
-    expect json.decode<Progress>(tab.stored(:local, "night-bus") else "").moves == moves[..made + 1]
     _ = ride.play(move)
   }
 }

@@ -61,6 +61,9 @@ class Tab:
             time.sleep(0.05)
         self.send("Page.removeScriptToEvaluateOnNewDocument", **script)
 
+    def saved_moves(self):
+        return json.loads(self.run("localStorage.getItem('night-bus')"))["moves"]
+
     def close(self):
         self.session = {}
         self.send("Browser.close")

@@ -4,8 +4,6 @@
 Page tests finish every animation at once, so this drives Chromium itself. It stops the animations
 at the moments that it asks about, so the machine's speed doesn't matter.
 """
-import json
-
 from browser import run_checks
 
 ONWARD = ["face_conductor", "drive_on"]
@@ -54,7 +52,7 @@ def a_click_on_blank_paper_keeps_the_ride(tab):
     assert tab.run("getComputedStyle(document.querySelector('.afterward')).opacity") == "0"
     for kind in ["mousePressed", "mouseReleased"]:
         tab.send("Input.dispatchMouseEvent", type=kind, x=x, y=y, button="left", clickCount=1)
-    moves = json.loads(tab.run("localStorage.getItem('night-bus')"))["moves"]
+    moves = tab.saved_moves()
     assert moves == PICNIC, f"a click on blank paper left the moves {moves}"
 
 

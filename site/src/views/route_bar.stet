@@ -24,9 +24,15 @@ pub view RouteBar(ride: Ride) {
 
 pub view Forecast(ride: Ride, on.face) {
   live prospect = forecast(ride)
+  live sentences = @prospect.sentences()
 
-  <div class="forecast {@prospect.outcome.name}" class.long={@prospect.links.size > 2}>
-    <p role="status">{@prospect.sentences().join(" ")}</p>
+  <div id="forecast" class="forecast {@prospect.outcome.name}">
+    <p role="status">
+      for at, sentence in @sentences key at {
+        if at > 0 { " " }
+        <span id={if at == @sentences.size - 1 { "outcome" } else { none }}>{sentence}</span>
+      }
+    </p>
     <button class="call" class.quiet={ride.moves_left > 0} on.click={on.face()}>
       "Face the conductor"
     </button>
