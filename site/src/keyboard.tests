@@ -1,5 +1,7 @@
+import json
 import test_tabs { css, open_tab }
-import ./steps { scenes, show, talk }
+import ./rules/progress { Progress }
+import ./steps { pass_a_stop, scenes, show, talk }
 
 with test_tabs
 
@@ -28,4 +30,20 @@ test "no button hands the focus to another that would change the ride" {
     tab.press("enter")
     expect (label, tab.stored(:local, "night-bus")) == (label, after_one_press)
   }
+}
+
+test "each press of Enter or Space on Undo takes back one step, even through a stop" {
+  key = each("enter", "space")
+  tab = open_tab("/")
+  pass_a_stop(tab)
+  pass_a_stop(tab)
+  tab.click("Face the conductor")
+  tab.focus("Undo")
+  for steps_left in [4, 3, 2, 1, 0, 0] {
+    tab.press(key)
+    expect json.decode<Progress>(tab.stored(:local, "night-bus") else "").moves.size == steps_left
+    expect tab.is_focused("Undo")
+  }
+
+  expect tab.texts(css("[aria-current=step]")) == ["Gasworks"] and tab.is_visible("3 moves left")
 }
