@@ -14,7 +14,8 @@ test "pressing Enter twice on Timetable keeps the ride" {
   expect tab.texts(css(".moves")) == ["2 moves left"]
 }
 
-test "no button hands the focus to another that would change the ride" {
+// Only a dialog may take the focus from a button that's still there.
+test "a button keeps the focus while it stays, and never hands it to one that would change the ride" {
   set_time_limit(120s)
   scene = scenes[each(0..scenes.size)]
   tab = open_tab("/")
@@ -24,7 +25,10 @@ test "no button hands the focus to another that would change the ride" {
   for label in labels {
     show(tab, scene)
     tab.press_in(label, "enter")
-    if tab.is_visible(label) and tab.is_focused(label) { continue }
+    if tab.count(css("dialog")) == 0 and tab.is_visible(label) {
+      expect (label, tab.is_focused(label)) == (label, true)
+      continue
+    }
 
     after_one_press = tab.stored(:local, "night-bus")
     tab.press("enter")
