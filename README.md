@@ -196,8 +196,8 @@ promises.
 - That small talk follows what you know and never repeats, and that Anjali knows her own sister.
 - That undoing as often as the hint says, and then following it, gets the durian home. That the hint
   seldom gives up wrongly, and answers within three seconds.
-- That a button can't be pressed before it can be seen, and that none hands the focus to another that
-  would change the ride.
+- That a button can't be pressed before it can be seen, that it keeps the focus while it stays on the
+  page, unless it opens a dialog, and that none hands the focus to another that would change the ride.
 - That the page fits a window 320 pixels wide, that picking a passenger shows their Chat button, and
   that no sentence treats "You" as a name.
 - That the forecast's three colors differ, and that a chain of all eight leaves "Face the conductor" in

@@ -6,6 +6,7 @@ h1 { font-size: clamp(1.25rem, 4.5vw, 1.7rem); font-style: italic; color: var(--
 .tools { display: flex; flex-wrap: wrap; gap: .35rem }
 .tools button { padding-inline: .6rem; border-color: #3a3e7a; background: var(--dusk); color: var(--paper) }
 .tools button:hover { background: #33386f }
+.tools button:focus-visible { outline-color: var(--lamp) }
 main { outline: none }
 
 .road { display: grid; grid-template-columns: minmax(0, 1fr) 27rem; align-items: start; gap: 1rem }

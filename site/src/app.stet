@@ -54,7 +54,7 @@ view Masthead() {
   <header class="masthead">
     <h1>"Everyone Is Carrying Something"</h1>
     <div class="tools">
-      <button aria-disabled={game.played.moves.is_empty()} on.click={game.undo()}>
+      <button id="undo" aria-disabled={game.played.moves.is_empty()} on.click={game.undo()}>
         <Icon name={icons.undo_2}/>"Undo"
       </button>
       <button aria-disabled={game.ride.phase is not :rolling} on.click={game.ask_for_hint()}>

@@ -44,6 +44,9 @@ pub fn ask_for_hint() {
 pub fn undo() {
   @saved.change(it => it.undo())
   forget_advice()
+
+  // If this brings back a comic, its heading would take the focus, and the next key press with it.
+  Window.focus("undo")
 }
 
 pub fn rewind() {
