@@ -61,6 +61,10 @@ class Tab:
             time.sleep(0.05)
         self.send("Page.removeScriptToEvaluateOnNewDocument", **script)
 
+    def click(self, x, y, count=1):
+        for kind in ["mousePressed", "mouseReleased"]:
+            self.send("Input.dispatchMouseEvent", type=kind, x=x, y=y, button="left", clickCount=count)
+
     def saved_moves(self):
         return json.loads(self.run("localStorage.getItem('night-bus')"))["moves"]
 

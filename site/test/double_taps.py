@@ -2,7 +2,7 @@
 """Checks that a double tap or click makes one move, whatever the first half scrolls under it."""
 import time
 
-from browser import run_checks
+from browser import Tab, run_checks
 
 WINDOWS = [(320, 568), (320, 440), (667, 375), (1280, 600)]
 ONWARD = ["face_conductor", "drive_on"]
@@ -31,11 +31,6 @@ def tap(tab, x, y, _count):
     tab.send("Input.dispatchTouchEvent", type="touchEnd", touchPoints=[])
 
 
-def click(tab, x, y, count):
-    for kind in ["mousePressed", "mouseReleased"]:
-        tab.send("Input.dispatchMouseEvent", type=kind, x=x, y=y, button="left", clickCount=count)
-
-
 def press_twice(tab, press, offer, height):
     """Gives the words that were under the second press."""
     while True:
@@ -56,7 +51,7 @@ def a_double_press_makes_one_move(tab):
     under_the_finger = set()
     for width, height in WINDOWS:
         is_phone = width < 1000
-        press = tap if is_phone else click
+        press = tap if is_phone else Tab.click
         metrics = {"width": width, "height": height, "deviceScaleFactor": 1, "mobile": is_phone}
         tab.send("Emulation.setDeviceMetricsOverride", **metrics)
         tab.send("Emulation.setTouchEmulationEnabled", enabled=is_phone)

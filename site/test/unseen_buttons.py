@@ -50,8 +50,7 @@ def a_click_on_blank_paper_keeps_the_ride(tab):
         return [box.x + box.width / 2, box.y + box.height / 2]
     })()""")
     assert tab.run("getComputedStyle(document.querySelector('.afterward')).opacity") == "0"
-    for kind in ["mousePressed", "mouseReleased"]:
-        tab.send("Input.dispatchMouseEvent", type=kind, x=x, y=y, button="left", clickCount=1)
+    tab.click(x, y)
     moves = tab.saved_moves()
     assert moves == PICNIC, f"a click on blank paper left the moves {moves}"
 
