@@ -3,6 +3,8 @@
 
 The animations are stopped just after the first panel has come, so the machine's speed doesn't matter.
 """
+import random
+
 from browser import run_checks
 
 ONWARD = ["face_conductor", "drive_on"]
@@ -67,4 +69,28 @@ def a_shown_comic_stays_and_the_next_comes_panel_by_panel(tab):
         assert is_just_beginning(tab)
 
 
-run_checks(a_shown_comic_stays_and_the_next_comes_panel_by_panel)
+def read_the_rules(tab):
+    press(tab, "Rules")
+    key(tab, "Escape", 27)
+
+
+def nothing_that_has_been_seen_is_hidden_again(tab):
+    clicks = map(click_on, ["h1", ".comic h2", ".frame"])
+    steps = [forward, forward, forward, back, back, read_the_rules, *clicks]
+    rng = random.Random(1)
+    for stops in range(3):  # A quiet stop, a noisy one and a picnic.
+        for _ in range(4):
+            open_comic(tab, ONWARD * stops)
+            before = tab.run(LOOK)
+            for step in rng.choices(steps, k=12) + [click_on(".comic h2"), forward, back]:
+                step(tab)
+                now = tab.run(LOOK)
+                assert all(is_seen >= was_seen for is_seen, was_seen in zip(now, before)), (before, now)
+                before = now
+            assert all(before)
+
+
+run_checks(
+    nothing_that_has_been_seen_is_hidden_again,
+    a_shown_comic_stays_and_the_next_comes_panel_by_panel,
+)
