@@ -37,7 +37,8 @@ There are five written nights, and two buses that are dealt at random: The Myste
 Whispering Bus. "Take the next bus" goes through the written nights and on to The Whispering Bus,
 and from a dealt bus to another of its kind. The Rules button has the details, Hint asks the durian
 for a move, and Undo takes one back. The ride is saved in the browser. The comic's panels appear one
-by one, and Tab shows them all at once. Picking a passenger scrolls their Chat button into sight.
+by one, and Tab shows them all at once, until you leave that comic. Picking a passenger scrolls their
+Chat button into sight.
 
 The hint sees secrets that you haven't learned, but it doesn't try everything. When it finds no way
 home it admits that it may have missed one, and says how many times to press Undo. On random rides
@@ -198,6 +199,7 @@ promises.
   seldom gives up wrongly, and answers within three seconds.
 - That a button can't be pressed before it can be seen, that it keeps the focus while it stays on the
   page, unless it opens a dialog, and that none hands the focus to another that would change the ride.
+- That no key or click hides a comic's panel once it has shown.
 - That the page fits a window 320 pixels wide, that picking a passenger shows their Chat button, and
   that no sentence treats "You" as a name.
 - That the forecast's three colors differ, and that a chain of all eight leaves "Face the conductor" in

@@ -95,8 +95,8 @@ fn forget_advice() {
 // On a phone, the dialogue is above the buttons and may be off the screen.
 fn show_dialogue() { Window.scroll_into_view("dialogue") }
 
-// Each scroll goes only as far as it must, so all of these show if they fit. If they don't, the later
-// ones win.
+// Each scroll goes only as far as it must, so all of these show if they fit. If they don't, the
+// later ones win.
 fn show_what_came_of_it() {
   for id in ["dialogue", "forecast", "first-line", "outcome"] { Window.scroll_into_view(id) }
 }

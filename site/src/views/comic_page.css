@@ -57,6 +57,6 @@ ol { display: flex; flex-wrap: wrap; justify-content: center; gap: .9rem; margin
 .afterward { display: grid; gap: .9rem; animation: appear .35s backwards }
 
 /* A button mustn't be pressed unseen. It has no size to click on until it appears, and tabbing to it
-   shows the whole comic at once. */
+   shows the whole comic at once. The class comes a moment later, and keeps it shown. */
 @keyframes appear { from { opacity: 0; scale: 0 } 1% { opacity: 0; scale: .9 } }
-.comic:has(.afterward:focus-within) :is(.frame, .afterward) { animation-delay: 0s !important }
+:is(.comic:has(.afterward:focus-within), .all-shown) :is(.frame, .afterward) { animation-delay: 0s !important }

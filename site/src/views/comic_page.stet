@@ -7,16 +7,23 @@ import ../story/dialogue { stops }
 const beat_ms = 550
 
 pub view ComicPage(ride: Ride, children: view()) {
+  var is_all_shown = false
   live panels = comic.panels(ride)
 
-  <article class="comic">
+  <article class="comic" class.all-shown={@is_all_shown}>
     <h2 tabindex="-1" autofocus>"Coming into {stops[ride.leg]}"</h2>
     <ol>
       for i, panel in @panels key i {
         <Frame panel={panel} style.animation-delay="{beat_ms * i}ms"/>
       }
     </ol>
-    <div class="afterward" style.animation-delay="{beat_ms * @panels.size}ms">children()</div>
+    <div
+      class="afterward"
+      style.animation-delay="{beat_ms * @panels.size}ms"
+      on.focusin={@is_all_shown = true}
+    >
+      children()
+    </div>
   </article>
 }
 

@@ -13,7 +13,11 @@ pub view Conversation(lines: [Line], turn: Int, hint: Text?) {
       </div>
     } else {
       for i, line in lines key (turn, i) {
-        <Utterance line={line} id={if i == 0 { "first-line" } else { none }} style.animation-delay="{250 * i}ms"/>
+        <Utterance
+          line={line}
+          id={if i == 0 { "first-line" } else { none }}
+          style.animation-delay="{250 * i}ms"
+        />
       }
     }
   </section>

@@ -30,7 +30,9 @@ pub view Forecast(ride: Ride, on.face) {
     <p role="status">
       for at, sentence in @sentences key at {
         if at > 0 { " " }
-        <span id={if at == @sentences.size - 1 { "outcome" } else { none }}>{sentence}</span>
+        <span id={if at == @sentences.size - 1 { "outcome" } else { none }}>
+          {sentence}
+        </span>
       }
     </p>
     <button class="call" class.quiet={ride.moves_left > 0} on.click={on.face()}>
