@@ -197,3 +197,22 @@ test "faces, and the warning about being taken down, follow the scales" {
   expect tab.attribute(css(".pane .otto"), mood) == "cross"
   expect tab.attribute(css(".pane .you"), mood) == "nervous"
 }
+
+test "Mina and Lena grumble about Otto in different words, which a reload or an Undo doesn't change" {
+  tab = open_tab("/")
+  pass_a_stop(tab)
+  pass_a_stop(tab)
+  talk(tab, "Mina", "Chat")
+  minas = grumble(tab)
+  talk(tab, "Lena", "Chat")
+  lenas = grumble(tab)
+  expect minas.starts_with("Otto ") and lenas.starts_with("Otto ") and minas != lenas
+
+  tab.reload()
+  expect grumble(tab) == lenas
+  tab.click("Undo")
+  talk(tab, "Lena", "Chat")
+  expect grumble(tab) == lenas
+}
+
+fn grumble(tab: BrowserTab) -> Text { tab.texts(css(".speech"))[0].cut_text(" And if ").1 else "" }
