@@ -1,4 +1,7 @@
+import random
+import ../outings { assorted_nights, random_ride }
 import ../rules/night { History, Night }
+import ../rules/ride { moves_per_leg }
 import ../rules/timetable { nights }
 
 const anjali: Seat = 1
@@ -66,6 +69,48 @@ test "a grumble goes to the lower seat in a tie, and is never made twice in the 
     expect grumble.starts_with("Mina doesn't stop squeaking") and grumbles.add(grumble)
     moves += onward + [Move.chat(otto)]
   }
+}
+
+fn grumble_at(take ride: Ride, move: Move) -> Text? {
+  events = ride.play(move)
+  Text(try (try lines_for(ride, move, events).first()).text.cut_text(" And if ").1)
+}
+
+// The grumbles of a ride, none of which anybody could repeat at a later move.
+fn grumbles_of(night: Night, moves: [Move]) -> List<Text> {
+  var ride = Ride(night), grumbles = List<Text>()
+  for made in moves {
+    possible = ride.allowed_moves().filter_map(move => grumble_at(ride, move))
+    expect possible.filter(grumble => grumbles.has(grumble)) == []
+    if grumble_at(ride, made) is some(grumble) { grumbles.push(grumble) }
+    _ = ride.play(made)
+  }
+
+  grumbles
+}
+
+test "no grumble is repeated, even if every move is a chat with someone who resents Otto" (
+  seed: Int,
+) {
+  others = passengers.filter(seat => seat != otto)
+  night = odorless(others.map(seat => History.resents(nights[0].seating[seat], :otto, 1)))
+  var rng = random.new(seed), moves = List<Move>()
+  for leg in 0..leg_count {
+    if leg > 0 { moves += onward }
+    moves += rng.sample(others, moves_per_leg).map(seat => Move.chat(seat))
+  }
+
+  expect grumbles_of(night, moves).count(grumble => grumble.starts_with("Otto ")) == 12
+}
+
+test "no grumble is repeated on random rides, on written and dealt nights" {
+  set_time_limit(120s)
+  var count = 0
+  for seed, night in assorted_nights(40) {
+    count += grumbles_of(night, random_ride(night, seed)).size
+  }
+
+  expect count > 40
 }
 
 test "Priya isn't an only child once she has confessed" {
