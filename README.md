@@ -194,7 +194,8 @@ promises.
   hint, comic and ending of 14 whole rides is searched for each secret's picture and its telltale
   words, and so are the rules and the timetable. So is every remark, and the answer to every move
   that could be made on 160 more rides, half of them with talkers.
-- That small talk follows what you know and never repeats, and that Anjali knows her own sister.
+- That small talk follows what you know, that no remark or grumble repeats, and that Anjali knows her
+  own sister.
 - That undoing as often as the hint says, and then following it, gets the durian home. That the hint
   seldom gives up wrongly, and answers within three seconds.
 - That a button can't be pressed before it can be seen, that it keeps the focus while it stays on the
@@ -225,7 +226,8 @@ promises.
   the last words about each passenger may hint at one, but don't name it.
 - Small talk keeps up a pretense while you don't know the speaker's secret, as things stood before
   the chat. After that it's frank, or rueful once they're exposed. No remark or grumble is repeated
-  within a ride, though the short answers to a secret or a favor may be.
+  within a ride, though the short answers to a secret or a favor may be. A grumble's words go by
+  which of the night's twelve moves it comes at.
 - Anjali speaks of Priya as her own sister when she's told about her, gossips about her or accuses
   her. Once she knows, or Priya is exposed, she stops believing in Portugal. Until then she calls her
   "that woman in the sunglasses". Cards, buttons and captions aren't her words, and still say Priya.

@@ -1,7 +1,7 @@
 // Turns a move, and what came of it, into lines of dialogue.
 import ../rules/cast { Person }
 import ../rules/night { Leg, leg_count }
-import ../rules/ride { Event, Favor, Move, Ride }
+import ../rules/ride { Event, Favor, Move, Ride, moves_per_leg }
 import ../rules/seats { Seat, passengers, you }
 import ../rules/secret { is_revealed, revealed_secret, secret_of }
 import ./mood { Mood }
@@ -106,19 +106,33 @@ fn most_resented(ride: Ride, seat: Seat) -> Seat? {
   if ride.web.tie(seat, worst).grudge > 0 { worst } else { none }
 }
 
-// Patience wears thinner on each leg, so that a grumble isn't repeated either.
-table deadline(leg: Leg) -> Str {
-  0 => ""
-  1 => " soon"
-  2 => " in the next five minutes"
-  3 => " this instant"
+// Patience wears thinner with each move of the night. No two moves share their words, so a grumble
+// isn't repeated, whoever makes it.
+fn complaint(ride: Ride, habit: Str) -> Text {
+  wordings: [Text; leg_count * moves_per_leg] = [
+    "doesn't stop {habit}",
+    "keeps on {habit} all night",
+    "means to go on {habit} the whole way",
+    "doesn't stop {habit} soon",
+    "keeps on {habit} much longer",
+    "is still {habit} at the next stop",
+    "doesn't stop {habit} in the next five minutes",
+    "keeps on {habit} for one more mile",
+    "is still {habit} when I've counted to ten",
+    "doesn't stop {habit} this instant",
+    "keeps on {habit} for one more second",
+    "so much as thinks of {habit} again",
+  ]
+
+  // The move that brings the grumble has been spent already.
+  wordings[(ride.leg + 1) * moves_per_leg - ride.moves_left - 1]
 }
 
 fn small_talk(ride: Ride, seat: Seat, events: [Event]) -> Text {
   remark = remark_of(ride, seat, events)
   other = most_resented(ride, seat) else return remark
   habit = voice_of(ride.seating[other]).habit
-  "{remark} And if {spoken_name(ride, seat, other)} doesn't stop {habit}{deadline(ride.leg)}…"
+  "{remark} And if {spoken_name(ride, seat, other)} {complaint(ride, habit)}…"
 }
 
 fn confiding(ride: Ride, seat: Seat, owner: Seat) -> List<Line> {

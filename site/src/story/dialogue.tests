@@ -1,7 +1,6 @@
 import random
 import ../outings { assorted_nights, random_ride }
 import ../rules/night { History, Night }
-import ../rules/ride { moves_per_leg }
 import ../rules/timetable { nights }
 
 const anjali: Seat = 1

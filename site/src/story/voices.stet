@@ -5,7 +5,7 @@ import ../rules/secret { Secret }
 
 pub type Voice {
   pub first_impression: Str,
-  // What gets on other people's nerves, to follow "doesn't stop".
+  // What gets on other people's nerves, to follow "doesn't stop" or "keeps on".
   pub habit: Str = "",
   // One remark for each leg, while you don't know their secret.
   pub small_talk: [Str; leg_count] = ["", "", "", ""],
