@@ -1,0 +1,100 @@
+import test_tabs { BrowserTab, css, open_tab }
+import ./steps { board, pass_a_stop, talk }
+
+with test_tabs
+
+const partly_read =
+  "Some of your save couldn't be read, so part of your ride or an honor may be missing."
+
+const unread = "Your save couldn't be read, so you're starting afresh."
+
+fn notices(tab: BrowserTab) -> List<Text> { tab.texts(css("[role=alert]")) }
+
+fn saved(tab: BrowserTab) -> Text {
+  tab.stored(:local, "night-bus") else panic("nothing is saved")
+}
+
+fn reopen_with(tab: BrowserTab, save: Str) {
+  tab.store(:local, "night-bus", save)
+  tab.reload()
+}
+
+// Changes the first place in the save that has this part.
+fn damage(tab: BrowserTab, part: Str, replacement: Str) {
+  save = saved(tab)
+  (before, some(after)) = save.cut_text(part) else panic("the save has no such part")
+  reopen_with(tab, "{before}{replacement}{after}")
+}
+
+// The honors on a row of the timetable, counted from 1.
+fn honors(tab: BrowserTab, row: Int) -> List<Text> {
+  tab.click("Timetable")
+  stamps = tab.texts(css(".departure:nth-child({row}) .honor"))
+  tab.press("escape")
+  stamps
+}
+
+fn sit_still(tab: BrowserTab) {
+  pass_a_stop(tab)
+  pass_a_stop(tab)
+  tab.click("Face the conductor")
+}
+
+fn is_at_the_very_start(tab: BrowserTab) -> Bool {
+  tab.texts(css("h2")) == ["The Last Bus Home"]
+    and tab.is_disabled("Undo")
+    and tab.is_visible("3 moves left")
+}
+
+test "a move that can't be read costs the rest of the ride and no honor, and the page says so" {
+  tab = open_tab("/")
+  sit_still(tab)
+  damage(tab, "drive_on", "fly")
+  expect tab.is_visible("Coming into Gasworks") and notices(tab) == [partly_read]
+  expect honors(tab, 1) == ["Picnic for 2"]
+
+  tab.click("Drive on")
+  expect notices(tab) == []
+  tab.reload()
+  expect honors(tab, 1) == ["Picnic for 2"] and notices(tab) == []
+}
+
+test "if the first move can't be read, the night starts over with its honor" {
+  tab = open_tab("/")
+  sit_still(tab)
+  damage(
+    tab,
+    `"face_conductor","drive_on","face_conductor","drive_on","face_conductor"`,
+    `{"chat":9}`,
+  )
+  expect is_at_the_very_start(tab) and notices(tab) == [partly_read]
+  expect honors(tab, 1) == ["Picnic for 2"]
+}
+
+test "an honor that can't be read costs neither the ride nor another night's honor" {
+  tab = open_tab("/")
+  sit_still(tab)
+  board(tab, "Pass It On")
+  sit_still(tab)
+  expect honors(tab, 5) == ["Picnic for 3"]
+  damage(tab, `"biggest_picnic":3`, `"biggest_picnic":"many"`)
+  expect tab.is_visible("A roadside picnic for 3") and notices(tab) == [partly_read]
+  expect honors(tab, 1) == ["Picnic for 2"]
+
+  reopen_with(tab, "\{")
+  expect is_at_the_very_start(tab) and notices(tab) == [unread] and honors(tab, 1) == []
+}
+
+test "a first visit and a sound save show no notice" {
+  tab = open_tab("/")
+  expect notices(tab) == []
+  sit_still(tab)
+  tab.reload()
+  expect notices(tab) == []
+  reopen_with(
+    tab,
+    `{"route":{"whispering":4},"moves":[{"chat":0}],"honors":{"Dominoes":{"has_arrived":true,"was_silent":false,"biggest_picnic":8}}}`,
+  )
+  expect notices(tab) == [] and tab.is_visible("2 moves left")
+  expect honors(tab, 3) == ["Arrived", "Picnic for 8"]
+}
