@@ -29,9 +29,9 @@ fn damage(tab: BrowserTab, part: Str, replacement: Str) {
 // The honors on a row of the timetable, counted from 1.
 fn honors(tab: BrowserTab, row: Int) -> List<Text> {
   tab.click("Timetable")
-  stamps = tab.texts(css(".departure:nth-child({row}) .honor"))
+  shown = tab.texts(css(".departure:nth-child({row}) .honor"))
   tab.press("escape")
-  stamps
+  shown
 }
 
 fn sit_still(tab: BrowserTab) {
@@ -97,4 +97,68 @@ test "a first visit and a sound save show no notice" {
   )
   expect notices(tab) == [] and tab.is_visible("2 moves left")
   expect honors(tab, 3) == ["Arrived", "Picnic for 8"]
+}
+
+// A save on Pass It On, in which each `?` stands for one of `sound_parts`.
+const layout = `{"route":?,"moves":[?,?,?,?],"honors":{"Dominoes":{"has_arrived":?,"was_silent":?,"biggest_picnic":?},"Overripe":?,"The Mystery Bus":{"has_arrived":?,"was_silent":false,"biggest_picnic":?}}}`
+
+const sound_parts: List<Text> = [
+  `{"timetabled":4}`,
+  `{"confide":[7,6]}`, `{"chat":0}`, `"face_conductor"`, `"drive_on"`,
+  "true", "true", "4", `{"biggest_picnic":5}`, "true", "6",
+]
+
+// The timetable's row and the stamp for each of the last six parts.
+const stamps: List<(Int, Text)> = [
+  (3, "Arrived"), (3, "Not a word"), (3, "Picnic for 4"), (4, "Picnic for 5"), (6, "Arrived"),
+  (6, "Picnic for 6"),
+]
+
+// None of these can stand for any part. Some break the rules, and the last five break the JSON.
+const junk: List<Text> = [
+  `"many"`, "null", "1.5", "[[]]", `{"a":{"b":1}}`, `{"chat":9}`, `{"cover":2}`, `{"timetabled":5}`,
+  `{"timetabled":-1}`, "fly", "", `"é, {open`, "[", "]",
+]
+
+fn save_of(parts: [Text]) -> Text {
+  var save = ""
+  for at, piece in layout.split('?').list() { save += piece + (parts.get(at) else "") }
+  save
+}
+
+fn expect_honors(tab: BrowserTab, expected: [(Int, Text)]) {
+  tab.click("Timetable")
+  for row in 1..=7 {
+    expect tab.texts(css(".departure:nth-child({row}) .honor"))
+      == expected.filter(it => it.0 == row).map(it => it.1)
+  }
+
+  tab.press("escape")
+}
+
+test "whichever part of a save is damaged, and however, the other honors and the earlier moves stay" {
+  set_time_limit(120s)
+  damaged = each(0..sound_parts.size)
+  tab = open_tab("/")
+  route = if damaged == 0 { `{"timetabled":0}` } else { sound_parts[0] }
+  moves = sound_parts[1..damaged.clamp(1, 5)].join(",")
+  reopen_with(tab, `{"route":` + route + `,"moves":[` + moves + "]}")
+  ride = tab.texts(css("main"))
+  var kept = copy stamps
+  if damaged >= 5 { _ = kept.remove(damaged - 5) }
+
+  for nonsense in junk {
+    var parts = copy sound_parts
+    parts[damaged] = nonsense
+    reopen_with(tab, save_of(parts))
+    expect (nonsense, tab.texts(css("main")), notices(tab)) == (nonsense, ride, [partly_read])
+    expect_honors(tab, kept)
+
+    // They also outlast the next save, which is sound.
+    tab.click(if tab.is_visible("Drive on") { "Drive on" } else { "Face the conductor" })
+    expect notices(tab) == []
+    tab.reload()
+    expect notices(tab) == []
+    expect_honors(tab, kept)
+  }
 }
