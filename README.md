@@ -87,6 +87,18 @@ cards.
   night, and somebody would whisper after Gasworks with no moves made. Priya may be dealt as a talker,
   and a deal needn't make "Keep it to yourself" necessary.
 
+### A damaged save
+
+- Every honor that can be read is kept, each by itself, even past a slip that breaks the JSON.
+- The ride resumes just before the first move that can't be read, or that the rules don't allow. If
+  its night can't be read, The Last Bus Home starts.
+- A save that's cut off, or wholly unreadable, starts afresh. So an honor in a cut-off save counts as
+  one that can't be read, even if it comes before the cut.
+- A notice says that some or all of the save couldn't be read. It stays in the window, even after a
+  reload, until you change the ride by a move, Undo, a second try or another bus.
+- A field with an unknown name counts as damage. A missing field doesn't, and nor do honors under a
+  title that the timetable doesn't have, which are kept but not shown.
+
 ## The rules that it keeps
 
 ### Proved
@@ -132,6 +144,7 @@ it can't be used after that.
   was.
 - No move, Undo, second try or change of bus loses an honor (progress.stet). Earning one is only
   tested.
+- The honors that were found in a damaged save are all kept. Finding them is only tested.
 
 **The forecast** (../story/forecast.stet)
 
@@ -170,8 +183,7 @@ it can't be used after that.
   line or picture gives a secret away.
 - They follow a ride forward. Undo and a second try go back to an earlier point, where less has been
   learned and exposed. That those and a reload bring back the right ride is only tested.
-- Honors are kept only while the browser keeps the save. If any part of it can't be read, the page
-  starts afresh without them, and doesn't say so.
+- Honors are kept only while the browser keeps the save.
 - The claims take their amounts from the game's own constants, and share its count of the steps
   between two seats. Those numbers are only tested.
 - They say nothing of a number too large for 64 bits.
@@ -210,6 +222,8 @@ promises.
 - That each written night can end in a silent arrival, and ends in a picnic if you do nothing. A
   dealt night is offered only after the planner has won it in silence, and a whispering one only if
   it opens with a whisper. The mystery bus deals the nights that it always did.
+- What's read from a damaged save, and the notice. Each part of one save is replaced by 14 kinds of
+  nonsense. Another is cut off at each byte, and has each byte changed, dropped or added to.
 - Which honor an ending earns, and everything else that the page draws, says and saves.
 
 ## Where the brief was silent
@@ -244,7 +258,7 @@ promises.
 
 | In site/src | |
 |-|-|
-| rules/ | The web of secrets, the moves, the whispers, the nights, the planner, what's saved, and their proofs. It has no vars or views. The hint's search, lookout.stet, runs as Wasm |
+| rules/ | The web of secrets, the moves, the whispers, the nights, the planner, what's saved and how it's read, and their proofs. It has no vars or views. The hint's search, lookout.stet, runs as Wasm |
 | story/ | The words: each person's voice, and how a ride becomes dialogue, a comic and an epilogue |
 | art/ | The SVG drawings |
 | views/, app.stet | The page |

@@ -7,6 +7,8 @@ h1 { font-size: clamp(1.25rem, 4.5vw, 1.7rem); font-style: italic; color: var(--
 .tools button { padding-inline: .6rem; border-color: #3a3e7a; background: var(--dusk); color: var(--paper) }
 .tools button:hover { background: #33386f }
 .tools button:focus-visible { outline-color: var(--lamp) }
+/* A reload goes back to where you'd scrolled, and the notice has to be seen from there. */
+.alert { position: sticky; top: 0; z-index: 2; margin-bottom: .6rem; border: 2px solid var(--ink); background: var(--fear); color: var(--ink); font-weight: 700 }
 main { outline: none }
 
 .road { display: grid; grid-template-columns: minmax(0, 1fr) 27rem; align-items: start; gap: 1rem }

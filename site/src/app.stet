@@ -23,6 +23,7 @@ var is_reading_help = false
 view Page() {
   <div id="top" class="page light">
     <Masthead/>
+    <SaveNotice/>
     <main tabindex="-1">
       match game.ride.phase {
         _ if game.board_dealt_bus.running => <p class="waiting" role="status">
@@ -64,6 +65,16 @@ view Masthead() {
       <button on.click={@is_at_timetable = true}><Icon name={icons.bus}/>"Timetable"</button>
     </div>
   </header>
+}
+
+view SaveNotice() {
+  if game.is_save_unreadable {
+    <p class="alert warning" role="alert">"Your save couldn't be read, so you're starting afresh."</p>
+  } else if game.progress.is_salvaged {
+    <p class="alert warning" role="alert">
+      "Some of your save couldn't be read, so part of your ride or an honor may be missing."
+    </p>
+  }
 }
 
 view OnTheRoad() {

@@ -99,6 +99,44 @@ test "a first visit and a sound save show no notice" {
   expect honors(tab, 3) == ["Arrived", "Picnic for 8"]
 }
 
+test "the notice stays while you look around, and goes in every tab once the ride changes" {
+  tab = open_tab("/")
+  other = open_tab("/")
+  save = each("\{", `{"moves":["fly"]}`)
+  reopen_with(tab, save)
+  for button in ["Mina", "Hint"] { tab.click(button) }
+  tab.press_in("Undo", "enter")
+  tab.reload()
+  expect notices(tab).size == 1 and notices(other).size == 1 and saved(tab) == save
+
+  if each(true, false) { talk(tab, "Mina", "Chat") } else { board(tab, "Dominoes") }
+  expect notices(tab) == [] and notices(other) == []
+  tab.reload()
+  expect notices(tab) == []
+}
+
+test "the notice is in the window, wherever a phone is scrolled to, until a move" {
+  tab = open_tab("/")
+  tab.resize(320, 568)
+  reopen_with(tab, `{"moves":["fly"]}`)
+  tab.click("Mina")
+  expect tab.bounding_box("Undo").y < 0.0 and tab.bounding_box(css("[role=alert]")).y >= 0.0
+  expect not tab.overflows_horizontally(css("html"))
+
+  // The page gets shorter as the notice goes.
+  tab.click("Chat")
+  expect notices(tab) == [] and tab.bounding_box(css(".forecast")).y >= 0.0
+}
+
+test "the notice goes at the next move even if that can't be saved" {
+  tab = open_tab("/")
+  reopen_with(tab, each("\{", `{"moves":["fly"]}`))
+  tab.set_storage_full(true)
+  talk(tab, "Mina", "Chat")
+  talk(tab, "Lena", "Chat")
+  expect tab.is_visible("1 move left") and tab.count(css(".page > .alert")) == 0
+}
+
 // A save on Pass It On, in which each `?` stands for one of `sound_parts`.
 const layout = `{"route":?,"moves":[?,?,?,?],"honors":{"Dominoes":{"has_arrived":?,"was_silent":?,"biggest_picnic":?},"Overripe":?,"The Mystery Bus":{"has_arrived":?,"was_silent":false,"biggest_picnic":?}}}`
 
@@ -108,10 +146,15 @@ const sound_parts: List<Text> = [
   "true", "true", "4", `{"biggest_picnic":5}`, "true", "6",
 ]
 
-// The timetable's row and the stamp for each of the last six parts.
-const stamps: List<(Int, Text)> = [
-  (3, "Arrived"), (3, "Not a word"), (3, "Picnic for 4"), (4, "Picnic for 5"), (6, "Arrived"),
-  (6, "Picnic for 6"),
+// The night and the stamp for each of the last six parts.
+const stamps: List<(Text, Text)> = [
+  ("Dominoes", "Arrived"), ("Dominoes", "Not a word"), ("Dominoes", "Picnic for 4"),
+  ("Overripe", "Picnic for 5"), ("The Mystery Bus", "Arrived"), ("The Mystery Bus", "Picnic for 6"),
+]
+
+const titles: List<Text> = [
+  "The Last Bus Home", "Family Matters", "Dominoes", "Overripe", "Pass It On", "The Mystery Bus",
+  "The Whispering Bus",
 ]
 
 // None of these can stand for any part. Some break the rules, and the last five break the JSON.
@@ -126,13 +169,10 @@ fn save_of(parts: [Text]) -> Text {
   save
 }
 
-fn expect_honors(tab: BrowserTab, expected: [(Int, Text)]) {
+fn expect_honors(tab: BrowserTab, expected: [(Text, Text)]) {
   tab.click("Timetable")
-  for row in 1..=7 {
-    expect tab.texts(css(".departure:nth-child({row}) .honor"))
-      == expected.filter(it => it.0 == row).map(it => it.1)
-  }
-
+  expect tab.texts(css(".departure :is(h3, .honor)"))
+    == titles.flat_map(title => [title] + expected.filter(it => it.0 == title).map(it => it.1))
   tab.press("escape")
 }
 
@@ -150,7 +190,7 @@ test "whichever part of a save is damaged, and however, the other honors and the
   for nonsense in junk {
     var parts = copy sound_parts
     parts[damaged] = nonsense
-    reopen_with(tab, save_of(parts))
+    tab.store(:local, "night-bus", save_of(parts))
     expect (nonsense, tab.texts(css("main")), notices(tab)) == (nonsense, ride, [partly_read])
     expect_honors(tab, kept)
 

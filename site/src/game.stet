@@ -3,11 +3,12 @@ import storage
 import ./rules/mystery { DealtBus }
 import ./rules/progress { Progress, Route, dealt_route }
 import ./rules/ride { Move }
+import ./rules/save { read_save }
 import ./rules/seats { Seat, you }
 import ./story/advice { Advice, advise }
 import ./story/playthrough { replay }
 
-live saved = storage.slot("night-bus", Progress(), on.outside_change: forget_advice())
+live saved = storage.slot("night-bus", Progress(), from_text: read_save, on.outside_change: forget_advice())
 pub var chosen: Seat = you
 var advice: Advice? = none
 var is_hint_showing = false
@@ -18,6 +19,9 @@ pub live night = @progress.route.night()
 pub live played = replay(@night, @progress.moves)
 pub live ride = @played.ride
 pub live hint = if @is_hint_showing { @advice } else { none }
+
+// A move ends this even if storage is full, and the unreadable text is still there.
+pub live is_save_unreadable = @saved.is_unreadable and not @saved.has_failed
 
 // On a phone, a passenger's card is below the bus, and its first buttons may be off the screen.
 pub fn choose(seat: Seat) {
@@ -42,6 +46,7 @@ pub fn ask_for_hint() {
 }
 
 pub fn undo() {
+  if @played.moves.is_empty() { return }
   @saved.change(it => it.undo())
   forget_advice()
 

@@ -1,0 +1,96 @@
+// Reads a save, or as much of a damaged one as it can.
+import json { Node }
+import ./mystery { DealtBus }
+import ./progress { Honors, Progress, Route }
+import ./ride { Move, Ride }
+import ./timetable { nights }
+
+const titles: List<Text> =
+  nights.map(night => night.title) + DealtBus.all.map(bus => Text(bus.title))
+
+// Gives none if the save is cut off, or has neither a night nor an honor that can be read.
+pub fn read_save(text: Str) -> Progress? {
+  if sound_save(text) is some(sound) { return sound }
+  doc = json.parse_with(try readable_start(text), json.Options { allow_duplicates: true }) catch _ {
+    return salvage(none, [], honors_by_title(text))
+  }
+
+  salvage(route_in(doc.root()), moves_in(doc.root()), honors_in(doc.root()) + honors_by_title(text))
+}
+
+fn sound_save(text: Str) -> Progress? {
+  saved = json.decode_strict<Progress>(text) catch _ { return none }
+  is_lawful = saved.route.exists() and Ride(saved.route.night()).after(saved.moves) is not none
+  if is_lawful { saved } else { none }
+}
+
+// The JSON up to its first slip, with whatever is open there closed. It's none if the save is cut
+// off, so that nothing closes after the slip. One that has lost a quote or a brace ends too soon as
+// well, but still closes its honors.
+fn readable_start(text: Str) -> Text? {
+  slip = json.find_error(text, false)?.offset else return text
+  if not text.bytes[slip..].has('}') and not text.ends_with("}}}") { return none }
+  json.complete_partial(text.first_bytes(slip)) else ""
+}
+
+fn salvage(route: Route?, moves: [Move], honors: [(Text, Honors)]) -> Progress? {
+  earned = honors.filter(((_, found)) => found != Honors {})
+  if route is some(known) { return Progress.salvaged(known, moves, earned) }
+  if earned.is_empty() { none } else { Progress.salvaged(Progress().route, [], earned) }
+}
+
+// Moves with no route at all are on the first night, unless the route's name may be misspelled.
+fn route_in(save: Node) -> Route? {
+  node = save.get("route") else {
+    save.deny_unknown_names(["moves", "honors"]) catch _ { return none }
+    return save.get("moves").map(_ => Progress().route)
+  }
+
+  route = node.decode<Route>() catch _ { return none }
+  if route.exists() { route } else { none }
+}
+
+fn moves_in(save: Node) -> List<Move> {
+  var moves = List<Move>()
+  for item in save.at("moves").as_list() else json.no_items {
+    moves.push(item.decode<Move>() catch _ { break })
+  }
+
+  moves
+}
+
+// Each honor is read by itself, so that a damaged one costs no other.
+fn honors_in(save: Node) -> List<(Text, Honors)> {
+  var found = List<(Text, Honors)>()
+  for night in save.at("honors").as_object() else json.no_members {
+    honors = Honors {
+      has_arrived: night.value.at("has_arrived").as_bool() else false,
+      was_silent: night.value.at("was_silent").as_bool() else false,
+      biggest_picnic: night.value.at("biggest_picnic").as_int() else 0,
+    }
+
+    found.push((night.name, honors))
+  }
+
+  found
+}
+
+// Past a slip in the JSON, a night's honors can still be found after its title. They run from the
+// opening brace, if that's in the next four bytes, to the closing one or else to the next night.
+fn honors_by_title(text: Str) -> List<(Text, Honors)> {
+  titles.filter_map(title => {
+    rest = (try text.cut_text(title).1).words().list().join("")
+    fields = if rest.first_bytes(4).has('{') { rest.cut('{').1 else "" } else { rest }
+    (title, legible_honors(fields.cut('}').0.cut_text(":\{").0))
+  })
+}
+
+// The fields have had their spaces taken out.
+fn legible_honors(fields: Str) -> Honors {
+  picnic = fields.cut_text(`"biggest_picnic":`).1 else ""
+  Honors {
+    has_arrived: fields.contains(`"has_arrived":true`),
+    was_silent: fields.contains(`"was_silent":true`),
+    biggest_picnic: picnic.cut(',').0.to_int() else 0,
+  }
+}
