@@ -11,7 +11,8 @@ const titles: List<Text> =
 // Gives none if the save is cut off, or has neither a night nor an honor that can be read.
 pub fn read_save(text: Str) -> Progress? {
   if sound_save(text) is some(sound) { return sound }
-  doc = json.parse_with(try readable_start(text), json.Options { allow_duplicates: true }) catch _ {
+  lenient = json.Options { allow_duplicates: true, keep_deeper_raw: true }
+  doc = json.parse_with(try readable_start(text), lenient) catch _ {
     return salvage(none, [], honors_by_title(text))
   }
 

@@ -84,6 +84,11 @@ test "a damaged save keeps the honors of a night that this version doesn't have"
   expect read?.moves == [Move.chat(0)] and read?.honors_for("Owl") == Honors { biggest_picnic: 2 }
 }
 
+test "a move that's nested too deep to parse costs no earlier one" {
+  read = read_save(sample.replace(`"drive_on"`, "[".repeat(200) + "]".repeat(200)))
+  expect read?.route == :timetabled(4) and read?.moves == chats[..3]
+}
+
 test "any text at all leaves a lawful ride" (before: Text, after: Text, at: u8) {
   read = read_save(before + sample.first_bytes(at) + after) else return
   expect read.route.exists() and Ride(read.route.night()).after(read.moves) is not none
