@@ -95,9 +95,19 @@ cards.
 - A save that's cut off, or wholly unreadable, starts afresh. So an honor in a cut-off save counts as
   one that can't be read, even if it comes before the cut.
 - A notice says that some or all of the save couldn't be read. It stays in the window, even after a
-  reload, until you change the ride by a move, Undo, a second try or another bus.
+  reload, until a move, Undo, a second try or another bus changes the ride.
 - A field with an unknown name counts as damage. A missing field doesn't, and nor do honors under a
   title that the timetable doesn't have, which are kept but not shown.
+
+### Known limits
+
+- The forecast calls a secret that you haven't learned "something".
+- The hint may miss a way home, and the page waits while it thinks.
+- Boarding a bus can't be undone, so a dealt night that you leave is gone. The honors stay.
+- The notebook lists exposed secrets too, and counts them in "Secrets learned".
+- The page needs WebAssembly, and is blank without it.
+- In high-contrast mode the key to the threads has no colors, and very large text can make a phone
+  scroll sideways.
 
 ## The rules that it keeps
 
@@ -263,8 +273,9 @@ promises.
 | art/ | The SVG drawings |
 | views/, app.stet | The page |
 | game.stet | Its state |
-| ../test/ | Scripts that drive Chromium in real time, which a page test can't, for the animations, the forecast's colors and the hint's speed |
+| ../test/ | Scripts that drive Chromium in real time, which a page test can't, for the animations, double taps, the forecast's colors and the hint's speed |
 
 Of Stet's own parts, it uses the look, the icons and the dialog. It leaves out extra/undo, since a
 ride is saved as its list of moves and Undo just drops the last one, even after a reload. It leaves
-out tooltips, since each move's effect is written on its button, where a phone shows it too.
+out tooltips, since each move's effect is written on its button, where a phone shows it too. It
+leaves out toasts, since the notice of a damaged save has to go at the next move, in every tab.
