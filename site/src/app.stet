@@ -69,7 +69,9 @@ view Masthead() {
 
 view SaveNotice() {
   if game.is_save_unreadable {
-    <p class="alert warning" role="alert">"Your save couldn't be read, so you're starting afresh."</p>
+    <p class="alert warning" role="alert">
+      "Your save couldn't be read, so you're starting afresh."
+    </p>
   } else if game.progress.is_salvaged {
     <p class="alert warning" role="alert">
       "Some of your save couldn't be read, so part of your ride or an honor may be missing."

@@ -8,7 +8,9 @@ import ./rules/seats { Seat, you }
 import ./story/advice { Advice, advise }
 import ./story/playthrough { replay }
 
-live saved = storage.slot("night-bus", Progress(), from_text: read_save, on.outside_change: forget_advice())
+live saved =
+  storage.slot("night-bus", Progress(), from_text: read_save, on.outside_change: forget_advice())
+
 pub var chosen: Seat = you
 var advice: Advice? = none
 var is_hint_showing = false
