@@ -100,3 +100,36 @@ test "the rules explain whispers, and the favor that stops them" {
   expect tab.has_text(css("dialog"), "to whose owner they have a loyalty of 2 or more")
   expect tab.has_text(css("dialog"), "Ask “Keep it to yourself” before the last leg")
 }
+
+// What's written under a button's label.
+fn detail(tab: BrowserTab, offer: Str) -> Text {
+  tab.texts(css(".offer[aria-label='{offer}'] small")).join("")
+}
+
+test "a move that works only once says so afterward" {
+  tab = open_tab("/")
+  offers = ["Confide the durian", "Cover for them", "Back me up"]
+  for offer in offers { talk(tab, "Otto", offer) }
+  expect offers.map(offer => detail(tab, offer))
+    == ["They already know", "It only works once", "They already do"]
+}
+
+test "a favor is refused for an open window first, and otherwise for want of loyalty" {
+  tab = open_tab("/")
+  talk(tab, "Otto", "Confide the durian")
+  tab.click("Open your window")
+  tab.click("Priya")
+  expect detail(tab, "Open your window") == "One is open on this deck"
+  expect detail(tab, "Back me up") == "Needs loyalty 2"
+}
+
+test "an exposed secret is on its owner's card, and is counted but struck out in the notebook" {
+  tab = open_tab("/")
+  pass_a_stop(tab)
+  pass_a_stop(tab)
+  expect tab.is_visible("Secrets learned: 1 of 7")
+  expect tab.texts(css(".secrets s")) == ["Mina has a kitten in her hoodie."]
+  tab.click("Mina")
+  expect tab.texts(css(".secret"))
+    == ["Mina has a kitten in her hoodie. Everyone has heard, so there's nothing left to fear."]
+}

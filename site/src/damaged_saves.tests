@@ -115,6 +115,38 @@ test "the notice stays while you look around, and goes in every tab once the rid
   expect notices(tab) == []
 }
 
+test "the notice outlasts a refused move, and goes for good at an Undo" {
+  tab = open_tab("/")
+  reopen_with(tab, `{"moves":[{"chat":2},{"chat":0},"fly"]}`)
+  expect tab.is_visible("1 move left") and notices(tab) == [partly_read]
+  tab.click("Mina")
+  tab.press_in("Chat", "enter")
+  expect tab.is_disabled("Chat") and notices(tab) == [partly_read]
+  tab.click("Undo")
+  expect tab.is_visible("2 moves left") and notices(tab) == []
+  tab.reload()
+  expect tab.is_visible("2 moves left") and notices(tab) == []
+}
+
+test "the notice goes at a second try" {
+  tab = open_tab("/")
+  reopen_with(tab, `{"moves":["face_conductor","drive_on","face_conductor","fly"]}`)
+  expect notices(tab) == [partly_read]
+  tab.click("Try that stretch again")
+  expect notices(tab) == [] and tab.is_visible("3 moves left")
+  expect tab.texts(css("[aria-current=step]")) == ["Owl Bridge"]
+}
+
+test "a night whose honors were saved twice keeps the best of each" {
+  tab = open_tab("/")
+  reopen_with(
+    tab,
+    `{"honors":{"Dominoes":{"biggest_picnic":5},"Dominoes":{"has_arrived":true,"biggest_picnic":3}}}`,
+  )
+  expect is_at_the_very_start(tab) and notices(tab) == [partly_read]
+  expect_honors(tab, [("Dominoes", "Arrived"), ("Dominoes", "Picnic for 5")])
+}
+
 test "the notice is in the window, wherever a phone is scrolled to, until a move" {
   tab = open_tab("/")
   tab.resize(320, 568)

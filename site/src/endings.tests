@@ -72,3 +72,22 @@ test "the durian can arrive at somebody else's expense" {
   expect tab.count(css(".fates [data-mood=glum]")) == 1
     and tab.count(css(".fates .mina[data-mood=glum]")) == 1
 }
+
+test "a picnic by yourself is for 1, and leaves the honor of a bigger one" {
+  tab = open_tab("/")
+  pass_a_stop(tab)
+  pass_a_stop(tab)
+  tab.click("Face the conductor")
+  tab.click("Start the night over")
+  pass_a_stop(tab)
+  talk(tab, "Otto", "Confide the durian")
+  talk(tab, "Mina", "Mention the ferry ticket")
+  pass_a_stop(tab)
+  tab.click("Face the conductor")
+  expect tab.texts(css(".finale header :is(h2, p)")) == [
+    "A roadside picnic for 1",
+    "You're put off the bus a mile short of Nether Wallop, with only the durian for company.",
+  ]
+  tab.click("Timetable")
+  expect tab.texts(css(".honor")) == ["Picnic for 2"]
+}
