@@ -1,5 +1,5 @@
 import test_tabs { BrowserTab, css, open_tab }
-import ./steps { forecast, pass_a_stop, talk }
+import ./helpers/steps { forecast, pass_a_stop, talk }
 import ./rules/seats { everyone }
 
 with test_tabs

@@ -1,5 +1,5 @@
 import test_tabs { BrowserTab, css, open_tab }
-import ./steps { pass_a_stop, talk }
+import ./helpers/steps { pass_a_stop, talk }
 
 with test_tabs
 

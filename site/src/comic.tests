@@ -1,6 +1,6 @@
 // The comic of a stop, as the page shows it.
 import test_tabs { css, open_tab }
-import ./steps { pass_a_stop, talk }
+import ./helpers/steps { pass_a_stop, talk }
 
 with test_tabs
 

@@ -1,6 +1,6 @@
 // The dialogue under the bus, as the page shows it.
 import test_tabs { BrowserTab, css, open_tab }
-import ./steps { board, talk }
+import ./helpers/steps { board, talk }
 
 with test_tabs
 

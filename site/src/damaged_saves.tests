@@ -1,5 +1,6 @@
 import test_tabs { BrowserTab, css, open_tab }
-import ./steps { board, pass_a_stop, talk }
+import ./helpers/saves { reopen_with, saved_text, store_save }
+import ./helpers/steps { board, pass_a_stop, talk }
 
 with test_tabs
 
@@ -10,18 +11,9 @@ const unread = "Your save couldn't be read, so you're starting afresh."
 
 fn notices(tab: BrowserTab) -> List<Text> { tab.texts(css("[role=alert]")) }
 
-fn saved(tab: BrowserTab) -> Text {
-  tab.stored(:local, "night-bus") else panic("nothing is saved")
-}
-
-fn reopen_with(tab: BrowserTab, save: Str) {
-  tab.store(:local, "night-bus", save)
-  tab.reload()
-}
-
 // Changes the first place in the save that has this part.
 fn damage(tab: BrowserTab, part: Str, replacement: Str) {
-  save = saved(tab)
+  save = saved_text(tab)
   (before, some(after)) = save.cut_text(part) else panic("the save has no such part")
   reopen_with(tab, "{before}{replacement}{after}")
 }
@@ -107,7 +99,7 @@ test "the notice stays while you look around, and goes in every tab once the rid
   for button in ["Mina", "Hint"] { tab.click(button) }
   tab.press_in("Undo", "enter")
   tab.reload()
-  expect notices(tab).size == 1 and notices(other).size == 1 and saved(tab) == save
+  expect notices(tab).size == 1 and notices(other).size == 1 and saved_text(tab) == save
 
   if each(true, false) { talk(tab, "Mina", "Chat") } else { board(tab, "Dominoes") }
   expect notices(tab) == [] and notices(other) == []
@@ -195,7 +187,7 @@ const junk: List<Text> = [
   `{"timetabled":-1}`, "fly", "", `"é, {open`, "[", "]",
 ]
 
-fn save_of(parts: [Text]) -> Text {
+fn assembled(parts: [Text]) -> Text {
   var save = ""
   for at, piece in layout.split('?').list() { save += piece + (parts.get(at) else "") }
   save
@@ -222,7 +214,7 @@ test "whichever part of a save is damaged, and however, the other honors and the
   for nonsense in junk {
     var parts = copy sound_parts
     parts[damaged] = nonsense
-    tab.store(:local, "night-bus", save_of(parts))
+    store_save(tab, assembled(parts))
     expect (nonsense, tab.texts(css("main")), notices(tab)) == (nonsense, ride, [partly_read])
     expect_honors(tab, kept)
 

@@ -1,5 +1,5 @@
 import test_tabs { css, open_tab }
-import ./steps { arrive_in_silence, pass_a_stop, talk }
+import ./helpers/steps { arrive_in_silence, pass_a_stop, talk }
 
 with test_tabs
 

@@ -1,6 +1,6 @@
 // The forecast of the whole chain, as the page shows it.
 import test_tabs { BrowserTab, css, open_tab }
-import ./steps { accusations, board, forecast, pass_a_stop, talk }
+import ./helpers/steps { accusations, board, forecast, pass_a_stop, talk }
 
 with test_tabs
 

@@ -1,10 +1,9 @@
-import json
 import test_tabs { BrowserTab, css, open_tab }
-import ./outings { assorted_routes, random_ride }
+import ./helpers/outings { assorted_routes, random_ride }
+import ./helpers/saves { save_of, store_save }
+import ./helpers/steps { pass_a_stop, talk }
 import ./rules/night { Night }
-import ./rules/progress { Progress }
 import ./rules/ride { Move, Ride }
-import ./steps { pass_a_stop, talk }
 
 with test_tabs
 
@@ -83,11 +82,7 @@ test "undoing as often as the hint says, and no less, leads to hints that get th
   set_time_limit(120s)
   route = assorted_routes[each(0..assorted_routes.size)]
   tab = open_tab("/")
-  tab.store(
-    :local,
-    "night-bus",
-    json.encode(Progress(route: route, moves: lost_ride(route.night()))),
-  )
+  store_save(tab, save_of(lost_ride(route.night()), route: route))
   undos = undos_advised(tab) else panic("the hint didn't give up")
   for left in reverse 0..undos {
     tab.click("Undo")
@@ -116,7 +111,7 @@ fn lost_ride(night: Night) -> List<Move> {
 
 test "the hint doesn't send you back on a night that it can't win from the start" {
   tab = open_tab("/")
-  tab.store(:local, "night-bus", json.encode(Progress(route: :mystery(11), moves: [:chat(0)])))
+  store_save(tab, save_of([:chat(0)], route: :mystery(11)))
   tab.click("Hint")
   expect tab.has_text(css(".hint"), "may have missed one. Take another bus, or start planning")
 }

@@ -1,11 +1,10 @@
 // Wherever a move on a card leaves the page, you can see how the coming stop will end.
-import json
 import test_tabs { BrowserTab, css, open_tab }
-import ./outings { assorted_routes, random_ride }
-import ./rules/progress { Progress, Route }
+import ./helpers/outings { assorted_routes, random_ride }
+import ./helpers/saves { save_of, store_save }
+import ./helpers/steps { dominoes, longest_chain }
 import ./rules/ride { Ride }
 import ./story/offers { label }
-import ./steps { longest_chain }
 
 with test_tabs
 
@@ -40,11 +39,11 @@ test "every move on a card shows how the stop will end" {
   (width, height) = windows[at]
   (route, moves) = each(
     (assorted_routes[at + 2], random_ride(assorted_routes[at + 2].night(), at)),
-    (Route.timetabled(2), longest_chain),
+    (dominoes, longest_chain),
   )
   tab = open_tab("/")
   tab.resize(width, height)
-  tab.store(:local, "night-bus", json.encode(Progress(route: route)))
+  store_save(tab, save_of([], route: route))
   var ride = Ride(route.night())
   for move in moves {
     if move.partner() is some(seat) {

@@ -1,7 +1,6 @@
-import json
 import test_tabs { css, open_tab }
-import ./rules/progress { Progress }
-import ./steps { pass_a_stop, scenes, show, talk }
+import ./helpers/saves { saved_progress, saved_text }
+import ./helpers/steps { pass_a_stop, scenes, show, talk }
 
 with test_tabs
 
@@ -30,9 +29,9 @@ test "a button keeps the focus while it stays, and never hands it to one that wo
       continue
     }
 
-    after_one_press = tab.stored(:local, "night-bus")
+    after_one_press = saved_text(tab)
     tab.press("enter")
-    expect (label, tab.stored(:local, "night-bus")) == (label, after_one_press)
+    expect (label, saved_text(tab)) == (label, after_one_press)
   }
 }
 
@@ -45,7 +44,7 @@ test "each press of Enter or Space on Undo takes back one step, even through a s
   tab.focus("Undo")
   for steps_left in [4, 3, 2, 1, 0, 0] {
     tab.press(key)
-    expect json.decode<Progress>(tab.stored(:local, "night-bus") else "").moves.size == steps_left
+    expect saved_progress(tab).moves.size == steps_left
     expect tab.is_focused("Undo")
   }
 

@@ -1,8 +1,7 @@
-import json
 import test_tabs { BrowserTab, css, open_tab }
-import ./rules/progress { Progress }
+import ./helpers/saves { reopen_with, save_of }
+import ./helpers/steps { board, dominoes, forecast, longest_chain, pass_a_stop, scenes, show, talk }
 import ./rules/ride { Move }
-import ./steps { board, forecast, longest_chain, pass_a_stop, scenes, show, talk }
 
 with test_tabs
 
@@ -132,16 +131,11 @@ test "a chain of five fits the narrowest phone along with the bus and its button
   expect_a_readable_forecast(tab, 320, 568)
 }
 
-fn resume_dominoes(tab: BrowserTab, moves: [Move]) {
-  tab.store(:local, "night-bus", json.encode(Progress(route: :timetabled(2), moves: moves)))
-  tab.reload()
-}
-
 test "the longest chain can be read on a phone, and never pushes its button out of sight" {
   (width, height) = each((320, 568), (390, 800))
   tab = open_tab("/")
   tab.resize(width, height)
-  resume_dominoes(tab, longest_chain)
+  reopen_with(tab, save_of(longest_chain, route: dominoes))
   expect forecast(tab).split_text("will tell on").list().size == 9
   expect is_in_sight(tab, "Face the conductor", height)
 
@@ -153,7 +147,7 @@ test "the move that makes the longest chain still shows its dialogue on a laptop
   height = each(600, 650, 800)
   tab = open_tab("/")
   tab.resize(1280, height)
-  resume_dominoes(tab, longest_chain[..longest_chain.size - 1])
+  reopen_with(tab, save_of(longest_chain[..longest_chain.size - 1], route: dominoes))
   talk(tab, "Anjali", "Mention the disguise")
   expect is_in_sight(tab, css("#dialogue"), height) and is_in_sight(tab, css(".forecast"), height)
 }

@@ -1,9 +1,9 @@
 // Talkers and whispers, as the page shows them on the fifth night.
 import test_tabs { BrowserTab, becomes_true, css, open_tab }
 import ./cards { warnings_about }
+import ./helpers/steps { accusations, board, pass_a_stop, talk }
 import ./hints { follow_the_hints }
 import ./rules/seats { everyone }
-import ./steps { accusations, board, pass_a_stop, talk }
 
 with test_tabs
 

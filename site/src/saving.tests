@@ -1,10 +1,9 @@
-import json
 import test_tabs { becomes_true, css, open_tab }
+import ./helpers/saves { reopen_with, saved_progress, saved_text }
+import ./helpers/steps { arrive_in_silence, board, pass_a_stop, talk }
 import ./hints { follow_the_hints }
 import ./rules/planner { plan }
-import ./rules/progress { Progress }
 import ./rules/ride { Ride }
-import ./steps { arrive_in_silence, board, pass_a_stop, talk }
 
 with test_tabs
 
@@ -69,12 +68,7 @@ test "the timetable stamps each ending on its own night, and closing it keeps th
 
 test "a save that's damaged, or breaks the rules, still leaves a ride to play" {
   tab = open_tab("/")
-  tab.store(
-    :local,
-    "night-bus",
-    each("\{", `{"route":{"timetabled":99},"moves":[{"cover":0},{"chat":1}]}`),
-  )
-  tab.reload()
+  reopen_with(tab, each("\{", `{"route":{"timetabled":99},"moves":[{"cover":0},{"chat":1}]}`))
   expect tab.is_visible("3 moves left")
   talk(tab, "Mina", "Chat")
   expect tab.is_visible("2 moves left")
@@ -99,9 +93,8 @@ test "every mystery bus that's offered can arrive in silence" {
     tab.click("Timetable")
     tab.click("Board The Mystery Bus")
     expect becomes_true(10s, () => tab.texts(css("h2")) == ["The Mystery Bus"])
-    saved = tab.stored(:local, "night-bus") else panic("nothing was saved")
-    routes.add(saved)
-    start = Ride(json.decode<Progress>(saved).route.night())
+    routes.add(saved_text(tab))
+    start = Ride(saved_progress(tab).route.night())
     moves = plan(start) else panic("the planner can't win it")
     expect start.after(moves)?.ending() == :silent_arrival
   }
@@ -131,10 +124,10 @@ test "a dealt bus keeps its own honors, and leads to another of its kind" {
   board(tab, title)
   expect becomes_true(10s, () => tab.texts(css("h2")) == [title])
   follow_the_hints(tab)
-  first = json.decode<Progress>(tab.stored(:local, "night-bus") else "").route
+  first = saved_progress(tab).route
   tab.click("Take the next bus")
   expect becomes_true(10s, () => tab.texts(css("h2")) == [title])
-  expect json.decode<Progress>(tab.stored(:local, "night-bus") else "").route != first
+  expect saved_progress(tab).route != first
 
   tab.click("Timetable")
   expect tab.texts(css(".departure:nth-child({row}) .honor")) == ["Arrived", "Not a word"]
@@ -152,12 +145,10 @@ test "picking the other dealt bus while you wait boards that one" {
 
 test "a ride and honors that were saved before there were talkers still open" {
   tab = open_tab("/")
-  tab.store(
-    :local,
-    "night-bus",
+  reopen_with(
+    tab,
     `{"route":{"timetabled":3},"moves":[{"confide":[7,6]},{"ask":[7,"back_me"]}],"honors":{"The Mystery Bus":{"has_arrived":true}}}`,
   )
-  tab.reload()
   expect tab.is_visible("Overripe") and tab.is_visible("1 move left")
   tab.click("Timetable")
   expect tab.texts(css(".departure:nth-child(6) .honor")) == ["Arrived"]

@@ -1,10 +1,10 @@
 // Reads every screen of whole rides, for any sign of a secret that you haven't learned.
-import json
 import test_tabs { BrowserTab, css, open_tab }
-import ./outings { assorted_routes, random_ride }
+import ./helpers/outings { assorted_routes, random_ride }
+import ./helpers/saves { save_of, store_save }
 import ./rules/cast { Person }
 import ./rules/planner { plan }
-import ./rules/progress { Progress, Route }
+import ./rules/progress { Route }
 import ./rules/ride { Move, Ride }
 import ./rules/seats { passengers, you }
 
@@ -47,7 +47,7 @@ fn read_every_screen(route: Route, moves: [Move]) {
   var ride = Ride(route.night())
   for made in 0..=moves.size {
     if made > 0 { _ = ride.play(moves[made - 1]) }
-    tab.store(:local, "night-bus", json.encode(Progress(route: route, moves: moves[..made])))
+    store_save(tab, save_of(moves[..made], route: route))
     heard = secrets_heard(ride)
     if ride.phase is :stopped(_) {
       expect tab.count(css(".comic")) == 1

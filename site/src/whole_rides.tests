@@ -1,7 +1,7 @@
 // Plays whole nights with random moves, and holds them to a slow, plain model. The model's numbers
 // are written out, so that a change to one of the game's constants is noticed.
 import random
-import ./outings { random_ride, talk_at_random }
+import ./helpers/outings { random_ride, talk_at_random }
 import ./rules/cast { Person }
 import ./rules/foresight { Foresight, foresight, listeners }
 import ./rules/insight { Reason, Thread, threads }

@@ -1,6 +1,6 @@
 // Reads all the words that whole rides could put on the page. You're in the cast like anyone else,
 // so any sentence that's built from a name has to cope with yours.
-import ./outings { assorted_nights, random_ride }
+import ./helpers/outings { assorted_nights, random_ride }
 import ./rules/ride { Move, Ride }
 import ./rules/seats { passengers, you }
 import ./secrecy { giveaways, secrets_heard }

@@ -11,6 +11,8 @@ import tempfile
 import threading
 import time
 
+SAVE_KEY = "night-bus"
+
 
 class Tab:
     """One tab of a headless Chromium, spoken to over the DevTools pipe."""
@@ -52,7 +54,7 @@ class Tab:
     def show(self, moves, **more_to_save):
         """Opens a night as it stands after these moves. It's the first, unless a route is given."""
         saved = json.dumps(json.dumps({"moves": moves, **more_to_save}))
-        source = f"localStorage.setItem('night-bus', {saved}); window.visit = {self.sent}"
+        source = f"localStorage.setItem('{SAVE_KEY}', {saved}); window.visit = {self.sent}"
         is_drawn = f"window.visit == {self.sent} && !!document.querySelector('main button')"
         self.send("Page.enable")
         script = self.send("Page.addScriptToEvaluateOnNewDocument", source=source)
@@ -66,7 +68,7 @@ class Tab:
             self.send("Input.dispatchMouseEvent", type=kind, x=x, y=y, button="left", clickCount=count)
 
     def saved_moves(self):
-        return json.loads(self.run("localStorage.getItem('night-bus')"))["moves"]
+        return json.loads(self.run(f"localStorage.getItem('{SAVE_KEY}')"))["moves"]
 
     def close(self):
         self.session = {}

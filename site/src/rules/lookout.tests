@@ -1,4 +1,4 @@
-import ../outings { assorted_nights, random_ride }
+import ../helpers/outings { assorted_nights, random_ride }
 import ./mystery { deal }
 import ./timetable { nights }
 

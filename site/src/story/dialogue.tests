@@ -1,5 +1,5 @@
 import random
-import ../outings { assorted_nights, random_ride }
+import ../helpers/outings { assorted_nights, random_ride }
 import ../rules/night { History, Night }
 import ../rules/timetable { nights }
 

@@ -1,6 +1,6 @@
 // Anjali is the sister whom Priya is hiding from. This listens to whatever could be said next, at
 // every point of some random rides.
-import ../outings { assorted_nights, random_ride }
+import ../helpers/outings { assorted_nights, random_ride }
 import ../rules/cast { Person }
 import ../rules/night { Night }
 import ../rules/ride { Move, Ride }

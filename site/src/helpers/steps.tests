@@ -1,9 +1,9 @@
 // Steps that the page tests share.
-import json
 import test_tabs { BrowserTab, css, open_tab }
-import ./rules/progress { Progress }
-import ./rules/ride { Move }
-import ./rules/seats { you }
+import ../rules/progress { Route }
+import ../rules/ride { Move }
+import ../rules/seats { you }
+import ./saves { reopen_with, save_of }
 
 const onward: List<Move> = [:face_conductor, :drive_on]
 
@@ -24,6 +24,8 @@ pub const scenes: List<List<Move>> = [
     + [:face_conductor],
 ]
 
+pub const dominoes: Route = :timetabled(2)
+
 // On Dominoes, these lead to a chain that exposes all eight.
 pub const longest_chain: List<Move> = [
   :chat(7), :confide(1, 2), :confide(7, 1), :face_conductor, :drive_on,
@@ -33,8 +35,7 @@ pub const longest_chain: List<Move> = [
 
 // On the bus, this opens Mina's card.
 pub fn show(tab: BrowserTab, scene: [Move]) {
-  tab.store(:local, "night-bus", json.encode(Progress(moves: scene)))
-  tab.reload()
+  reopen_with(tab, save_of(scene))
   if tab.count(css(".bus")) == 1 { tab.click("Mina") }
 }
 

@@ -1,11 +1,11 @@
 // Random rides that get a long way, for the tests that have to see every leg of every night.
 import random
-import ./rules/mystery { deal }
-import ./rules/night { Night }
-import ./rules/planner { plan }
-import ./rules/progress { Route }
-import ./rules/ride { Move, Ride }
-import ./rules/timetable { nights }
+import ../rules/mystery { deal }
+import ../rules/night { Night }
+import ../rules/planner { plan }
+import ../rules/progress { Route }
+import ../rules/ride { Move, Ride }
+import ../rules/timetable { nights }
 
 // For the page tests, which take longer. The last three have talkers.
 pub const assorted_routes: List<Route> = [
