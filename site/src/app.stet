@@ -55,7 +55,7 @@ view Masthead() {
   <header class="masthead">
     <h1>"Everyone Is Carrying Something"</h1>
     <div class="tools">
-      <button id="undo" aria-disabled={game.played.moves.is_empty()} on.click={game.undo()}>
+      <button id="undo" aria-disabled={game.progress.moves.is_empty()} on.click={game.undo()}>
         <Icon name={icons.undo_2}/>"Undo"
       </button>
       <button aria-disabled={game.ride.phase is not :rolling} on.click={game.ask_for_hint()}>
@@ -87,7 +87,7 @@ view OnTheRoad() {
       <Forecast ride={game.ride} on.face={game.play(:face_conductor)}/>
       <Conversation
         lines={game.played.lines}
-        turn={game.played.moves.size}
+        turn={game.progress.moves.size}
         hint={game.hint?.words(game.ride)}
       />
     </div>

@@ -32,6 +32,7 @@ pub fn choose(seat: Seat) {
 }
 
 pub fn play(move: Move) {
+  // A refused button can still be pressed, which mustn't rewrite the save or scroll the page.
   if @ride.refusal(move) is not none { return }
   @saved.change(it => it.play(move))
   @advice = @advice?.after(move)
@@ -41,14 +42,14 @@ pub fn play(move: Move) {
 
 pub fn ask_for_hint() {
   if @ride.phase is not :rolling { return }
-  if @advice is none { @advice = advise(@night, @played.moves) }
+  if @advice is none { @advice = advise(@night, @progress.moves) }
   @is_hint_showing = true
   @chosen = @advice?.next_move()?.partner() else you
   show_dialogue()
 }
 
 pub fn undo() {
-  if @played.moves.is_empty() { return }
+  if @progress.moves.is_empty() { return }
   @saved.change(it => it.undo())
   forget_advice()
 

@@ -1,4 +1,5 @@
 import ./planner { plan }
+import ./save { read_save }
 import ./seats
 
 fn after(moves: [Move], take progress: Progress = Progress {}) -> Progress {
@@ -27,7 +28,7 @@ test "an awkward arrival isn't honored as a silent one" {
     :confide(2, seats.you), :ask(2, :open_window), :chat(2), :face_conductor,
     :drive_on, :confide(7, seats.you), :chat(2), :face_conductor,
   ])
-  progress = after(plan(progress.resume()) else [], progress)
+  progress = after(plan(progress.ride()) else [], progress)
   expect progress.honors_for(nights[0].title) == Honors { has_arrived: true }
 }
 
@@ -42,11 +43,17 @@ test "rewinding goes back to the latest departure, and undoing takes back one mo
   expect progress.moves.is_empty()
 }
 
+test "a refused move leaves salvaged progress as it was" {
+  salvaged = Progress.salvaged(:timetabled(0), [:chat(0)], [])
+  expect after([:chat(0), :drive_on], salvaged) == salvaged
+}
+
 test "whatever was saved, the moves that are kept make a lawful ride" (
   saved: Progress,
   move: Move,
 ) {
-  progress = after([move], saved)
+  progress = after([move], read_save(json.encode(saved)) else Progress())
   expect Ride(progress.route.night()).after(progress.moves) is not none
-  expect json.try_decode<Progress>(json.encode(progress)) == progress
+  expect json.try_decode<Progress>(json.encode(progress))
+    == Progress { ..progress, is_salvaged: false }
 }
