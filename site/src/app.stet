@@ -2,6 +2,7 @@
 import icons { Icon }
 import site
 import ./game
+import ./rules/progress { Damage }
 import ./rules/seats { you }
 import ./story/epilogue { epilogue }
 import ./views/bus { Bus }
@@ -23,7 +24,7 @@ var is_reading_help = false
 view Page() {
   <div id="top" class="page light">
     <Masthead/>
-    <SaveNotice/>
+    if game.damage is some(damage) { <p class="alert warning" role="alert">{notice(damage)}</p> }
     <main tabindex="-1">
       match game.ride.phase {
         _ if game.board_dealt_bus.running => <p class="waiting" role="status">
@@ -67,16 +68,9 @@ view Masthead() {
   </header>
 }
 
-view SaveNotice() {
-  if game.is_save_unreadable {
-    <p class="alert warning" role="alert">
-      "Your save couldn't be read, so you're starting afresh."
-    </p>
-  } else if game.progress.is_salvaged {
-    <p class="alert warning" role="alert">
-      "Some of your save couldn't be read, so part of your ride or an honor may be missing."
-    </p>
-  }
+table notice(damage: Damage) -> Str {
+  :partial => "Some of your save couldn't be read, so part of your ride or an honor may be missing."
+  :total   => "Your save couldn't be read, so you're starting afresh."
 }
 
 view OnTheRoad() {

@@ -8,6 +8,8 @@ import ./timetable { nights }
 pub type Route = timetabled(Int) | mystery(seed: Int) | whispering(seed: Int)
 pub Route is Json
 
+pub const first_night: Route = :timetabled(0)
+
 // A saved route may name a night that this version of the page doesn't have.
 pub fn Route.exists(self) -> Bool {
   if self is :timetabled(number) { 0 <= number < nights.size } else { true }
@@ -58,21 +60,23 @@ fn honors_earned(ride: Ride) -> Honors? {
   }
 }
 
+// Whether some or all of a save couldn't be read.
+pub type Damage = partial | total
+
 // The rules allow every one of the moves, since `read_save` lets in no others. Honors are kept
-// under each night's title. What was read from a damaged save counts as salvaged until you change
-// the ride.
+// under each night's title. Any damage to the save is remembered until you change the ride.
 pub type Progress {
-  pub readonly route: Route = :timetabled(0),
+  pub readonly route: Route = first_night,
   pub readonly moves: List<Move> = [],
   honors: Map<Text, Honors> = Map(),
-  pub readonly is_salvaged: Bool = false,
+  pub readonly damage: Damage? = none,
 }
   // An honor is never lost, whether you move, undo, rewind or change buses.
   claim every pub method {
     every title, was in old @honors { @honors.get(title) is some(now) and now.includes(was) }
   }
 
-pub Progress is Json { skip is_salvaged }
+pub Progress is Json { skip damage }
 
 pub fn Progress.new() -> Progress { Progress {} }
 
@@ -81,7 +85,7 @@ pub fn Progress.salvaged(route: Route, moves: [Move], found: [(Text, Honors)]) -
   // No honor that was found is lost.
   claim every night in found { result.honors_for(night.0).includes(night.1) }
 
-  var progress = Progress { route, moves: until_refused(route.night(), moves), is_salvaged: true }
+  var progress = Progress { route, moves: until_refused(route.night(), moves), damage: :partial }
   for (title, honors) in found { progress.award(title, honors) }
   progress
 }
@@ -113,7 +117,7 @@ fn Progress.award(edit self, title: Str, earned: Honors) {
 pub fn Progress.board(edit self, route: Route) {
   @route = route
   @moves = []
-  @is_salvaged = false
+  @damage = none
 }
 
 pub fn Progress.play(edit self, move: Move) {
@@ -124,18 +128,18 @@ pub fn Progress.play(edit self, move: Move) {
   var ride = @ride()
   _ = ride.play(move) catch _ { return }
   @moves.push(move)
-  @is_salvaged = false
+  @damage = none
   if honors_earned(ride) is some(earned) { @award(@route.night().title, earned) }
 }
 
 pub fn Progress.undo(edit self) {
   _ = @moves.pop()
-  @is_salvaged = false
+  @damage = none
 }
 
 // Goes back to the start of the latest leg, with all of its moves to make again.
 pub fn Progress.rewind(edit self) {
   departure = @moves.find_last_where(move => move is :drive_on) else -1
   @moves.truncate(departure + 1)
-  @is_salvaged = false
+  @damage = none
 }

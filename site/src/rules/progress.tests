@@ -14,9 +14,9 @@ const sitting_still: List<Move> = [
 test "a night's honors outlast worse rides, and belong to that night alone" {
   var progress = after(sitting_still)
   expect progress.honors_for(nights[0].title) == Honors { biggest_picnic: 2 }
-  progress.board(:timetabled(0))
+  progress.board(first_night)
   progress = after(plan(Ride(nights[0])) else [], progress)
-  progress.board(:timetabled(0))
+  progress.board(first_night)
   progress = after(sitting_still, progress)
   expect progress.honors_for(nights[0].title)
     == Honors { has_arrived: true, was_silent: true, biggest_picnic: 2 }
@@ -44,7 +44,7 @@ test "rewinding goes back to the latest departure, and undoing takes back one mo
 }
 
 test "a refused move leaves salvaged progress as it was" {
-  salvaged = Progress.salvaged(:timetabled(0), [:chat(0)], [])
+  salvaged = Progress.salvaged(first_night, [:chat(0)], [])
   expect after([:chat(0), :drive_on], salvaged) == salvaged
 }
 
@@ -54,6 +54,5 @@ test "whatever was saved, the moves that are kept make a lawful ride" (
 ) {
   progress = after([move], read_save(json.encode(saved)) else Progress())
   expect Ride(progress.route.night()).after(progress.moves) is not none
-  expect json.try_decode<Progress>(json.encode(progress))
-    == Progress { ..progress, is_salvaged: false }
+  expect json.try_decode<Progress>(json.encode(progress)) == Progress { ..progress, damage: none }
 }

@@ -14,11 +14,12 @@ test "whatever the page saves is read back as it was, with nothing to report" (
   moves: List<Move>,
   earned: List<(Text, Honors)>,
 ) {
-  var progress =
-    Progress.salvaged(if route.exists() { route } else { :timetabled(0) }, moves, earned)
+  var progress = Progress.salvaged(if route.exists() { route } else { first_night }, moves, earned)
   progress.play(:face_conductor)
-  if progress.is_salvaged { progress.undo() }  // The bus was stopped, so that move was refused.
-  expect not progress.is_salvaged and read_save(json.encode(progress)) == progress
+
+  // That's refused at a stop, where Undo changes the ride instead.
+  if progress.damage is not none { progress.undo() }
+  expect progress.damage is none and read_save(json.encode(progress)) == progress
 }
 
 test "a save that's cut off, wherever that is, isn't read" {
@@ -76,7 +77,7 @@ test "a misspelled or repeated name is reported, and costs no honor" {
   text = sample.replace(name, slip)
   read = read_save(each(text, text.replace(",", " ,\n").replace(":", " : ")))
     else panic("nothing was read")
-  expect read.is_salvaged and read.moves == chats[..moves]
+  expect read.damage == :partial and read.moves == chats[..moves]
   expect honors.all(((title, was)) => read.honors_for(title) == was)
 }
 
