@@ -13,6 +13,9 @@ import time
 
 SAVE_KEY = "night-bus"
 
+# These moves pass a stop.
+ONWARD = ["face_conductor", "drive_on"]
+
 
 class Tab:
     """One tab of a headless Chromium, spoken to over the DevTools pipe."""

@@ -2,10 +2,9 @@
 """Checks that a double tap or click makes one move, whatever the first half scrolls under it."""
 import time
 
-from browser import Tab, run_checks
+from browser import ONWARD, Tab, run_checks
 
 WINDOWS = [(320, 568), (320, 440), (667, 375), (1280, 600)]
-ONWARD = ["face_conductor", "drive_on"]
 
 # On Dominoes, these leave two moves and a long forecast, whose button comes well down the window.
 BEFORE = [

@@ -3,9 +3,8 @@
 from itertools import combinations
 from math import dist
 
-from browser import run_checks
+from browser import ONWARD, run_checks
 
-ONWARD = ["face_conductor", "drive_on"]
 OUTCOMES = {
     "As things stand, nobody will say a word.": [],
     "The durian stays hidden.": ONWARD,

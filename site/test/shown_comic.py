@@ -5,9 +5,7 @@ The animations are stopped just after the first panel has come, so the machine's
 """
 import random
 
-from browser import run_checks
-
-ONWARD = ["face_conductor", "drive_on"]
+from browser import ONWARD, run_checks
 
 # Whether each panel shows, and then whatever follows them.
 LOOK = """(() => {

@@ -1,8 +1,6 @@
 #!/usr/bin/env -S python3 -B
 """Times the hint on the built page, since a page test's clock stands still while it searches."""
-from browser import run_checks
-
-ONWARD = ["face_conductor", "drive_on"]
+from browser import ONWARD, run_checks
 
 # The slowest of several hundred random rides, on each kind of dealt bus. Each is lost at its second
 # move, yet has made every move up to the last stop, so the hint searches 15 of the 16 points that a

@@ -4,9 +4,8 @@
 Page tests finish every animation at once, so this drives Chromium itself. It stops the animations
 at the moments that it asks about, so the machine's speed doesn't matter.
 """
-from browser import run_checks
+from browser import ONWARD, run_checks
 
-ONWARD = ["face_conductor", "drive_on"]
 PICNIC = [{"confide": [2, 6]}, {"confide": [3, 6]}, *ONWARD, "face_conductor"]
 SCREENS = {
     "the bus": [],

@@ -29,9 +29,9 @@ pub fn random_ride(night: Night, seed: Int) -> List<Move> {
   var ride = Ride(night).after(moves) else panic("the plan was refused")
   while ride.ending() is none {
     if ride.phase is :rolling { moves.append(talk_at_random(edit ride, edit rng)) }
-    onward: Move = if ride.phase is :rolling { :face_conductor } else { :drive_on }
-    _ = ride.play(onward)
-    moves.push(onward)
+    move: Move = if ride.phase is :rolling { :face_conductor } else { :drive_on }
+    _ = ride.play(move)
+    moves.push(move)
   }
 
   moves

@@ -3,9 +3,8 @@ import test_tabs { BrowserTab, css, open_tab }
 import ../rules/progress { Route }
 import ../rules/ride { Move }
 import ../rules/seats { you }
+import ./rides { onward }
 import ./saves { reopen_with, save_of }
-
-const onward: List<Move> = [:face_conductor, :drive_on]
 
 const kitten_is_out: List<Move> =
   [:confide(2, you), :chat(2)] + onward + [:chat(2), :face_conductor]

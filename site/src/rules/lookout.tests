@@ -1,15 +1,16 @@
 import ../helpers/outings { assorted_nights, random_ride }
+import ../helpers/rides { after }
 import ./mystery { deal }
 import ./timetable { nights }
 
 fn gives_up(night: Night, made: [Move]) -> Bool {
-  ride = Ride(night).after(made) else panic("a move was refused")
+  ride = after(Ride(night), made)
   ride.phase is :rolling and way_home(night, made) is none
 }
 
 // This search is far too slow for the page.
 fn can_be_won(night: Night, made: [Move]) -> Bool {
-  ride = Ride(night).after(made) else panic("a move was refused")
+  ride = after(Ride(night), made)
   plan(ride, rides_kept: 2000) is not none
 }
 

@@ -1,3 +1,4 @@
+import ../helpers/rides { after }
 import ./night { Night }
 import ./ride { moves_per_leg }
 import ./timetable { nights }
@@ -29,7 +30,7 @@ test "once somebody has been exposed, the plan settles for an awkward arrival" {
     :chat(2),
     :face_conductor,
   ]
-  ride = Ride(nights[0]).after(opening) else panic("the opening was refused")
+  ride = after(Ride(nights[0]), opening)
   expect ride.web.is_exposed(2)
   expect ride.after(plan(ride) else [])?.ending() == :awkward_arrival
 }
@@ -43,7 +44,7 @@ test "there's no plan once a bitter neighbor is past winning over" {
     :confide(1, you),
     :face_conductor,
   ]
-  ride = Ride(nights[0]).after(opening) else panic("the opening was refused")
+  ride = after(Ride(nights[0]), opening)
   expect ride.web.is_exposed(2) and ride.ending() is none and plan(ride) is none
 }
 

@@ -1,34 +1,17 @@
-const priya: Seat = 0
-const anjali: Seat = 1
-const mina: Seat = 2
-const edith: Seat = 3
-const yusuf: Seat = 4
-const otto: Seat = 5
-const bruno: Seat = 7
+import ../helpers/made_up_night { anjali, bruno, edith, made_up, mina, otto, priya, yusuf }
+import ../helpers/rides { after, onward }
+import ./night { History }
 
-fn start(ripeness: [Int; leg_count] = [2, 4, 5, 6]) -> Ride {
-  Ride(Night {
-    title: "",
-    premise: "",
-    seating: [:priya, :anjali, :mina, :edith, :yusuf, :otto, :you, :bruno],
-    ripeness,
-    history: [
-      :knows(:otto, :mina),
-      :resents(:otto, :mina, 3),
-      :knows(:edith, :priya),
-      :friends(:edith, :priya, 2),
-    ],
-  })
-}
+const history: List<History> = [
+  :knows(:otto, :mina),
+  :resents(:otto, :mina, 3),
+  :knows(:edith, :priya),
+  :friends(:edith, :priya, 2),
+]
 
-fn after(moves: [Move], take ride: Ride = start()) -> Ride {
-  for move in moves { _ = ride.play(move) }
-  ride
-}
+fn start(ripeness: [Int; leg_count] = [2, 4, 5, 6]) -> Ride { made_up(history, ripeness: ripeness) }
 
 fn loyalty(ride: Ride, seat: Seat) -> Int { ride.web.tie(seat, you).loyalty }
-
-const next_leg: List<Move> = [:face_conductor, :drive_on]
 
 test "the smell fades with distance, depends on the nose, and gives you away at 3" {
   var ride = start()
@@ -44,7 +27,7 @@ test "a chat earns loyalty and gossip, once a leg, but not gossip about a friend
   expect loyalty(ride, otto) == 1 and ride.web.knows(you, mina)
   expect ride.play(:chat(otto)) fails Refusal.already_chatted
   expect ride.play(:chat(edith)).is_empty()
-  ride = after(next_leg, ride)
+  ride = after(ride, onward)
   expect ride.play(:chat(otto)) == [:confessed(otto)]
 }
 
@@ -58,60 +41,60 @@ test "confiding in someone gives them your secret, and gets theirs if they're op
 }
 
 test "telling Mina about Otto's ticket keeps Otto quiet about her kitten" {
-  expect after([:face_conductor]).web.is_exposed(mina)
-  ride = after([:confide(otto, you), :confide(mina, otto), :face_conductor])
+  expect after(start(), [:face_conductor]).web.is_exposed(mina)
+  ride = after(start(), [:confide(otto, you), :confide(mina, otto), :face_conductor])
   expect ride.web.accusations.is_empty() and loyalty(ride, mina) == 1
 }
 
 test "covering for someone needs their secret, and eases grudges against them once" {
   expect start().refusal(:cover(mina)) == :secret_unknown
-  ride = after([:chat(mina), :cover(mina)])
+  ride = after(start(), [:chat(mina), :cover(mina)])
   expect loyalty(ride, mina) == 3 and ride.web.tie(otto, mina).grudge == 1
   expect ride.refusal(:cover(mina)) == :already_covered
-  expect after([:chat(mina)] + next_leg).refusal(:cover(mina)) == :secret_is_out
+  expect after(start(), [:chat(mina)] + onward).refusal(:cover(mina)) == :secret_is_out
 }
 
 test "a grudge grows at each stop, unless it has been forgiven" {
-  calmed = after([:confide(otto, you), :confide(mina, otto)] + next_leg)
+  calmed = after(start(), [:confide(otto, you), :confide(mina, otto)] + onward)
   expect calmed.web.tie(otto, mina).grudge == 4
-  forgiven = after([:confide(otto, you), :ask(otto, :forgive(mina))] + next_leg)
+  forgiven = after(start(), [:confide(otto, you), :ask(otto, :forgive(mina))] + onward)
   expect forgiven.web.tie(otto, mina).grudge == 0 and loyalty(forgiven, otto) == 1
 }
 
 test "an open window airs its own deck, and annoys the passenger behind" {
   expect start().refusal(:ask(anjali, :open_window)) == :not_loyal_enough
-  ride = after([:confide(priya, you), :ask(priya, :open_window)], start([4, 4, 4, 4]))
+  ride = after(start([4, 4, 4, 4]), [:confide(priya, you), :ask(priya, :open_window)])
   expect passengers.map(seat => ride.web.smell(seat)) == [0, 1, 1, 0, 0, 3, 4]
   expect ride.web.tie(anjali, priya).grudge == 2
   expect ride.refusal(:ask(mina, :open_window)) == :window_is_open
 }
 
 test "a favor needs a loyalty of 2, though it costs only 1" {
-  expect after([:chat(otto)]).refusal(:ask(otto, :back_me)) == :not_loyal_enough
-  expect loyalty(after([:confide(otto, you), :ask(otto, :back_me)]), otto) == 1
+  expect after(start(), [:chat(otto)]).refusal(:ask(otto, :back_me)) == :not_loyal_enough
+  expect loyalty(after(start(), [:confide(otto, you), :ask(otto, :back_me)]), otto) == 1
 }
 
 test "a backer frightens those whose secrets they know" {
-  ride = after([:confide(otto, you), :ask(otto, :back_me)])
+  ride = after(start(), [:confide(otto, you), :ask(otto, :back_me)])
   expect ride.web.scales(mina, you).fear == 3 and ride.web.scales(bruno, you).fear == 0
 }
 
 test "there are three moves to a leg, and none while the bus is stopped" {
-  ride = after([:chat(mina), :chat(otto), :chat(bruno)])
+  ride = after(start(), [:chat(mina), :chat(otto), :chat(bruno)])
   expect ride.refusal(:chat(yusuf)) == :no_moves_left and ride.refusal(:drive_on) == :not_now
-  stopped = after([:face_conductor])
+  stopped = after(start(), [:face_conductor])
   expect stopped.refusal(:chat(yusuf)) == :not_now and stopped.refusal(:face_conductor) == :not_now
-  expect after(next_leg, ride).moves_left == 3
+  expect after(ride, onward).moves_left == 3
 }
 
 test "a ride ends in a picnic, or in an arrival that's silent only if nobody spoke" {
-  to_the_end = next_leg + next_leg + next_leg + [Move.face_conductor]
-  expect after(to_the_end[..3]).ending() == :picnic
-  expect after(to_the_end[..3]).refusal(:drive_on) == :not_now
-  expect after(to_the_end[..6], start([0; 4])).ending() is none
-  expect after(to_the_end, start([0; 4])).ending() == :awkward_arrival
+  to_the_end = onward + onward + onward + [Move.face_conductor]
+  expect after(start(), to_the_end[..3]).ending() == :picnic
+  expect after(start(), to_the_end[..3]).refusal(:drive_on) == :not_now
+  expect after(start([0; 4]), to_the_end[..6]).ending() is none
+  expect after(start([0; 4]), to_the_end).ending() == :awkward_arrival
   peace: List<Move> = [:confide(otto, you), :ask(otto, :forgive(mina))]
-  expect after(peace + to_the_end, start([0; 4])).ending() == :silent_arrival
+  expect after(start([0; 4]), peace + to_the_end).ending() == :silent_arrival
 }
 
 // The claims say that a speaker knew the secret. This checks that they had some way to learn it.

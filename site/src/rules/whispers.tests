@@ -1,27 +1,10 @@
-import ./cast { Person }
+import ../helpers/made_up_night { anjali, bruno, edith, made_up, mina, otto, priya, yusuf }
+import ../helpers/rides { after, onward }
 import ./foresight { Foresight, foresight }
-import ./night { History, Night, leg_count }
+import ./night { History }
 import ./ride { Move, Ride }
 import ./seats { Seat, everyone, you }
 import ./web
-
-const priya: Seat = 0
-const anjali: Seat = 1
-const mina: Seat = 2
-const edith: Seat = 3
-const yusuf: Seat = 4
-const otto: Seat = 5
-const bruno: Seat = 7
-const onward: List<Move> = [:face_conductor, :drive_on]
-
-fn start(talkers: [Person], history: [History], ripeness: [Int; leg_count] = [0; 4]) -> Ride {
-  seating: [Person; 8] = [:priya, :anjali, :mina, :edith, :yusuf, :otto, :you, :bruno]
-  Ride(Night { title: "", premise: "", seating, ripeness, history, talkers })
-}
-
-fn after(take ride: Ride, moves: [Move]) -> Ride {
-  ride.after(moves) else panic("a move was refused")
-}
 
 // The teller, listener and owner of each whisper that began this leg.
 fn heard(ride: Ride) -> List<(Seat, Seat, Seat)> {
@@ -29,18 +12,18 @@ fn heard(ride: Ride) -> List<(Seat, Seat, Seat)> {
 }
 
 test "a talker whispers to the passengers in front, behind and below, but never to you" {
-  ride = after(start([:mina], [:knows(:mina, :bruno)]), onward)
+  ride = after(made_up([:knows(:mina, :bruno)], talkers: [:mina]), onward)
   expect heard(ride) == [(mina, anjali, bruno), (mina, edith, bruno)]
   expect everyone.filter(seat => ride.web.knows(seat, bruno)) == [anjali, mina, edith, bruno]
   expect heard(after(ride, onward)) == []
 
   // The back of the top deck isn't next to the front of the bottom one.
-  expect heard(after(start([:yusuf], [:knows(:yusuf, :mina)]), onward))
+  expect heard(after(made_up([:knows(:yusuf, :mina)], talkers: [:yusuf]), onward))
     == [(yusuf, priya, mina), (yusuf, otto, mina)]
 }
 
 test "a secret moves one seat on each leg, even along a row of talkers" {
-  ride = after(start([:priya, :anjali], [:knows(:priya, :bruno)]), onward)
+  ride = after(made_up([:knows(:priya, :bruno)], talkers: [:priya, :anjali]), onward)
   expect heard(ride) == [(priya, anjali, bruno), (priya, yusuf, bruno)]
   expect heard(after(ride, onward)) == [(anjali, mina, bruno), (anjali, otto, bruno)]
 }
@@ -52,7 +35,7 @@ test "a talker keeps back a secret at a loyalty of 2, but not of 1" {
     :knows(:bruno, :otto),
     :friends(:bruno, :otto, 1),
   ]
-  expect heard(after(start([:bruno], history), onward)) == [(bruno, edith, otto)]
+  expect heard(after(made_up(history, talkers: [:bruno]), onward)) == [(bruno, edith, otto)]
 }
 
 test "an exposed secret isn't whispered, though an exposed or frightened talker still whispers" {
@@ -63,13 +46,13 @@ test "an exposed secret isn't whispered, though an exposed or frightened talker 
     :knows(:yusuf, :mina),
     :resents(:yusuf, :mina, 1),
   ]
-  afraid = after(start([:bruno], history), onward)
+  afraid = after(made_up(history, talkers: [:bruno]), onward)
   expect afraid.web.is_exposed(mina) and afraid.web.scales(bruno, otto).fear > 0
   expect heard(afraid) == [(bruno, edith, otto)]
 
   // Otto is exposed at the first stop, and hears Bruno's secret from Yusuf as the bus leaves it.
   feud: List<History> = [:knows(:mina, :otto), :resents(:mina, :otto, 1), :knows(:yusuf, :bruno)]
-  exposed = after(start([:yusuf, :otto], feud), onward)
+  exposed = after(made_up(feud, talkers: [:yusuf, :otto]), onward)
   expect exposed.web.is_exposed(otto)
   expect exposed.next_whispers().map(it => (it.teller, it.listener, it.owner))
     == [(otto, anjali, bruno)]
@@ -77,12 +60,12 @@ test "an exposed secret isn't whispered, though an exposed or frightened talker 
 
 test "whispers come before the new leg's smell" {
   // Bruno's nose finds the durian as the second leg begins, and he doesn't pass it on just yet.
-  ride = after(start([:bruno], [], ripeness: [0, 3, 3, 3]), onward)
+  ride = after(made_up([], talkers: [:bruno], ripeness: [0, 3, 3, 3]), onward)
   expect ride.web.knows(bruno, you) and heard(ride) == []
 
   // Anjali would have smelled it on this leg, but she has heard it by then.
-  var told =
-    after(start([:priya], [:knows(:priya, :you)], ripeness: [0, 4, 4, 4]), [:face_conductor])
+  var told = made_up([:knows(:priya, :you)], talkers: [:priya], ripeness: [0, 4, 4, 4])
+  _ = told.play(:face_conductor)
   expect told.play(:drive_on) == [:sniffed(mina), :sniffed(otto), :sniffed(bruno)]
   expect heard(told) == [(priya, anjali, you), (priya, yusuf, you)]
 }
@@ -90,8 +73,8 @@ test "whispers come before the new leg's smell" {
 test "a whisper changes no feeling, and frightens the secret's owner through your backers too" {
   backed: List<Move> = [:confide(edith, you), :ask(edith, :back_me)]
   history: List<History> = [:knows(:bruno, :otto)]
-  ride = after(start([:bruno], history), backed + onward)
-  unheard = after(start([], history), backed + onward)
+  ride = after(made_up(history, talkers: [:bruno]), backed + onward)
+  unheard = after(made_up(history), backed + onward)
   expect ride.web.scales(otto, edith).fear == 3 and ride.web.scales(otto, you).fear == 3
   expect unheard.web.scales(otto, you).fear == 0
   for who in everyone {
@@ -106,18 +89,18 @@ const hushing: List<Move> = [:confide(edith, you), :ask(edith, :hush)]
 
 test "a hushed talker whispers nothing for the rest of the night, but still gossips and tells" {
   history: List<History> = [:knows(:edith, :otto), :knows(:priya, :mina)]
-  var ride = after(start([:priya, :edith], history), hushing + onward)
+  var ride = after(made_up(history, talkers: [:priya, :edith]), hushing + onward)
   expect ride.web.tie(edith, you).loyalty == 1
   expect heard(ride) == [(priya, anjali, mina), (priya, yusuf, mina)]
   expect heard(after(ride, onward)) == [] and heard(after(ride, onward + onward)) == []
   expect ride.play(:chat(edith)) == [:gossiped(edith, otto)]
 
-  resentful = start([:edith], history + [History.resents(:edith, :otto, 1)])
+  resentful = made_up(history + [History.resents(:edith, :otto, 1)], talkers: [:edith])
   expect after(resentful, hushing + [Move.face_conductor]).web.is_exposed(otto)
 }
 
 test "only a loyal talker can be hushed, only once, and not on the last leg" {
-  ride = start([:edith], [])
+  ride = made_up([], talkers: [:edith])
   expect ride.refusal(:ask(edith, :hush)) == :not_loyal_enough
   expect after(ride, [:confide(otto, you)]).refusal(:ask(otto, :hush)) == :not_a_talker
   expect after(ride, hushing).refusal(:ask(edith, :hush)) == :already_hushed
@@ -129,7 +112,7 @@ test "only a loyal talker can be hushed, only once, and not on the last leg" {
 
 test "a warning counts the durian's way along a row of talkers, until one of them is hushed" {
   // Mina resents you, but can't smell a thing.
-  ride = start([:priya, :anjali], [:knows(:priya, :you), :resents(:mina, :you, 1)])
+  ride = made_up([:knows(:priya, :you), :resents(:mina, :you, 1)], talkers: [:priya, :anjali])
   expect foresight(ride, mina) == Foresight { as_things_stand: 2 }
   expect foresight(after(ride, [:confide(anjali, you)]), mina) == Foresight {}
   expect foresight(after(ride, [:confide(anjali, you), :ask(anjali, :back_me)]), mina)
@@ -139,7 +122,7 @@ test "a warning counts the durian's way along a row of talkers, until one of the
 
 test "a warning counts the fear that a whisper to your backer will cause" {
   // Otto's smell goes 0, 3, 3, 4, and his secret is worth 3.
-  ride = start([:bruno], [:knows(:bruno, :otto)], ripeness: [0, 4, 4, 5])
+  ride = made_up([:knows(:bruno, :otto)], talkers: [:bruno], ripeness: [0, 4, 4, 5])
   expect foresight(ride, otto) == Foresight { as_things_stand: 1 }
   expect foresight(after(ride, [:confide(edith, you), :ask(edith, :back_me)]), otto)
     == Foresight { as_things_stand: 3, if_exposed: 1 }

@@ -1,18 +1,15 @@
-import ../rules/night { History, Night }
+import ../helpers/made_up_night { made_up }
+import ../helpers/rides { after, onward }
+import ../rules/night { History }
 import ../rules/ride { Move }
 
-// What the accusers shout at the first stop of an odorless night.
-fn outbursts(history: [History], moves: [Move] = []) -> List<Text> {
-  night = Night {
-    title: "",
-    premise: "",
-    seating: [:priya, :anjali, :mina, :edith, :yusuf, :otto, :you, :bruno],
-    ripeness: [0; 4],
-    history,
-  }
+fn outbursts_at(take ride: Ride, moves: [Move]) -> List<Panel> {
+  panels(after(ride, moves + [Move.face_conductor])).filter(panel => panel.tone == :outburst)
+}
 
-  ride = Ride(night).after(moves + [Move.face_conductor]) else panic("a move was refused")
-  panels(ride).filter(panel => panel.tone == :outburst).map(panel => panel.line)
+// What the accusers shout at the first stop.
+fn outbursts(history: [History], moves: [Move] = []) -> List<Text> {
+  outbursts_at(made_up(history), moves).map(panel => panel.line)
 }
 
 const feud: List<History> = [:knows(:otto, :mina), :resents(:otto, :mina, 4)]
@@ -39,13 +36,9 @@ test "you hit back at your accuser, and keep the other secrets that you know" {
   ]
 }
 
-// Who each accuser is said to have heard it from, at the second stop of an odorless night.
-fn sources(talkers: [Person], history: [History], moves: [Move] = []) -> List<Text?> {
-  seating: [Person; 8] = [:priya, :anjali, :mina, :edith, :yusuf, :otto, :you, :bruno]
-  night = Night { title: "", premise: "", seating, ripeness: [0; 4], history, talkers }
-  onward: List<Move> = [:face_conductor, :drive_on, :face_conductor]
-  ride = Ride(night).after(moves + onward) else panic("a move was refused")
-  panels(ride).filter(panel => panel.tone == :outburst).map(panel => panel.source)
+// Who each accuser is said to have heard it from, at the second stop.
+fn sources(talkers: [Person], history: [History]) -> List<Text?> {
+  outbursts_at(made_up(history, talkers: talkers), onward).map(panel => panel.source)
 }
 
 test "of two talkers who whisper a secret at once, the caption names the lower seat" {

@@ -1,5 +1,6 @@
 import random
 import ../helpers/outings { assorted_nights, random_ride }
+import ../helpers/rides { onward }
 import ../rules/night { History, Night }
 import ../rules/timetable { nights }
 
@@ -7,7 +8,6 @@ const anjali: Seat = 1
 const mina: Seat = 2
 const otto: Seat = 5
 const priya: Seat = 7
-const onward: List<Move> = [:face_conductor, :drive_on]
 
 // The first night's passengers, with no smell and another history.
 fn odorless(history: [History]) -> Night { Night { ..nights[0], ripeness: [0; 4], history } }

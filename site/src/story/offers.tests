@@ -1,3 +1,4 @@
+import ../helpers/rides { after, onward }
 import ../rules/planner { plan }
 import ../rules/timetable { nights }
 
@@ -5,7 +6,7 @@ const mina: Seat = 2
 const otto: Seat = 5
 
 test "each button promises the amounts that its move is proved to have" {
-  ride = Ride(nights[0]).after([:confide(otto, you), :chat(mina)]) else panic("a move was refused")
+  ride = after(Ride(nights[0]), [:confide(otto, you), :chat(mina)])
   offered = overtures(ride, mina) + gossip(ride, mina) + overtures(ride, 4) + favors(ride, otto)
   expect offered.map(it => "{it.label}: {it.detail}") == [
     "Chat: Wait for the next stop",
@@ -22,16 +23,14 @@ test "each button promises the amounts that its move is proved to have" {
 }
 
 test "you aren't sent to learn a secret that everyone has already heard" {
-  two_stops: List<Move> = [:face_conductor, :drive_on, :face_conductor, :drive_on]
-  ride = Ride(nights[0]).after(two_stops) else panic("a move was refused")
+  ride = after(Ride(nights[0]), onward + onward)
   expect ride.web.is_exposed(mina) and not ride.web.knows(you, mina)
   expect offer(ride, :cover(mina)).detail == "Too late: the secret is out"
 }
 
 test "you aren't told to wait for another chat when the next stop is the terminus" {
   moves = plan(Ride(nights[0])) else panic("no plan was found")
-  ride = Ride(nights[0]).after(moves[..moves.size - 1] + [Move.chat(mina)])
-    else panic("a move was refused")
+  ride = after(Ride(nights[0]), moves[..moves.size - 1] + [Move.chat(mina)])
   expect ride.leg == 3
   expect offer(ride, :chat(mina)).detail == "That was your last chat"
 }

@@ -1,3 +1,4 @@
+import ../helpers/rides { after }
 import ../rules/night { Night }
 import ../rules/timetable { nights }
 
@@ -15,7 +16,7 @@ test "gathering someone's grudges leaves out no loyalty or fear" {
     ],
   }
 
-  ride = Ride(night).after([:chat(otto)]) else panic("the chat was refused")
+  ride = after(Ride(night), [:chat(otto)])
   expect idle_grudges(ride, otto)?.figures
     == some(["Edith 2 (fear 3)", "Mina 1 (loyalty 2 + fear 3)"])
   expect stances_to_others(ride, otto).map(it => it.words) == ["Is fond of Lena."]
