@@ -1,12 +1,7 @@
 import test_tabs { BrowserTab, css, open_tab }
-import ./helpers/steps { pass_a_stop, talk }
+import ./helpers/steps { pass_a_stop, talk, warnings_about }
 
 with test_tabs
-
-pub fn warnings_about(tab: BrowserTab, passenger: Str) -> List<Text> {
-  tab.click(passenger)
-  tab.texts(css(".caution"))
-}
 
 test "before any move, the cards say who will tell on you, and where" {
   tab = open_tab("/")

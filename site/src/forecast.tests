@@ -1,16 +1,10 @@
 // The forecast of the whole chain, as the page shows it.
 import test_tabs { BrowserTab, css, open_tab }
-import ./helpers/steps { accusations, board, forecast, pass_a_stop, talk }
+import ./helpers/steps { accusations, boarded, forecast, pass_a_stop, talk }
 
 with test_tabs
 
 const silence = "As things stand, nobody will say a word."
-
-fn boarded(title: Str) -> BrowserTab {
-  tab = open_tab("/")
-  board(tab, title)
-  tab
-}
 
 // ../test/forecast_colors.py checks that these really are different colors.
 fn colors(tab: BrowserTab) -> List<Str> {

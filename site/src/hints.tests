@@ -1,31 +1,11 @@
 import test_tabs { BrowserTab, css, open_tab }
 import ./helpers/outings { assorted_routes, random_ride }
 import ./helpers/saves { save_of, store_save }
-import ./helpers/steps { pass_a_stop, talk }
+import ./helpers/steps { follow_the_hints, pass_a_stop, talk }
 import ./rules/night { Night }
 import ./rules/ride { Move, Ride }
 
 with test_tabs
-
-// Does what each hint says, until the night ends.
-pub fn follow_the_hints(tab: BrowserTab, caveat: Str = "") {
-  while tab.count(css(".finale")) == 0 {
-    if tab.is_visible("Drive on") { tab.click("Drive on") }
-    tab.click("Hint")
-    if tab.count(css(".hinted")) == 1 {
-      label = tab.attribute(css(".hinted"), "aria-label") else ""
-      passenger = tab.attribute(css(".seat[aria-pressed=true]"), "aria-label") else ""
-      expect tab.texts(css(".hint"))
-        == ["The durian: {caveat}Go to {passenger}, and try “{label}”."]
-      tab.click(css(".hinted"))
-    } else {
-      expect tab.has_text(css(".hint"), "Face the conductor.")
-      tab.click("Face the conductor")
-    }
-
-    expect tab.count(css(".hint")) == 0
-  }
-}
 
 test "following every hint wins the hardest night in silence" {
   set_time_limit(120s)

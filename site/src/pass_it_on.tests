@@ -1,17 +1,9 @@
 // Talkers and whispers, as the page shows them on the fifth night.
 import test_tabs { BrowserTab, becomes_true, css, open_tab }
-import ./cards { warnings_about }
-import ./helpers/steps { accusations, board, pass_a_stop, talk }
-import ./hints { follow_the_hints }
+import ./helpers/steps { accusations, boarded, follow_the_hints, pass_a_stop, talk, warnings_about }
 import ./rules/seats { everyone }
 
 with test_tabs
-
-fn boarded() -> BrowserTab {
-  tab = open_tab("/")
-  board(tab, "Pass It On")
-  tab
-}
 
 // What follows the scenery, just after driving on.
 fn narration(tab: BrowserTab) -> List<Text> { tab.texts(css(".narration"))[1..] }
@@ -33,7 +25,7 @@ fn whispers_on_card(tab: BrowserTab, passenger: Str) -> List<Text> {
 }
 
 test "the talkers are marked from the start, but their cards show no whisper until you talk" {
-  tab = boarded()
+  tab = boarded("Pass It On")
   expect seats_with(tab, ".talker-mark") == [1, 2] and seats_with(tab, ".hushed") == []
   expect arrows(tab) == [] and tab.is_visible("Talkers")
   for talker in ["Anjali", "Lena"] {
@@ -56,7 +48,7 @@ test "a night without talkers has no sign of them" {
 }
 
 test "a whisper about the durian shows on the card of a talker whom you haven't met" {
-  tab = boarded()
+  tab = boarded("Pass It On")
   talk(tab, "Lena", "Confide the durian")
   tab.click("Back me up")
   pass_a_stop(tab)
@@ -67,7 +59,7 @@ test "a whisper about the durian shows on the card of a talker whom you haven't 
 }
 
 test "with no moves, the talkers whisper something, and you learn nothing" {
-  tab = boarded()
+  tab = boarded("Pass It On")
   pass_a_stop(tab)
   expect narration(tab) == [
     "Anjali whispers to Mr. Tall about something. Anjali whispers to Lena about something.",
@@ -82,7 +74,7 @@ test "with no moves, the talkers whisper something, and you learn nothing" {
 }
 
 test "a whisper names a secret that you've learned, even after a reload, and can be undone" {
-  tab = boarded()
+  tab = boarded("Pass It On")
   talk(tab, "Lena", "Chat")
   expect tab.has_text(css("#dialogue"), "Edith is a spy for the railway.")
   expect whispers_on_card(tab, "Lena")
@@ -103,7 +95,7 @@ test "a whisper names a secret that you've learned, even after a reload, and can
 }
 
 test "secrets travel on, and the comic says who each accuser heard it from" {
-  tab = boarded()
+  tab = boarded("Pass It On")
   pass_a_stop(tab)
   pass_a_stop(tab)
   expect narration(tab) == [
@@ -128,7 +120,7 @@ test "secrets travel on, and the comic says who each accuser heard it from" {
 }
 
 test "a talker whose loyalty slips to 1 whispers the durian" {
-  tab = boarded()
+  tab = boarded("Pass It On")
   talk(tab, "Lena", "Confide the durian")
   about_edith = "After Gasworks, will whisper Edith's secret to Anjali and Otto."
   expect whispers_on_card(tab, "Lena") == [about_edith]
@@ -147,7 +139,7 @@ test "a talker whose loyalty slips to 1 whispers the durian" {
 }
 
 test "a talker who has promised to keep it to herself whispers no more, but still gossips" {
-  tab = boarded()
+  tab = boarded("Pass It On")
   talk(tab, "Lena", "Confide the durian")
   tab.click("Keep it to yourself")
   expect tab.is_visible("loyalty 1 + fear 2") and whispers_on_card(tab, "Lena") == []
@@ -164,7 +156,7 @@ test "a talker who has promised to keep it to herself whispers no more, but stil
 }
 
 test "a secret that you passed on has no caption, and isn't whispered once it's out" {
-  tab = boarded()
+  tab = boarded("Pass It On")
   talk(tab, "Lena", "Chat")
   talk(tab, "Mr. Tall", "Mention the railway badge")
   tab.click("Face the conductor")
@@ -175,7 +167,7 @@ test "a secret that you passed on has no caption, and isn't whispered once it's 
 }
 
 test "the warnings count the fear that a whisper to your backer will cause" {
-  tab = boarded()
+  tab = boarded("Pass It On")
   expect warnings_about(tab, "Mr. Tall") == ["As things stand, will tell on you at Terminus."]
   expect tab.texts(css(".smell b")) == ["0", "0", "0", "1"]
   expect warnings_about(tab, "Edith") == ["As things stand, will tell on you at Terminus."]
@@ -199,7 +191,7 @@ test "the warnings count the fear that a whisper to your backer will cause" {
 
 test "a silent arrival earns this night's honors alone, and leads to The Whispering Bus" {
   set_time_limit(120s)
-  tab = boarded()
+  tab = boarded("Pass It On")
   talk(tab, "Otto", "Confide the durian")
   tab.click("Open your window")
   talk(tab, "Mina", "Mention the ferry ticket")
@@ -232,14 +224,14 @@ test "a silent arrival earns this night's honors alone, and leads to The Whisper
 
 test "following the hints from the start ends in a silent arrival" {
   set_time_limit(120s)
-  tab = boarded()
+  tab = boarded("Pass It On")
   follow_the_hints(tab)
   expect tab.texts(css(".finale h2")) == ["A silent arrival"]
 }
 
 test "the hint can suggest keeping it to yourself" {
   set_time_limit(120s)
-  tab = boarded()
+  tab = boarded("Pass It On")
   talk(tab, "Mr. Tall", "Confide the durian")
   talk(tab, "Anjali", "Confide the durian")
   tab.click("Hint")

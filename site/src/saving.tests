@@ -1,7 +1,6 @@
 import test_tabs { becomes_true, css, open_tab }
 import ./helpers/saves { reopen_with, saved_progress, saved_text }
-import ./helpers/steps { arrive_in_silence, board, pass_a_stop, talk }
-import ./hints { follow_the_hints }
+import ./helpers/steps { arrive_in_silence, board, follow_the_hints, pass_a_stop, talk }
 import ./rules/planner { plan }
 import ./rules/ride { Ride }
 

@@ -2,6 +2,7 @@
 import test_tabs { BrowserTab, css, open_tab }
 import ./helpers/outings { assorted_routes, random_ride }
 import ./helpers/saves { save_of, store_save }
+import ./helpers/secrets { giveaways, secrets_heard }
 import ./rules/cast { Person }
 import ./rules/planner { plan }
 import ./rules/progress { Route }
@@ -9,20 +10,6 @@ import ./rules/ride { Move, Ride }
 import ./rules/seats { passengers, you }
 
 with test_tabs
-
-// Small talk may hint at a secret, but these words name it.
-pub table giveaways(person: Person) -> List<Str> {
-  :you    => ["durian"]
-  :mina   => ["kitten", "livestock", "meow"]
-  :otto   => ["ferry", "boats"]
-  :priya  => ["disguise", "hiding from", "sister in row two", "own sister"]
-  :anjali => ["teapot", "crockery"]
-  :bruno  => ["sandwich"]
-  :edith  => ["railway", "spy"]
-  :tall   => ["children", "other child", "kevin"]
-  :lena   => ["wedding", "cake", "bride"]
-  :yusuf  => ["the bell", "bus's bell"]
-}
 
 // The passengers whose secrets the page names or draws just now.
 fn secrets_shown(tab: BrowserTab) -> List<Person> {
@@ -32,14 +19,6 @@ fn secrets_shown(tab: BrowserTab) -> List<Person> {
       and (giveaways(person).any(word => words.contains(word))
         or tab.count(css("[data-owner={person.name}]")) > 0)
   )
-}
-
-// The passengers whose secrets you've learned, or have heard told to the conductor.
-pub fn secrets_heard(ride: Ride) -> List<Person> {
-  heard = passengers.filter(
-    seat => ride.web.tie(you, seat).knows or ride.web.accusations.any(said => said.owner == seat)
-  )
-  Person.all.filter(person => heard.any(seat => ride.seating[seat] == person))
 }
 
 fn read_every_screen(route: Route, moves: [Move]) {

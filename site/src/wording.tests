@@ -1,11 +1,10 @@
 // Reads all the words that whole rides could put on the page. You're in the cast like anyone else,
 // so any sentence that's built from a name has to cope with yours.
-import ./helpers/outings { assorted_nights, random_ride }
-import ./rules/ride { Move, Ride }
+import ./helpers/outings { assorted_nights, forks, random_ride }
+import ./helpers/secrets { giveaways, secrets_heard }
+import ./rules/ride { Ride }
 import ./rules/seats { passengers, you }
-import ./secrecy { giveaways, secrets_heard }
 import ./story/comic { panels }
-import ./story/dialogue { lines_for }
 import ./story/epilogue { epilogue }
 import ./story/forecast { forecast }
 import ./story/offers { favors, gossip, overtures }
@@ -29,11 +28,6 @@ fn words_shown(ride: Ride) -> List<Text> {
   texts
 }
 
-fn words_said(take ride: Ride, move: Move) -> List<Text> {
-  events = ride.play(move)
-  lines_for(ride, move, events).map(line => line.text)
-}
-
 // "You" has a capital only at the start of a sentence, and never takes another person's verb.
 fn addresses_you_well(text: Str) -> Bool {
   words = text.split(' ').list()
@@ -55,15 +49,13 @@ test "whatever move you could make, no words treat You as a name" {
   set_time_limit(120s)
   var texts = Set<Text>(), pardons = 0
   for seed, night in assorted_nights(40) {
-    var ride = Ride(night)
-    for made in random_ride(night, seed) {
-      for move in ride.allowed_moves() {
-        for text in words_said(ride, move) { texts.add(text) }
-        if move is :ask(_, :forgive(other)) and other == you { pardons += 1 }
+    for fork in forks(night, random_ride(night, seed)) {
+      for trial in fork.allowed {
+        for line in trial.lines { texts.add(line.text) }
+        if trial.move is :ask(_, :forgive(other)) and other == you { pardons += 1 }
       }
 
-      _ = ride.play(made)
-      for text in words_shown(ride) { texts.add(text) }
+      for text in words_shown(fork.made.ride) { texts.add(text) }
     }
   }
 
@@ -78,19 +70,16 @@ test "whatever move you could make, no line names a secret that you haven't hear
   set_time_limit(120s)
   var has_heard_a_doubt = false
   for seed, night in assorted_nights(80) {
-    var ride = Ride(night)
-    for made in random_ride(night, seed) {
-      for move in ride.allowed_moves() {
-        heard = secrets_heard((copy ride).after([move]) else panic("a move was refused"))
-        words = words_said(ride, move).join(" ").lower_ascii()
+    for fork in forks(night, random_ride(night, seed)) {
+      for trial in fork.allowed {
+        heard = secrets_heard(trial.ride)
+        words = trial.lines.map(line => line.text).join(" ").lower_ascii()
         for owner in passengers.map(seat => night.seating[seat]) {
           expect heard.has(owner) or not giveaways(owner).any(word => words.contains(word))
         }
 
         if words.contains("postcards") and not heard.has(:priya) { has_heard_a_doubt = true }
       }
-
-      _ = ride.play(made)
     }
   }
 

@@ -4,8 +4,9 @@ import ../rules/mystery { deal }
 import ../rules/night { Night }
 import ../rules/planner { plan }
 import ../rules/progress { Route }
-import ../rules/ride { Move, Ride }
+import ../rules/ride { Event, Move, Ride }
 import ../rules/timetable { nights }
+import ../story/dialogue { Line, lines_for }
 
 // For the page tests, which take longer. The last three have talkers.
 pub const assorted_routes: List<Route> = [
@@ -48,4 +49,27 @@ pub fn talk_at_random(edit ride: Ride, edit rng: random.Rng) -> List<Move> {
   }
 
   made
+}
+
+// A move that has been tried, with the ride and the dialogue that it led to.
+pub data Trial { move: Move, events: List<Event>, ride: Ride, lines: List<Line> }
+
+// One point of a ride, with every move that the rules allowed there and the one that was made.
+pub data Fork { allowed: List<Trial>, made: Trial }
+
+pub fn forks(night: Night, moves: [Move]) -> List<Fork> {
+  var ride = Ride(night), passed = List<Fork>()
+  for made in moves {
+    allowed = ride.allowed_moves().map(move => trial(ride, move))
+    passed.push(Fork { allowed, made: trial(ride, made) })
+    _ = ride.play(made)
+  }
+
+  passed
+}
+
+fn trial(take ride: Ride, move: Move) -> Trial {
+  events = ride.play(move)
+  lines = lines_for(ride, move, events)
+  Trial { move, events, ride, lines }
 }

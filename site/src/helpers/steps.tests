@@ -48,12 +48,24 @@ pub fn board(tab: BrowserTab, title: Str) {
   tab.click("Board {title}")
 }
 
+// A new tab, on this night.
+pub fn boarded(title: Str) -> BrowserTab {
+  tab = open_tab("/")
+  board(tab, title)
+  tab
+}
+
 pub fn pass_a_stop(tab: BrowserTab) {
   tab.click("Face the conductor")
   tab.click("Drive on")
 }
 
 pub fn forecast(tab: BrowserTab) -> Text { tab.texts(css(".forecast p")).join("") }
+
+pub fn warnings_about(tab: BrowserTab, passenger: Str) -> List<Text> {
+  tab.click(passenger)
+  tab.texts(css(".caution"))
+}
 
 // Each accusation's captions, without its scales.
 pub fn accusations(tab: BrowserTab) -> List<Text> {
@@ -72,6 +84,26 @@ pub fn arrive_in_silence(tab: BrowserTab) {
   pass_a_stop(tab)
   pass_a_stop(tab)
   tab.click("Face the conductor")
+}
+
+// Does what each hint says, until the night ends.
+pub fn follow_the_hints(tab: BrowserTab, caveat: Str = "") {
+  while tab.count(css(".finale")) == 0 {
+    if tab.is_visible("Drive on") { tab.click("Drive on") }
+    tab.click("Hint")
+    if tab.count(css(".hinted")) == 1 {
+      label = tab.attribute(css(".hinted"), "aria-label") else ""
+      passenger = tab.attribute(css(".seat[aria-pressed=true]"), "aria-label") else ""
+      expect tab.texts(css(".hint"))
+        == ["The durian: {caveat}Go to {passenger}, and try “{label}”."]
+      tab.click(css(".hinted"))
+    } else {
+      expect tab.has_text(css(".hint"), "Face the conductor.")
+      tab.click("Face the conductor")
+    }
+
+    expect tab.count(css(".hint")) == 0
+  }
 }
 
 test "the scenes are what they're said to be" with test_tabs {

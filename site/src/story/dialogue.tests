@@ -1,5 +1,5 @@
 import random
-import ../helpers/outings { assorted_nights, random_ride }
+import ../helpers/outings { Trial, assorted_nights, forks, random_ride }
 import ../helpers/rides { onward }
 import ../rules/night { History, Night }
 import ../rules/timetable { nights }
@@ -70,19 +70,16 @@ test "a grumble goes to the lower seat in a tie, and is never made twice in the 
   }
 }
 
-fn grumble_at(take ride: Ride, move: Move) -> Text? {
-  events = ride.play(move)
-  Text(try (try lines_for(ride, move, events).first()).text.cut_text(" And if ").1)
+fn grumble_in(trial: Trial) -> Text? {
+  Text(try (try trial.lines.first()).text.cut_text(" And if ").1)
 }
 
 // The grumbles of a ride, none of which anybody could repeat at a later move.
 fn grumbles_of(night: Night, moves: [Move]) -> List<Text> {
-  var ride = Ride(night), grumbles = List<Text>()
-  for made in moves {
-    possible = ride.allowed_moves().filter_map(move => grumble_at(ride, move))
-    expect possible.filter(grumble => grumbles.has(grumble)) == []
-    if grumble_at(ride, made) is some(grumble) { grumbles.push(grumble) }
-    _ = ride.play(made)
+  var grumbles = List<Text>()
+  for fork in forks(night, moves) {
+    expect fork.allowed.filter_map(grumble_in).filter(grumble => grumbles.has(grumble)) == []
+    if grumble_in(fork.made) is some(grumble) { grumbles.push(grumble) }
   }
 
   grumbles

@@ -1,11 +1,9 @@
 // Anjali is the sister whom Priya is hiding from. This listens to whatever could be said next, at
 // every point of some random rides.
-import ../helpers/outings { assorted_nights, random_ride }
+import ../helpers/outings { Trial, assorted_nights, forks, random_ride }
 import ../rules/cast { Person }
 import ../rules/night { Night }
-import ../rules/ride { Move, Ride }
 import ./comic { panels }
-import ./dialogue { lines_for }
 
 type Occasion = told | gossiping | accusing | undeceived | other
 
@@ -13,16 +11,16 @@ data Speech { speaker: Person, occasion: Occasion, words: Text }
 
 // What's said at a move. The first three occasions are those on which Priya's secret is the
 // subject.
-fn speeches(night: Night, take ride: Ride, move: Move) -> List<Speech> {
+fn speeches(night: Night, trial: Trial) -> List<Speech> {
   priya = night.seat_of(:priya)
-  events = ride.play(move)
+  ride = trial.ride
   var heard = List<Speech>()
-  for at, line in lines_for(ride, move, events) {
+  for at, line in trial.lines {
     speaker = line.speaker else continue
     seat = night.seat_of(speaker)
-    occasion: Occasion = match move {
+    occasion: Occasion = match trial.move {
       :confide(_, owner) if owner == priya and at == 1 => :told
-      :chat(_) if events.has(:gossiped(seat, priya)) and at == 1 => :gossiping
+      :chat(_) if trial.events.has(:gossiped(seat, priya)) and at == 1 => :gossiping
       _ if ride.web.knows(seat, priya) or ride.web.is_exposed(priya) => :undeceived
       else => :other
     }
@@ -55,10 +53,8 @@ test "Anjali, and nobody else, speaks of Priya as her sister, and she drops Port
   set_time_limit(120s)
   var heard = Set<Speech>()
   for seed, night in assorted_nights(120) {
-    var ride = Ride(night)
-    for made in random_ride(night, seed) {
-      for move in ride.allowed_moves() { heard.extend(speeches(night, ride, move)) }
-      _ = ride.play(made)
+    for fork in forks(night, random_ride(night, seed)) {
+      for trial in fork.allowed { heard.extend(speeches(night, trial)) }
     }
   }
 

@@ -1,10 +1,10 @@
 // Has every chat that each person could have: on each leg, and however things stand with their
 // secret.
+import ../helpers/secrets { giveaways }
 import ../rules/cast { Person }
 import ../rules/night { History, Leg, Night, leg_count }
 import ../rules/ride { Move, Ride }
 import ../rules/seats { Seat, you }
-import ../secrecy { giveaways }
 import ./dialogue { lines_for }
 import ./voices { voice_of }
 
