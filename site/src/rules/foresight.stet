@@ -62,7 +62,7 @@ spec fn foreseen(ride: Ride, seat: Seat) -> Foresight {
 }
 
 // The leg at whose end someone's card says that they'll tell on you, if they aren't newly exposed.
-spec fn due(ride: Ride, seat: Seat) -> Leg? {
+spec fn warned_leg(ride: Ride, seat: Seat) -> Leg? {
   if ride.web.speaks(seat, you) { ride.leg } else { foreseen(ride, seat).as_things_stand }
 }
 
@@ -73,7 +73,7 @@ pub proof fn warnings_come_true(ride: Ride, seat: Seat) {
   require seat != you and smells_right(ride)
   claim if past_the_stop(ride) is some(next) {
     sooner = if is_newly_exposed(ride, next, seat) { foreseen(ride, seat).if_exposed } else { none }
-    due(next, seat) == (if sooner is none { due(ride, seat) } else { sooner })
+    warned_leg(next, seat) == (if sooner is none { warned_leg(ride, seat) } else { sooner })
   }
 
   if past_the_stop(ride) is some(next) { keeps_the_date(ride, next, seat) }

@@ -362,7 +362,7 @@ pub fn Ride.play(edit self, move: Move) -> List<Event> {
   @moves_left -= 1
   @acquaintances[seat].has_met = true
   if @would_confess(seat) {
-    @web.whisper(seat, you, seat)
+    @web.share(seat, you, seat)
     events.push(:confessed(seat))
   }
 
@@ -394,7 +394,7 @@ fn Ride.chat(edit self, seat: Seat) -> List<Event> {
     if @web.could_tell_on(seat, owner)
         and @web.tie(seat, owner).loyalty == 0
         and not @web.knows(you, owner) {
-      @web.whisper(seat, you, owner)
+      @web.share(seat, you, owner)
       return [:gossiped(seat, owner)]
     }
   }
@@ -405,7 +405,7 @@ fn Ride.chat(edit self, seat: Seat) -> List<Event> {
 fn Ride.confide(edit self, seat: Seat, owner: Seat) {
   proved require @web.knows(you, owner)
 
-  @web.whisper(you, seat, owner)
+  @web.share(you, seat, owner)
   @web.change_loyalty(seat, you, if owner == you { confiding_warmth } else { gossip_warmth })
 }
 
@@ -502,7 +502,7 @@ fn hear(edit web: Web, whispers: [Whisper]) {
   proved require every whisper in whispers { web.knows(whisper.teller, whisper.owner) }
   claim promises.has_heard(old web, web, whispers)
 
-  for whisper in whispers { web.whisper(whisper.teller, whisper.listener, whisper.owner) }
+  for whisper in whispers { web.share(whisper.teller, whisper.listener, whisper.owner) }
 }
 
 fn Ride.spread_smell(edit self) -> List<Event> {

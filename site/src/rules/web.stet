@@ -186,8 +186,9 @@ pub spec fn Web.earns_a_warning(self, seat: Seat) -> Bool {
 // Someone finds a secret out with their own eyes or nose.
 pub fn Web.notice(edit self, who: Seat, owner: Seat) { @ties[who][owner].knows = true }
 
-// A secret is passed on in a whisper, which the conductor doesn't hear.
-pub fn Web.whisper(edit self, teller: Seat, listener: Seat, owner: Seat) {
+// One person lets another in on a secret, where the conductor doesn't hear. That covers a
+// confidence, gossip, a confession and a talker's whisper.
+pub fn Web.share(edit self, teller: Seat, listener: Seat, owner: Seat) {
   proved require @knows(teller, owner)
 
   @ties[listener][owner].knows = true

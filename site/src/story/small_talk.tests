@@ -10,12 +10,12 @@ import ./voices { voice_of }
 
 type Standing = unknown | learned | exposed
 
-const talkers: List<Person> = Person.all.filter(person => person != :you)
-const talker: Seat = 0
+const people: List<Person> = Person.all.filter(person => person != :you)
+const speaker: Seat = 0
 
 // What someone says in a chat on an odorless night, without any grumble.
 fn remark(person: Person, standing: Standing, leg: Leg) -> Text {
-  others = talkers.filter(other => other != person)
+  others = people.filter(other => other != person)
   history: List<History> = match standing {
     :unknown => []
     :learned => [:knows(:you, person)]
@@ -34,14 +34,14 @@ fn remark(person: Person, standing: Standing, leg: Leg) -> Text {
     _ = ride.play(:drive_on)
   }
 
-  expect ride.web.is_exposed(talker) == (standing == :exposed)
-  events = ride.play(:chat(talker))
-  lines_for(ride, :chat(talker), events)[0].text.cut_text(" And if ").0
+  expect ride.web.is_exposed(speaker) == (standing == :exposed)
+  events = ride.play(:chat(speaker))
+  lines_for(ride, :chat(speaker), events)[0].text.cut_text(" And if ").0
 }
 
 // Mina and Bruno confess in that very chat, and still open it by pretending.
 test "everyone keeps up their pretense until you know better" {
-  person = talkers[each(0..talkers.size)]
+  person = people[each(0..people.size)]
   leg = each(0..leg_count)
   expect remark(person, :unknown, leg) == voice_of(person).small_talk[leg]
 }
@@ -53,7 +53,7 @@ fn legs_for(standing: Standing) -> List<Leg> {
 
 test "no remark is made on two legs, by two people, or both before and after a secret comes out" {
   var heard = Set<Text>(), repeats = List<Text>()
-  for person in talkers {
+  for person in people {
     for standing in Standing.all {
       for leg in legs_for(standing) {
         words = remark(person, standing, leg)
@@ -67,11 +67,11 @@ test "no remark is made on two legs, by two people, or both before and after a s
 }
 
 test "a remark names nobody's secret but the speaker's, and that only if you've heard it" {
-  person = talkers[each(0..talkers.size)]
+  person = people[each(0..people.size)]
   for standing in Standing.all {
     for leg in legs_for(standing) {
       words = remark(person, standing, leg).lower_ascii()
-      named = talkers.filter(owner => giveaways(owner).any(word => words.contains(word)))
+      named = people.filter(owner => giveaways(owner).any(word => words.contains(word)))
       expect named.all(owner => owner == person and standing != :unknown)
     }
   }

@@ -136,7 +136,7 @@ proof fn keeps_the_verdict(ride: Ride, next: Ride, seat: Seat, leg: Leg) {
 proof fn keeps_the_date(ride: Ride, next: Ride, seat: Seat) {
   require seat != you and has_only_ripened(ride, next) and has_only_whispered(ride, next)
   require every other: Seat { other == you or has_sat_through(ride, next, other) }
-  claim due(next, seat) == first_leg(
+  claim warned_leg(next, seat) == first_leg(
     ride,
     seat,
     grudge_on_leaving(ride, next, seat),
