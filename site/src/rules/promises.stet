@@ -1,5 +1,5 @@
-// What each move promises, for the claims in ride.stet. None of this runs. It's written apart from
-// the code that makes the moves, so that one slip can't change both.
+// What each move promises, for the claims in ride.stet and whispers.stet. None of this runs. It's
+// written apart from the code that makes the moves, so that one slip can't change both.
 import ./night { leg_count }
 import ./ride {
   Acquaintance, Event, Move, Refusal, Ride, Whisper, chat_warmth, confiding_warmth, cover_relief,
@@ -139,59 +139,9 @@ pub spec fn is_due(ride: Ride, whisper: Whisper) -> Bool {
     and would_pass_on(ride, whisper.teller, whisper.listener, whisper.owner)
 }
 
-// Partway through listing them: just those that come before this teller, listener and owner.
-pub spec fn are_due_up_to(
-  ride: Ride,
-  due: [Whisper],
-  teller: Int,
-  listener: Int,
-  owner: Int,
-) -> Bool {
-  every whisper: Whisper {
-    is_earlier = whisper.teller < teller
-      or (whisper.teller == teller
-        and (whisper.listener < listener
-          or (whisper.listener == listener and whisper.owner < owner)))
-    due.has(whisper) == (is_earlier and is_due(ride, whisper))
-  }
-}
-
 pub spec fn hears_a_whisper(ride: Ride, who: Seat, owner: Seat) -> Bool {
   any teller: Seat {
     ride.web.knows(teller, owner) and would_pass_on(ride, teller, who, owner)
-  }
-}
-
-// The listeners have learned what was whispered, and nothing else has changed.
-pub spec fn has_heard(before: Web, now: Web, whispers: [Whisper]) -> Bool {
-  now.accusations == before.accusations and every who: Seat {
-    now.shame(who) == before.shame(who)
-      and now.smell(who) == before.smell(who)
-      and every owner: Seat {
-        was = before.tie(who, owner)
-        is_told = any whisper in whispers { whisper.listener == who and whisper.owner == owner }
-        now.tie(who, owner) == web.Tie { ..was, knows: was.knows or is_told }
-      }
-  }
-}
-
-pub proof fn what_is_due_is_heard(ride: Ride, now: Web, due: [Whisper]) {
-  require ride.leg < leg_count - 1 and has_heard(ride.web, now, due)
-  require every whisper: Whisper { due.has(whisper) == is_due(ride, whisper) }
-  claim every who: Seat {
-    every owner: Seat {
-      now.knows(who, owner) == (ride.web.knows(who, owner) or hears_a_whisper(ride, who, owner))
-    }
-  }
-
-  prove every teller: Seat {
-    every listener: Seat {
-      every owner: Seat {
-        not (ride.web.knows(teller, owner) and would_pass_on(ride, teller, listener, owner))
-          or ride.web.knows(listener, owner)
-          or due.has(Whisper { after_leg: ride.leg, teller, listener, owner })
-      }
-    }
   }
 }
 
@@ -286,18 +236,6 @@ spec fn grudge_after(grudge: Int, move: Move, who: Seat, other: Seat) -> Int {
         grudge + fresh_air
     :drive_on if grudge > 0 => grudge + 1
     else => grudge
-  }
-}
-
-// Partway through driving on: the grudges before this one, in seat order, have grown.
-pub spec fn has_festered_up_to(before: Web, now: Web, seat: Int, target: Int) -> Bool {
-  every who: Seat {
-    now.smell(who) == before.smell(who) and every other: Seat {
-      was = before.tie(who, other)
-      has_grown = was.grudge > 0 and (who < seat or (who == seat and other < target))
-      now.tie(who, other).grudge == was.grudge + (if has_grown { 1 } else { 0 })
-        and now.tie(who, other) == web.Tie { ..was, grudge: now.tie(who, other).grudge }
-    }
   }
 }
 

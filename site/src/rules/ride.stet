@@ -9,6 +9,8 @@ import ./seats {
 import json { Json }
 import ./web { Accusation, Web, bitterness }
 
+part whispers, proofs/ride
+
 pub const moves_per_leg = 3
 
 // The loyalty that each kind of move earns, and what a favor needs and uses up.
@@ -28,9 +30,6 @@ pub const fresh_air = 2
 // Anyone who smells this much works out what it is.
 pub const telltale_smell = 3
 
-// A talker who's this loyal to a secret's owner doesn't whisper it.
-pub const discreet_loyalty = 2
-
 pub type Favor = open_window | back_me | forgive(Seat) | hush
 pub Favor is Json
 
@@ -47,9 +46,6 @@ pub Move is Json
 
 // Something that came of a move.
 pub type Event = gossiped(teller: Seat, owner: Seat) | confessed(Seat) | sniffed(Seat)
-
-// A talker passes on the owner's secret, as the bus leaves the stop at the end of this leg.
-pub data Whisper { after_leg: Leg, teller: Seat, listener: Seat, owner: Seat }
 
 // While the bus is stopped, it holds what was said to the conductor there.
 pub type Phase = rolling | stopped(List<Accusation>)
@@ -185,54 +181,6 @@ pub fn Ride.smell_on(self, leg: Leg, seat: Seat) -> web.Points {
 
   draft = if @is_aired(deck_of(seat)) { fresh_air } else { 0 }
   max(0, @ripeness[leg] - steps_between(seat, you) + @seating[seat].nose - draft)
-}
-
-// Whether someone would whisper a secret if they knew it.
-pub fn Ride.would_spread(self, teller: Seat, owner: Seat) -> Bool {
-  @talkers.has(teller)
-    and not @acquaintances[teller].is_hushed
-    and teller != owner
-    and not @web.is_exposed(owner)
-    and @web.tie(teller, owner).loyalty < discreet_loyalty
-}
-
-// What would be whispered if the bus drove on with things as they stand.
-pub fn Ride.next_whispers(self) -> List<Whisper> {
-  claim every whisper: Whisper { result.has(whisper) == promises.is_due(self, whisper) }
-
-  var due = List<Whisper>()
-  if @leg == leg_count - 1 { return due }
-  for teller in 0..seat_count {
-    // At each depth, the list has just the due whispers that come earlier in seat order.
-    invariant promises.are_due_up_to(self, due, teller, 0, 0)
-
-    if not @talkers.has(teller) { continue }
-    for listener in 0..seat_count {
-      invariant promises.are_due_up_to(self, due, teller, listener, 0)
-
-      if not is_in_earshot(teller, listener) { continue }
-      for owner in 0..seat_count {
-        invariant promises.are_due_up_to(self, due, teller, listener, owner)
-
-        is_news = @web.knows(teller, owner) and not @web.knows(listener, owner)
-        if is_news and @would_spread(teller, owner) {
-          due.push(Whisper { after_leg: @leg, teller, listener, owner })
-        }
-      }
-    }
-  }
-
-  due
-}
-
-// What was whispered as this leg began.
-pub fn Ride.latest_whispers(self) -> List<Whisper> {
-  @whispers.filter(whisper => whisper.after_leg == @leg - 1)
-}
-
-// Who whispered a secret to someone. If two talkers did at once, it's the one in the lower seat.
-pub fn Ride.heard_from(self, listener: Seat, owner: Seat) -> Seat? {
-  @whispers.filter(it => it.listener == listener and it.owner == owner).map(it => it.teller).min()
 }
 
 // Why a move can't be made now, or none if it can.
@@ -478,31 +426,24 @@ fn Ride.drive_on(edit self) -> List<Event> {
   due = @next_whispers()
   hear(edit @web, due)
   spec whispered = @web
-  proof promises.what_is_due_is_heard(old self, whispered, due)
+  proof what_is_due_is_heard(old self, whispered, due)
   @leg += 1
   @whispers.append(due)
   @phase = :rolling
   @moves_left = moves_per_leg
   for at, seat in passengers {
     // Your seat is skipped, which changes nothing since you have no grudges.
-    invariant promises.has_festered_up_to(whispered, @web, passengers.get(at) else seat_count, 0)
+    invariant has_festered_up_to(whispered, @web, passengers.get(at) else seat_count, 0)
 
     @acquaintances[seat].has_chatted = false
     for done, other in everyone {
-      invariant promises.has_festered_up_to(whispered, @web, seat, done)
+      invariant has_festered_up_to(whispered, @web, seat, done)
 
       if @web.tie(seat, other).grudge > 0 { @web.change_grudge(seat, other, 1) }
     }
   }
 
   @spread_smell()
-}
-
-fn hear(edit web: Web, whispers: [Whisper]) {
-  proved require every whisper in whispers { web.knows(whisper.teller, whisper.owner) }
-  claim promises.has_heard(old web, web, whispers)
-
-  for whisper in whispers { web.share(whisper.teller, whisper.listener, whisper.owner) }
 }
 
 fn Ride.spread_smell(edit self) -> List<Event> {
