@@ -22,10 +22,13 @@ pub live played = replay(@night, @progress.moves)
 pub live ride = @played.ride
 pub live hint = if @is_hint_showing { @advice } else { none }
 
-// A save that's wholly unreadable gives no Progress, so the slot is what knows of it. A move ends that
-// even if storage is full, and the unreadable text is still there.
-pub live damage: Damage? =
-  if @saved.is_unreadable and not @saved.has_failed { :total } else { @progress.damage }
+// A save that's wholly unreadable gives no Progress, so the slot is what knows of it. A move ends
+// that even if storage is full, and the unreadable text is still there.
+pub live damage: Damage? = if @saved.is_unreadable and not @saved.has_failed {
+  :total
+} else {
+  @progress.damage
+}
 
 // On a phone, a passenger's card is below the bus, and its first buttons may be off the screen.
 pub fn choose(seat: Seat) {

@@ -3,7 +3,6 @@
 import random
 import ./helpers/outings { random_ride, talk_at_random }
 import ./rules/cast { Person }
-import ./rules/foresight { Foresight, foresight, listeners }
 import ./rules/insight { Reason, Thread, threads }
 import ./rules/mystery { deal }
 import ./rules/night { Leg, Night }
@@ -11,6 +10,7 @@ import ./rules/planner { plan }
 import ./rules/ride { Event, Move, Ride }
 import ./rules/seats { Seat, everyone, passengers, you }
 import ./rules/timetable { nights }
+import ./rules/warnings { Warnings, warnings, listeners }
 import ./story/comic { panels }
 import ./story/forecast { forecast }
 import ./story/stances { stance }
@@ -254,18 +254,18 @@ fn model_telling(
   }
 }
 
-fn model_foresight(riders: [Rider], night: Night, moves: [Move], seat: Seat) -> Foresight {
+fn model_warnings(riders: [Rider], night: Night, moves: [Move], seat: Seat) -> Warnings {
   coming = moves.count(move => move is :drive_on)
   as_things_stand = model_telling(riders, night, moves, seat)
-  if as_things_stand == coming { return Foresight {} }
-  if riders[seat].is_exposed { return Foresight { as_things_stand } }
+  if as_things_stand == coming { return Warnings {} }
+  if riders[seat].is_exposed { return Warnings { as_things_stand } }
 
   var bitter: List<Rider> = riders
   bitter[seat].is_exposed = true
   bitter[seat].grudge[you] += 2
   if_exposed = model_telling(bitter, night, moves, seat)
   is_worth_showing = coming < (if_exposed else 4) < (as_things_stand else 4)
-  Foresight { as_things_stand, if_exposed: if is_worth_showing { if_exposed } else { none } }
+  Warnings { as_things_stand, if_exposed: if is_worth_showing { if_exposed } else { none } }
 }
 
 // The talkers' cards list every whisper to come that's about the durian, or from someone you've
@@ -332,8 +332,8 @@ fn follow_the_model(night: Night, moves: [Move]) -> Ride {
     if ride.phase is :rolling {
       expect forecast(ride).sentences() == model_forecast(riders, night.seating)
       expect_true_whispers(ride, riders, met)
-      expect passengers.map(seat => foresight(ride, seat))
-        == passengers.map(seat => model_foresight(riders, night, moves[..at + 1], seat))
+      expect passengers.map(seat => warnings(ride, seat))
+        == passengers.map(seat => model_warnings(riders, night, moves[..at + 1], seat))
     }
 
     if ride.phase is :stopped(chain) {

@@ -8,7 +8,8 @@ import ./story/comic { panels }
 import ./story/epilogue { epilogue }
 import ./story/forecast { forecast }
 import ./story/offers { favors, gossip, overtures }
-import ./story/stances { stance, stances_to_others, whispers_to_come }
+import ./story/stances { stance, stances_to_others }
+import ./story/warnings { whispers_to_come }
 
 // The comic and its ending, or else the forecast and every card.
 fn words_shown(ride: Ride) -> List<Text> {

@@ -1,10 +1,6 @@
 import ../helpers/made_up_night { anjali, bruno, edith, made_up, mina, otto, priya, yusuf }
 import ../helpers/rides { after, onward }
-import ./foresight { Foresight, foresight }
 import ./night { History }
-import ./ride { Move, Ride }
-import ./seats { Seat, everyone, you }
-import ./web
 
 // The teller, listener and owner of each whisper that began this leg.
 fn heard(ride: Ride) -> List<(Seat, Seat, Seat)> {
@@ -108,22 +104,4 @@ test "only a loyal talker can be hushed, only once, and not on the last leg" {
   third_leg = after(ride, hushing[..1] + onward + onward)
   expect third_leg.refusal(:ask(edith, :hush)) is none
   expect after(third_leg, onward).refusal(:ask(edith, :hush)) == :no_whispers_left
-}
-
-test "a warning counts the durian's way along a row of talkers, until one of them is hushed" {
-  // Mina resents you, but can't smell a thing.
-  ride = made_up([:knows(:priya, :you), :resents(:mina, :you, 1)], talkers: [:priya, :anjali])
-  expect foresight(ride, mina) == Foresight { as_things_stand: 2 }
-  expect foresight(after(ride, [:confide(anjali, you)]), mina) == Foresight {}
-  expect foresight(after(ride, [:confide(anjali, you), :ask(anjali, :back_me)]), mina)
-    == Foresight { as_things_stand: 1 }
-  expect foresight(after(ride, [:confide(anjali, you), :ask(anjali, :hush)]), mina) == Foresight {}
-}
-
-test "a warning counts the fear that a whisper to your backer will cause" {
-  // Otto's smell goes 0, 3, 3, 4, and his secret is worth 3.
-  ride = made_up([:knows(:bruno, :otto)], talkers: [:bruno], ripeness: [0, 4, 4, 5])
-  expect foresight(ride, otto) == Foresight { as_things_stand: 1 }
-  expect foresight(after(ride, [:confide(edith, you), :ask(edith, :back_me)]), otto)
-    == Foresight { as_things_stand: 3, if_exposed: 1 }
 }

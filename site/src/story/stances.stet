@@ -1,10 +1,9 @@
 // Where a passenger stands toward everyone else, in words.
-import ../rules/foresight { foresight, listeners }
 import ../rules/insight { is_in_view, reason_for }
 import ../rules/ride { Ride, telltale_smell }
 import ../rules/seats { Seat, passengers, you }
 import ../rules/web { Scales }
-import ./dialogue { listed, name_of, stops }
+import ./dialogue { name_of }
 
 pub data Stance {
   key toward: Seat,
@@ -73,22 +72,6 @@ fn grudge_figures(ride: Ride, seat: Seat, other: Seat) -> Text {
   if restraints.is_empty() { grudge } else { "{grudge} ({restraints.join(" + ")})" }
 }
 
-// What might yet make a passenger tell on you, if they aren't about to.
-pub fn cautions(ride: Ride, seat: Seat) -> List<Text> {
-  later = foresight(ride, seat)
-  var sentences = List<Text>()
-  if later.as_things_stand is some(leg) {
-    sentences.push("As things stand, will tell on you at {stops[leg]}.")
-  }
-
-  if ride.web.would_drag_you_down(seat) { sentences.push("If exposed, will take you down too.") }
-  if later.if_exposed is some(leg) {
-    sentences.push("If exposed, will turn on you at {stops[leg]}.")
-  }
-
-  sentences
-}
-
 // What a passenger's mark on the bus means, if they have one.
 pub fn talk_of(ride: Ride, seat: Seat) -> Str? {
   if not ride.talkers.has(seat) { return none }
@@ -97,17 +80,6 @@ pub fn talk_of(ride: Ride, seat: Seat) -> Str? {
   } else {
     "A talker, who whispers to the next seats."
   }
-}
-
-// What a talker will whisper after the coming stop, with the durian first. It names a secret only
-// by its owner.
-pub fn whispers_to_come(ride: Ride, seat: Seat) -> List<Text> {
-  ([you] + passengers).filter_map(owner => {
-    names = listeners(ride, seat, owner).map(listener => ride.seating[listener].called)
-    if names.is_empty() { return none }
-    subject = if owner == you { "the durian" } else { "{ride.seating[owner].called}'s secret" }
-    "After {stops[ride.leg]}, will whisper {subject} to {listed(names)}."
-  })
 }
 
 fn about_you(ride: Ride, seat: Seat) -> Text {

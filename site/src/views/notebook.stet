@@ -1,4 +1,4 @@
-// The card for your own seat: the night, how to read the bus, and the secrets that you've learned.
+// The card for your own seat: the night, how to read the bus, and the secrets that you know of.
 import ../art/props { PropIcon }
 import ../rules/night { Night }
 import ../rules/ride { Ride }
@@ -10,7 +10,8 @@ import ./balance { Balance }
 import ./whispers { TalkerIcon }
 
 pub view Notebook(night: Night, ride: Ride) {
-  live learned = passengers.filter(seat => secret_of(ride, seat) is not none)
+  // The heading counts exposed secrets too, though to the rules you haven't learned those.
+  live revealed = passengers.filter(seat => secret_of(ride, seat) is not none)
 
   <header>
     <PropIcon secret={durian}/>
@@ -34,12 +35,12 @@ pub view Notebook(night: Night, ride: Ride) {
     </section>
   }
   <section>
-    <h3>"Secrets learned: {@learned.size} of {passengers.size}"</h3>
-    if @learned.is_empty() {
+    <h3>"Secrets learned: {@revealed.size} of {passengers.size}"</h3>
+    if @revealed.is_empty() {
       <p class="premise">"None yet. Pick a passenger, and try a chat."</p>
     }
     <ul class="secrets">
-      for seat in @learned {
+      for seat in @revealed {
         secret = secret_of(ride, seat) else continue
         <li>
           <PropIcon secret={secret}/>

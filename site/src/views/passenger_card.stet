@@ -7,10 +7,9 @@ import ../rules/seats { Seat, deck_of, row_of, you }
 import ../rules/secret { secret_of }
 import ../story/mood { mood_of }
 import ../story/offers { Offer }
-import ../story/stances {
-  Stance, cautions, idle_grudges, stance, stances_to_others, talk_of, whispers_to_come,
-}
+import ../story/stances { Stance, idle_grudges, stance, stances_to_others, talk_of }
 import ../story/voices { secret_sentence, voice_of }
+import ../story/warnings { warning_sentences, whispers_to_come }
 import ./balance { Balance }
 import ./whispers { TalkerIcon }
 
@@ -88,7 +87,8 @@ view Feelings(ride: Ride, seat: Seat) {
         }
       </p>
       if ride.web.tie(seat, you).backs { <p class="promise">"Has promised to back you up."</p> }
-      for caution in cautions(ride, seat) { <p class="caution">{caution}</p> }
+      // The class "warning" is taken by Stet's look.
+      for warning in warning_sentences(ride, seat) { <p class="caution">{warning}</p> }
     </StanceRow>
     for other in stances_to_others(ride, seat) { <StanceRow stance={other}></StanceRow> }
     if idle_grudges(ride, seat) is some(grudges) {

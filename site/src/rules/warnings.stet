@@ -1,5 +1,6 @@
-// When a passenger would tell on you after the coming stop, and what they'd whisper, if you made no
-// more moves and nobody else ended the ride first.
+// A card's warnings: when a passenger would tell on you after the coming stop, and what they'd
+// whisper, if you made no more moves and nobody else ended the ride first. The warning about the
+// coming stop itself is `Web.would_drag_you_down`, and ../story/warnings.stet words them all.
 import ./grapevine { circles, fear_of_you, fear_on, will_know }
 import ./insight { is_in_view }
 import ./night { Leg, leg_count }
@@ -8,25 +9,25 @@ import ./ride { Ride, Whisper, telltale_smell }
 import ./seats { Seat, passengers, you }
 import ./web { bitterness }
 
-part proofs/foresight
+part proofs/warnings
 
 // Each warning gives the leg at whose end they'd tell.
-pub data Foresight { as_things_stand: Leg? = none, if_exposed: Leg? = none }
+pub data Warnings { as_things_stand: Leg? = none, if_exposed: Leg? = none }
 
-pub fn foresight(ride: Ride, seat: Seat) -> Foresight {
+pub fn warnings(ride: Ride, seat: Seat) -> Warnings {
   claim result == foreseen(ride, seat)
 
-  if ride.web.would_tell_on(seat, you) { return Foresight {} }
+  if ride.web.would_tell_on(seat, you) { return Warnings {} }
 
   grudge = ride.web.tie(seat, you).grudge
   as_things_stand = first_telling(ride, seat, grudge, can_fear: true)
   if ride.web.is_exposed(seat) or ride.web.would_drag_you_down(seat) {
-    return Foresight { as_things_stand }
+    return Warnings { as_things_stand }
   }
 
   // Exposure leaves them bitter and unafraid, so it can only bring the stop forward.
   if_exposed = first_telling(ride, seat, grudge + bitterness, can_fear: false)
-  Foresight {
+  Warnings {
     as_things_stand,
     if_exposed: if if_exposed == as_things_stand { none } else { if_exposed },
   }
@@ -49,8 +50,8 @@ fn first_telling(ride: Ride, seat: Seat, grudge: Int, can_fear: Bool) -> Leg? {
 }
 
 // The same warnings, in numbers that can't overflow.
-spec fn foreseen(ride: Ride, seat: Seat) -> Foresight {
-  if ride.web.speaks(seat, you) { return Foresight {} }
+spec fn foreseen(ride: Ride, seat: Seat) -> Warnings {
+  if ride.web.speaks(seat, you) { return Warnings {} }
 
   grudge = ride.web.tie(seat, you).grudge
   as_things_stand = first_leg(ride, seat, grudge, can_fear: true)
@@ -58,7 +59,7 @@ spec fn foreseen(ride: Ride, seat: Seat) -> Foresight {
   is_news = not ride.web.is_exposed(seat)
     and not ride.web.earns_a_warning(seat)
     and (if_exposed else leg_count) < (as_things_stand else leg_count)
-  Foresight { as_things_stand, if_exposed: if is_news { if_exposed } else { none } }
+  Warnings { as_things_stand, if_exposed: if is_news { if_exposed } else { none } }
 }
 
 // The leg at whose end someone's card says that they'll tell on you, if they aren't newly exposed.

@@ -1,5 +1,5 @@
 // Why the later warnings come true, one stop at a time.
-part of foresight
+part of warnings
 
 // The ride after you face the conductor and drive on, or none if it ends there.
 fn past_the_stop(ride: Ride) -> Ride? {
