@@ -2,6 +2,7 @@
 import icons { Icon }
 import site
 import ./game
+import ./landmarks
 import ./rules/progress { Damage }
 import ./rules/seats { you }
 import ./story/epilogue { epilogue }
@@ -10,10 +11,11 @@ import ./views/comic_page { ComicPage }
 import ./views/conversation { Conversation }
 import ./views/departures { Departures }
 import ./views/finale { Finale }
+import ./views/forecast { Forecast }
 import ./views/help { Help }
 import ./views/notebook { Notebook }
 import ./views/passenger_card { PassengerCard }
-import ./views/route_bar { Forecast, RouteBar }
+import ./views/route_bar { RouteBar }
 
 // As JavaScript, the hint's wide search takes about six times as long.
 const config = site.Config { wasm: ["site/src/rules/lookout"] }
@@ -22,7 +24,7 @@ var is_at_timetable = false
 var is_reading_help = false
 
 view Page() {
-  <div id="top" class="page light">
+  <div id={landmarks.top} class="page light">
     <Masthead/>
     if game.damage is some(damage) { <p class="alert warning" role="alert">{notice(damage)}</p> }
     <main tabindex="-1">
@@ -56,7 +58,11 @@ view Masthead() {
   <header class="masthead">
     <h1>"Everyone Is Carrying Something"</h1>
     <div class="tools">
-      <button id="undo" aria-disabled={game.progress.moves.is_empty()} on.click={game.undo()}>
+      <button
+        id={landmarks.undo}
+        aria-disabled={game.progress.moves.is_empty()}
+        on.click={game.undo()}
+      >
         <Icon name={icons.undo_2}/>"Undo"
       </button>
       <button aria-disabled={game.ride.phase is not :rolling} on.click={game.ask_for_hint()}>

@@ -1,5 +1,6 @@
 // The page's state.
 import storage
+import ./landmarks
 import ./rules/mystery { DealtBus }
 import ./rules/progress { Damage, Progress, Route, dealt_route }
 import ./rules/ride { Move }
@@ -33,7 +34,7 @@ pub live damage: Damage? = if @saved.is_unreadable and not @saved.has_failed {
 // On a phone, a passenger's card is below the bus, and its first buttons may be off the screen.
 pub fn choose(seat: Seat) {
   @chosen = seat
-  if seat != you { Window.scroll_into_view("overtures") }
+  if seat != you { Window.scroll_into_view(landmarks.overtures) }
 }
 
 pub fn play(move: Move) {
@@ -59,7 +60,7 @@ pub fn undo() {
   forget_advice()
 
   // If this brings back a comic, its heading would take the focus, and the next key press with it.
-  Window.focus("undo")
+  Window.focus(landmarks.undo)
 }
 
 pub fn rewind() {
@@ -106,16 +107,18 @@ fn forget_advice() {
 }
 
 // On a phone, the dialogue is above the buttons and may be off the screen.
-fn show_dialogue() { Window.scroll_into_view("dialogue") }
+fn show_dialogue() { Window.scroll_into_view(landmarks.dialogue) }
 
 // Each scroll goes only as far as it must, so all of these show if they fit. If they don't, the
 // later ones win.
 fn show_what_came_of_it() {
-  for id in ["dialogue", "forecast", "first-line", "outcome"] { Window.scroll_into_view(id) }
+  for id in [landmarks.dialogue, landmarks.forecast, landmarks.first_line, landmarks.outcome] {
+    Window.scroll_into_view(id)
+  }
 }
 
 // A new scene starts at the top of the page, with nobody picked.
 fn look_around() {
   @chosen = you
-  Window.scroll_to("top")
+  Window.scroll_to(landmarks.top)
 }

@@ -294,6 +294,11 @@ table item(person: Person) -> Str {
   :yusuf  => "the bell"
 }
 
+fn forecast_sentences(ride: Ride) -> List<Text> {
+  prospect = forecast(ride)
+  prospect.accusations() + [prospect.outcome.words]
+}
+
 fn model_forecast(take riders: List<Rider>, seating: [Person]) -> List<Text> {
   chain = model_chain(edit riders)
   if chain.is_empty() { return ["As things stand, nobody will say a word."] }
@@ -330,7 +335,7 @@ fn follow_the_model(night: Night, moves: [Move]) -> Ride {
     met = moves[..at + 1].filter_map(made => made.partner())
     expect_true_threads(ride, riders, met: met)
     if ride.phase is :rolling {
-      expect forecast(ride).sentences() == model_forecast(riders, night.seating)
+      expect forecast_sentences(ride) == model_forecast(riders, night.seating)
       expect_true_whispers(ride, riders, met)
       expect passengers.map(seat => warnings(ride, seat))
         == passengers.map(seat => model_warnings(riders, night, moves[..at + 1], seat))
@@ -394,7 +399,7 @@ test "every chain matches the model, the forecast and the comic, and you never s
       _ = talk_at_random(edit ride, edit rng)
       var riders = riders_of(ride)
       expected = model_chain(edit riders)
-      expect forecast(ride).sentences() == model_forecast(riders_of(ride), ride.seating)
+      expect forecast_sentences(ride) == model_forecast(riders_of(ride), ride.seating)
 
       _ = ride.play(:face_conductor)
       :stopped(chain) = ride.phase else panic("the bus didn't stop")

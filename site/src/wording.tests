@@ -18,7 +18,8 @@ fn words_shown(ride: Ride) -> List<Text> {
   if epilogue(ride) is some(end) { texts += [end.summary] + end.fates.map(fate => fate.words) }
   if ride.phase is not :rolling { return texts }
 
-  texts += forecast(ride).sentences()
+  prospect = forecast(ride)
+  texts += prospect.accusations() + [prospect.outcome.words]
   for seat in passengers {
     offered = overtures(ride, seat) + gossip(ride, seat) + favors(ride, seat)
     texts += offered.flat_map(offer => [offer.label, offer.detail])

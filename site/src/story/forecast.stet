@@ -63,8 +63,8 @@ fn at_the_stop(ride: Ride) -> Ride? {
   stop
 }
 
-// One sentence for each accusation, and then one for the outcome.
-pub fn Prospect.sentences(self) -> List<Text> {
+// One sentence for each link.
+pub fn Prospect.accusations(self) -> List<Text> {
   var sentences = List<Text>()
   for at, link in @links {
     speaker: Text = if at == 0 { link.speaker.called } else { "Then {name_of(link.speaker)}" }
@@ -72,5 +72,5 @@ pub fn Prospect.sentences(self) -> List<Text> {
     sentences.push("{speaker} will tell on {name_of(link.owner)} about {item}.")
   }
 
-  sentences + [@outcome.words]
+  sentences
 }

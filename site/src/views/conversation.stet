@@ -1,12 +1,13 @@
 // What was said at the last move, or the durian's hint in its place.
 import ../art/figure { Portrait }
 import ../art/props { PropIcon }
+import ../landmarks
 import ../rules/secret { durian }
 import ../story/dialogue { Line }
 
 // The turn is only there so that each move's lines fade in afresh.
 pub view Conversation(lines: [Line], turn: Int, hint: Text?) {
-  <section id="dialogue" aria-label="Conversation" aria-live="polite">
+  <section id={landmarks.dialogue} aria-label="Conversation" aria-live="polite">
     if hint is some(words) {
       <div class="line">
         <PropIcon secret={durian}/><p class="speech hint"><b>"The durian: "</b>{words}</p>
@@ -15,7 +16,7 @@ pub view Conversation(lines: [Line], turn: Int, hint: Text?) {
       for i, line in lines key (turn, i) {
         <Utterance
           line={line}
-          id={if i == 0 { "first-line" } else { none }}
+          id={if i == 0 { landmarks.first_line } else { none }}
           style.animation-delay="{250 * i}ms"
         />
       }

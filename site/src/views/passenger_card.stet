@@ -1,6 +1,7 @@
 // Everything that you know about one passenger, and what you can say to them.
 import ../art/figure { Portrait }
 import ../art/props { PropIcon }
+import ../landmarks
 import ../rules/night { leg_count }
 import ../rules/ride { Move, Ride, favor_costs }
 import ../rules/seats { Seat, deck_of, row_of, you }
@@ -39,7 +40,7 @@ pub view PassengerCard(ride: Ride, seat: Seat, hinted: Move?, on.play: Move) {
     <p class="spent">"There's no more time to talk before this stop."</p>
   }
   <Offers
-    id="overtures"
+    id={landmarks.overtures}
     title="Win them over"
     offers={offers.overtures(ride, seat)}
     hinted={hinted}
