@@ -6,8 +6,8 @@ import ../rules/ride { Ride }
 import ../rules/seats { Seat, you }
 import ../rules/secret { Secret, durian, is_revealed, revealed_secret }
 import ../rules/web { Accusation, Scales }
-import ./dialogue { item_of, name_of, stops }
 import ./mood { Mood }
+import ./phrases { item_of, name_of, stops }
 import ./voices { retelling_of, telling_of, voice_of }
 
 // A longer chain than this runs on with no word from the conductor.

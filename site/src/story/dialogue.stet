@@ -5,6 +5,7 @@ import ../rules/ride { Event, Favor, Move, Ride, moves_per_leg }
 import ../rules/seats { Seat, passengers, you }
 import ../rules/secret { is_revealed, revealed_secret, secret_of }
 import ./mood { Mood }
+import ./phrases { item_of, listed, name_of }
 import ./voices {
   belief_in_portugal, doubt_of_portugal, retelling_of, secret_sentence, stranger_in_sunglasses,
   telling_of, voice_of,
@@ -12,9 +13,6 @@ import ./voices {
 
 // A line with no speaker is narration.
 pub data Line { speaker: Person? = none, mood: Mood = :calm, text: Text }
-
-// Each leg ends at one of these.
-pub const stops: [Str; leg_count] = ["Gasworks", "Owl Bridge", "Nether Wallop", "Terminus"]
 
 table scenery(leg: Leg) -> Str {
   0 => "The doors close. Pick a passenger, and get talking before the conductor comes through."
@@ -24,20 +22,6 @@ table scenery(leg: Leg) -> Str {
 }
 
 pub fn opening() -> List<Line> { [Line { text: scenery(0) }] }
-
-// "Ann", "Ann and Bob", or "Ann, Bob and Cat".
-pub fn listed(names: [Str]) -> Text {
-  last = names.last() else return ""
-  if names.size == 1 { last } else { "{names[..names.size - 1].join(", ")} and {last}" }
-}
-
-// A person's name for the middle of a sentence.
-pub fn name_of(person: Person) -> Str {
-  if person == :you { "you" } else { person.called }
-}
-
-// What someone is carrying ("the kitten"), if you know.
-pub fn item_of(ride: Ride, seat: Seat) -> Str? { telling_of(try secret_of(ride, seat)).item }
 
 // The ride is as it stands after the move.
 pub fn lines_for(ride: Ride, move: Move, events: [Event]) -> List<Line> {

@@ -163,5 +163,3 @@ test "every passenger has all of their everyday lines" {
     expect not lines.has("") and not voice.small_talk.has("")
   }
 }
-
-expect listed([]) == "" and listed(["A"]) == "A" and listed(["A", "B"]) == "A and B"

@@ -3,8 +3,8 @@ import ../rules/cast { Person }
 import ../rules/ride { Ending, Ride }
 import ../rules/seats { everyone, you }
 import ../rules/secret { Secret, revealed_secret, secret_of }
-import ./dialogue { listed, stops }
 import ./mood { Mood }
+import ./phrases { listed, stops }
 import ./voices { telling_of, voice_of }
 
 // The secret is none if you never found out what they were carrying.

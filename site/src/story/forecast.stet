@@ -4,7 +4,7 @@ import ../rules/ride { Ride }
 import ../rules/seats { Seat, you }
 import ../rules/secret { Secret, is_revealed, secret_of }
 import ./comic { panels, quarrel, quarrels }
-import ./dialogue { name_of }
+import ./phrases { name_of }
 import ./voices { telling_of }
 
 // One accusation to come. It has the secret only if you know it already.

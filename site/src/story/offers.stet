@@ -4,7 +4,7 @@ import ../rules/ride {
   fresh_air, gossip_warmth,
 }
 import ../rules/seats { Seat, deck_of, passengers, seat_behind, you }
-import ./dialogue { item_of }
+import ./phrases { item_of }
 
 // The detail says what the move does, or else why it can't be made.
 pub data Offer { key label: Text, move: Move, detail: Text, is_allowed: Bool }

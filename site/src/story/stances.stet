@@ -3,7 +3,7 @@ import ../rules/insight { is_in_view, reason_for }
 import ../rules/ride { Ride, telltale_smell }
 import ../rules/seats { Seat, passengers, you }
 import ../rules/web { Scales }
-import ./dialogue { name_of }
+import ./phrases { name_of }
 
 pub data Stance {
   key toward: Seat,

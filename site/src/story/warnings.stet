@@ -2,7 +2,7 @@
 import ../rules/ride { Ride }
 import ../rules/seats { Seat, passengers, you }
 import ../rules/warnings { listeners, warnings }
-import ./dialogue { listed, stops }
+import ./phrases { listed, stops }
 
 // What might yet make a passenger tell on you, if they aren't about to.
 pub fn warning_sentences(ride: Ride, seat: Seat) -> List<Text> {

@@ -2,7 +2,7 @@
 import ../art/vignette { Vignette }
 import ../rules/ride { Ride }
 import ../story/comic { Panel }
-import ../story/dialogue { stops }
+import ../story/phrases { stops }
 
 const beat_ms = 550
 

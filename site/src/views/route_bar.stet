@@ -1,6 +1,6 @@
 // How far the bus has come, and how many moves are left.
 import ../rules/ride { Ride, moves_per_leg }
-import ../story/dialogue { stops }
+import ../story/phrases { stops }
 
 pub view RouteBar(ride: Ride) {
   <div class="route">
