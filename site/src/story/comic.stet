@@ -8,7 +8,8 @@ import ../rules/secret { Secret, durian, is_revealed, revealed_secret }
 import ../rules/web { Accusation, Scales }
 import ./mood { Mood }
 import ./phrases { item_of, name_of, stops }
-import ./voices { retelling_of, telling_of, voice_of }
+import ./sisters { retelling_of }
+import ./voices { telling_of, voice_of }
 
 // A longer chain than this runs on with no word from the conductor.
 const longest_leisurely_chain = 3

@@ -5,11 +5,9 @@ import ../rules/ride { Event, Favor, Move, Ride, moves_per_leg }
 import ../rules/seats { Seat, passengers, you }
 import ../rules/secret { is_revealed, revealed_secret, secret_of }
 import ./mood { Mood }
-import ./phrases { item_of, listed, name_of }
-import ./voices {
-  belief_in_portugal, doubt_of_portugal, retelling_of, secret_sentence, stranger_in_sunglasses,
-  telling_of, voice_of,
-}
+import ./phrases { item_of, listed }
+import ./sisters { pretense, retelling_of, spoken_name }
+import ./voices { secret_sentence, telling_of, voice_of }
 
 // A line with no speaker is narration.
 pub data Line { speaker: Person? = none, mood: Mood = :calm, text: Text }
@@ -54,24 +52,7 @@ fn remark_of(ride: Ride, seat: Seat, events: [Event]) -> Str {
     return telling_of(secret).frank_talk[ride.leg]
   }
 
-  pretense = voice_of(ride.seating[seat]).small_talk[ride.leg]
-  if pretense == belief_in_portugal and sees_through_priya(ride, seat) {
-    doubt_of_portugal
-  } else {
-    pretense
-  }
-}
-
-fn sees_through_priya(ride: Ride, seat: Seat) -> Bool {
-  priya = ride.seating.find(:priya) else return false
-  ride.web.knows(seat, priya) or ride.web.is_exposed(priya)
-}
-
-// What one passenger calls another, in the middle of a sentence.
-fn spoken_name(ride: Ride, speaker: Seat, other: Seat) -> Str {
-  is_her_sister = ride.seating[speaker] == :anjali and ride.seating[other] == :priya
-  if is_her_sister and not sees_through_priya(ride, speaker) { return stranger_in_sunglasses }
-  name_of(ride.seating[other])
+  pretense(ride, seat)
 }
 
 // The passenger whom someone grumbles about.

@@ -1,27 +1,9 @@
 import random
+import ../helpers/first_night { anjali, heard, mina, odorless, otto, priya }
 import ../helpers/outings { Trial, assorted_nights, forks, random_ride }
 import ../helpers/rides { onward }
 import ../rules/night { History, Night }
 import ../rules/timetable { nights }
-
-const anjali: Seat = 1
-const mina: Seat = 2
-const otto: Seat = 5
-const priya: Seat = 7
-
-// The first night's passengers, with no smell and another history.
-fn odorless(history: [History]) -> Night { Night { ..nights[0], ripeness: [0; 4], history } }
-
-// The lines for the last of these moves.
-fn heard(moves: [Move], night: Night = nights[0]) -> List<Text> {
-  var ride = Ride(night), lines = List<Line>()
-  for move in moves {
-    events = ride.play(move)
-    lines = lines_for(ride, move, events)
-  }
-
-  lines.map(line => "{line.speaker?.called else "-"}: {line.text}")
-}
 
 test "a chat gives away a grudge, and then any gossip" {
   expect heard([:chat(otto)]) == [
@@ -113,35 +95,6 @@ test "Priya isn't an only child once she has confessed" {
   expect heard(onward + [Move.chat(priya)])[0] == "Priya: I'm an only child. Why do you ask?"
   expect heard([Move.confide(priya, you)] + onward + [Move.chat(priya)])
     == ["Priya: I do love Anjali. I just love her more from a thousand miles away."]
-}
-
-test "Anjali answers as Priya's sister, and then stops believing in Portugal" {
-  told: List<Move> = [:confide(priya, you), :confide(anjali, priya)]
-  expect heard(told)[1].starts_with("Anjali: My own sister")
-  expect not heard(told + [Move.chat(anjali)])[0].contains("Portugal")
-}
-
-test "Anjali believes in Portugal for as long as only you know better" {
-  expect heard([:confide(priya, you), :chat(anjali)])[0].contains("My sister is in Portugal.")
-}
-
-test "Anjali calls Priya that woman in the sunglasses, until she sees through her" {
-  grudge: List<History> = [:resents(:anjali, :priya, 1), :friends(:anjali, :priya, 1)]
-  pardon: List<Move> = [:confide(anjali, you), :ask(anjali, :forgive(priya))]
-  expect heard([:chat(anjali)], night: odorless(grudge))[0]
-    .ends_with("And if that woman in the sunglasses doesn't stop ducking and bobbing…")
-  expect heard(pardon, night: odorless(grudge))
-    == ["Anjali: Oh, all right. I suppose that woman in the sunglasses can't help it."]
-
-  // A whisper opens her eyes as well as anything does.
-  told = Night { ..odorless(grudge + [History.knows(:mina, :priya)]), talkers: [:mina] }
-  expect heard(onward + [Move.chat(anjali)], night: told)[0].contains("And if Priya doesn't stop")
-  expect heard(onward + pardon, night: told)[0].contains("I suppose Priya can't help it.")
-}
-
-test "Anjali gossips about Priya as her own sister" {
-  expect heard([:chat(anjali)], night: odorless([:knows(:anjali, :priya)]))[1]
-    .contains("My own sister")
 }
 
 test "a whisper names the secrets that you know, and doesn't count the others" {

@@ -1,9 +1,7 @@
+import ../helpers/first_night { mina, otto }
 import ../helpers/rides { after, onward }
 import ../rules/planner { plan }
 import ../rules/timetable { nights }
-
-const mina: Seat = 2
-const otto: Seat = 5
 
 test "each button promises the amounts that its move is proved to have" {
   ride = after(Ride(nights[0]), [:confide(otto, you), :chat(mina)])

@@ -1,9 +1,9 @@
+import ../helpers/first_night { otto }
 import ../helpers/rides { after }
 import ../rules/night { Night }
 import ../rules/timetable { nights }
 
 test "gathering someone's grudges leaves out no loyalty or fear" {
-  otto: Seat = 5
   night = Night {
     ..nights[0],
     history: [

@@ -44,8 +44,8 @@ pub fn secret_sentence(secret: Secret) -> Text {
 // What a passenger says about somebody else's secret. The replies are for when you pass it on.
 pub data Retelling { quiet_reply: Str, angry_reply: Str, gossip: Text, accusation: Str }
 
-pub fn retelling_of(secret: Secret, speaker: Person) -> Retelling {
-  if speaker == :anjali and secret.owner == :priya { return about_her_sister }
+// Ask `sisters.retelling_of` for these, since Anjali has others.
+pub fn usual_retelling(secret: Secret) -> Retelling {
   Retelling {
     quiet_reply: "No! Well, I'll keep that up my sleeve.",
     angry_reply: "Is that so? I think the conductor would like to hear that.",
@@ -186,26 +186,11 @@ const priya = Voice {
   },
 }
 
-// Anjali makes the second remark in place of the first once she knows better. You may not, so it
-// only hints.
-pub const belief_in_portugal = "My sister is in Portugal. She never sends a photograph."
-pub const doubt_of_portugal = "I have given up waiting for postcards. I have my reasons."
-
-// What she calls Priya until then.
-pub const stranger_in_sunglasses = "that woman in the sunglasses"
-
-const about_her_sister = Retelling {
-  quiet_reply: "My own sister? On this bus? Well. I shall let her think that I haven't noticed.",
-  angry_reply: "My own sister? On this bus? I'll give her Portugal. Where's that conductor?",
-  gossip: "That's Priya behind those sunglasses. My own sister, hiding from me!",
-  accusation: "That's my own SISTER, and she's hiding from ME!",
-}
-
 const anjali = Voice {
   first_impression: "Misses nothing. Her handbag clinks at every bump.",
   habit: "clinking",
   small_talk: [
-    belief_in_portugal,
+    "My sister is in Portugal. She never sends a photograph.",
     "Could the driver possibly go around the potholes?",
     "I can smell a lie, you know. I can smell most things.",
     "Families fall out over the silliest objects.",
