@@ -1,9 +1,10 @@
 // Turns a move, and what came of it, into lines of dialogue.
 import ../rules/cast { Person }
-import ../rules/night { Leg, leg_count }
-import ../rules/ride { Event, Favor, Move, Ride, moves_per_leg }
+import ../rules/night { Leg }
+import ../rules/ride { Event, Favor, Move, Ride }
 import ../rules/seats { Seat, passengers, you }
 import ../rules/secret { is_revealed, revealed_secret, secret_of }
+import ./grumbles { grumble }
 import ./mood { Mood }
 import ./phrases { item_of, listed }
 import ./sisters { pretense, retelling_of, spoken_name }
@@ -55,49 +56,9 @@ fn remark_of(ride: Ride, seat: Seat, events: [Event]) -> Str {
   pretense(ride, seat)
 }
 
-// The passenger whom someone grumbles about.
-fn most_resented(ride: Ride, seat: Seat) -> Seat? {
-  claim (result is none) == every other in passengers { ride.web.tie(seat, other).grudge == 0 }
-
-  // Nobody else is resented more, or as much from a lower seat.
-  claim if result is some(worst) {
-    worst != you and every other in passengers {
-      lead = ride.web.tie(seat, worst).grudge - ride.web.tie(seat, other).grudge
-      lead > 0 or (lead == 0 and worst <= other)
-    }
-  }
-
-  worst = try passengers.max_by(other => ride.web.tie(seat, other).grudge)
-  if ride.web.tie(seat, worst).grudge > 0 { worst } else { none }
-}
-
-// Patience wears thinner with each move of the night. No two moves share their words, so a grumble
-// isn't repeated, whoever makes it.
-fn complaint(ride: Ride, habit: Str) -> Text {
-  wordings: [Text; leg_count * moves_per_leg] = [
-    "doesn't stop {habit}",
-    "keeps on {habit} all night",
-    "means to go on {habit} the whole way",
-    "doesn't stop {habit} soon",
-    "keeps on {habit} much longer",
-    "is still {habit} at the next stop",
-    "doesn't stop {habit} in the next five minutes",
-    "keeps on {habit} for one more mile",
-    "is still {habit} when I've counted to ten",
-    "doesn't stop {habit} this instant",
-    "keeps on {habit} for one more second",
-    "so much as thinks of {habit} again",
-  ]
-
-  // The move that brings the grumble has been spent already.
-  wordings[(ride.leg + 1) * moves_per_leg - ride.moves_left - 1]
-}
-
 fn small_talk(ride: Ride, seat: Seat, events: [Event]) -> Text {
   remark = remark_of(ride, seat, events)
-  other = most_resented(ride, seat) else return remark
-  habit = voice_of(ride.seating[other]).habit
-  "{remark} And if {spoken_name(ride, seat, other)} {complaint(ride, habit)}…"
+  if grumble(ride, seat) is some(words) { "{remark} {words}" } else { remark }
 }
 
 fn confiding(ride: Ride, seat: Seat, owner: Seat) -> List<Line> {

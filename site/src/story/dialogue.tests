@@ -1,9 +1,6 @@
-import random
 import ../helpers/first_night { anjali, heard, mina, odorless, otto, priya }
-import ../helpers/outings { Trial, assorted_nights, forks, random_ride }
 import ../helpers/rides { onward }
 import ../rules/night { History, Night }
-import ../rules/timetable { nights }
 
 test "a chat gives away a grudge, and then any gossip" {
   expect heard([:chat(otto)]) == [
@@ -35,60 +32,6 @@ test "someone who drops a grudge against you doesn't take You for your name" {
 test "Mina stops pretending once the kitten is out" {
   expect heard(onward + onward + [Move.chat(mina)])[0]
     .starts_with("Mina: Livestock! He weighs less than my phone.")
-}
-
-test "Mina grumbles about Otto, who told on her" {
-  expect heard(onward + onward + [Move.chat(mina)])[0].contains(" And if Otto doesn't stop ")
-}
-
-test "a grumble goes to the lower seat in a tie, and is never made twice in the same words" {
-  night =
-    odorless([:resents(:otto, :priya, 2), :resents(:otto, :mina, 2), :resents(:otto, :yusuf, 1)])
-  var moves: List<Move> = [:chat(otto)], grumbles = Set<Text>()
-  for _ in 0..leg_count {
-    grumble = heard(moves, night: night)[0].cut_text(" And if ").1 else ""
-    expect grumble.starts_with("Mina doesn't stop squeaking") and grumbles.add(grumble)
-    moves += onward + [Move.chat(otto)]
-  }
-}
-
-fn grumble_in(trial: Trial) -> Text? {
-  Text(try (try trial.lines.first()).text.cut_text(" And if ").1)
-}
-
-// The grumbles of a ride, none of which anybody could repeat at a later move.
-fn grumbles_of(night: Night, moves: [Move]) -> List<Text> {
-  var grumbles = List<Text>()
-  for fork in forks(night, moves) {
-    expect fork.allowed.filter_map(grumble_in).filter(grumble => grumbles.has(grumble)) == []
-    if grumble_in(fork.made) is some(grumble) { grumbles.push(grumble) }
-  }
-
-  grumbles
-}
-
-test "no grumble is repeated, even if every move is a chat with someone who resents Otto" (
-  seed: Int,
-) {
-  others = passengers.filter(seat => seat != otto)
-  night = odorless(others.map(seat => History.resents(nights[0].seating[seat], :otto, 1)))
-  var rng = random.new(seed), moves = List<Move>()
-  for leg in 0..leg_count {
-    if leg > 0 { moves += onward }
-    moves += rng.sample(others, moves_per_leg).map(seat => Move.chat(seat))
-  }
-
-  expect grumbles_of(night, moves).count(grumble => grumble.starts_with("Otto ")) == 12
-}
-
-test "no grumble is repeated on random rides, on written and dealt nights" {
-  set_time_limit(120s)
-  var count = 0
-  for seed, night in assorted_nights(40) {
-    count += grumbles_of(night, random_ride(night, seed)).size
-  }
-
-  expect count > 40
 }
 
 test "Priya isn't an only child once she has confessed" {
