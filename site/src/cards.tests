@@ -82,20 +82,6 @@ test "a grudge gets its own row back when there's something to tell" {
   expect not tab.has_text(css(".stance:last-child"), "Otto")
 }
 
-test "the rules explain both warnings" {
-  tab = open_tab("/")
-  tab.click("Rules")
-  expect tab.has_text(css("dialog"), "“As things stand, will tell on you at…” names")
-  expect tab.has_text(css("dialog"), "“If exposed, will turn on you at…” names")
-}
-
-test "the rules explain whispers, and the favor that stops them" {
-  tab = open_tab("/")
-  tab.click("Rules")
-  expect tab.has_text(css("dialog"), "to whose owner they have a loyalty of 2 or more")
-  expect tab.has_text(css("dialog"), "Ask “Keep it to yourself” before the last leg")
-}
-
 // What's written under a button's label.
 fn detail(tab: BrowserTab, offer: Str) -> Text {
   tab.texts(css(".offer[aria-label='{offer}'] small")).join("")

@@ -77,6 +77,14 @@ test "an honor that can't be read costs neither the ride nor another night's hon
   expect is_at_the_very_start(tab) and notices(tab) == [unread] and honors(tab, 1) == []
 }
 
+test "a save with no night and no honor that can be read starts afresh, with a ride to play" {
+  tab = open_tab("/")
+  reopen_with(tab, each("\{", `{"route":{"timetabled":99},"moves":[{"cover":0},{"chat":1}]}`))
+  expect is_at_the_very_start(tab) and notices(tab) == [unread]
+  talk(tab, "Mina", "Chat")
+  expect tab.is_visible("2 moves left")
+}
+
 test "a first visit and a sound save show no notice" {
   tab = open_tab("/")
   expect notices(tab) == []

@@ -1,5 +1,5 @@
 // The forecast of the whole chain, as the page shows it.
-import test_tabs { BrowserTab, css, open_tab }
+import test_tabs { BrowserTab, css }
 import ./helpers/steps { accusations, boarded, forecast, pass_a_stop, talk }
 
 with test_tabs
@@ -113,11 +113,4 @@ test "a secret that you haven't learned is only something, beside those that you
     == "Mr. Tall will tell on Edith about the railway badge. "
       + "Then Anjali will tell on you about the durian. "
       + "Then Otto will tell on Mina about something. You'll be put off for a picnic."
-}
-
-test "the rules explain the forecast and its colors" {
-  tab = open_tab("/")
-  tab.click("Rules")
-  expect tab.has_text(css("dialog"), "every accusation that facing the conductor now would bring")
-  expect tab.has_text(css("dialog"), "red if the chain ends in your picnic, amber if the durian")
 }

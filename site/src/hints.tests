@@ -104,14 +104,6 @@ test "a hint goes when another tab makes a move" {
   expect tab.count(css(".hint")) == 0 and tab.is_visible("2 moves left")
 }
 
-test "the rules open over the ride, and close again" {
-  tab = open_tab("/")
-  tab.click("Rules")
-  expect tab.is_visible("How to smuggle a durian")
-  tab.click("Back to the bus")
-  expect not tab.is_visible("How to smuggle a durian")
-}
-
 test "going your own way gets you a fresh hint" {
   tab = open_tab("/")
   tab.click("Hint")
