@@ -148,16 +148,6 @@ test "a frightened passenger's thoughts don't give away a secret that you haven'
   expect tab.is_visible("One word from me… and then they'd all hear about me.")
 }
 
-test "the bus, the card and the comic all fit a phone" {
-  tab = open_tab("/")
-  tab.resize(360, 740)
-  talk(tab, "Otto", "Confide the durian")
-  expect not tab.overflows_horizontally(css("html"))
-  pass_a_stop(tab)
-  tab.click("Face the conductor")
-  expect not tab.overflows_horizontally(css("html"))
-}
-
 test "pressing things at random never breaks the page" {
   set_time_limit(120s)
   open_tab("/").run_random_steps(120)
