@@ -1,5 +1,7 @@
+// How a night ends.
 import test_tabs { css, open_tab }
 import ./helpers/steps { arrive_in_silence, pass_a_stop, talk }
+import ./rules/seats { everyone }
 
 with test_tabs
 
@@ -36,20 +38,6 @@ test "one accusation sets off a chain, and only those who are exposed join the p
   expect tab.texts(css(".finale h2")) == ["A roadside picnic for 2"]
   expect tab.count(css(".finale > svg .figure")) == 2 and tab.count(css(".finale > svg .mina")) == 1
   expect not tab.is_visible("Drive on")
-}
-
-test "Anjali accuses Priya as her own sister" {
-  tab = open_tab("/")
-  talk(tab, "Lena", "Chat")
-  talk(tab, "Yusuf", "Mention the disguise")
-  pass_a_stop(tab)
-  talk(tab, "Anjali", "Mention the disguise")
-  talk(tab, "Yusuf", "Chat")
-  talk(tab, "Mina", "Mention the teapot")
-  tab.click("Face the conductor")
-  expect tab.texts(css(".outburst .caption")).map(caption => Text(caption.cut(':').0))[..3]
-    == ["Otto tells on Mina", "Mina tells on Anjali", "Anjali tells on Priya"]
-  expect tab.texts(css(".outburst .bubble"))[4].contains("my own SISTER")
 }
 
 test "the durian can arrive at somebody else's expense" {

@@ -1,6 +1,7 @@
 // The forecast of the whole chain, as the page shows it.
-import test_tabs { BrowserTab, css }
+import test_tabs { BrowserTab, css, open_tab }
 import ./helpers/steps { accusations, boarded, forecast, pass_a_stop, talk }
+import ./rules/seats { everyone }
 
 with test_tabs
 
@@ -9,6 +10,33 @@ const silence = "As things stand, nobody will say a word."
 // ../test/forecast_colors.py checks that these really are different colors.
 fn colors(tab: BrowserTab) -> List<Str> {
   ["silence", "fuss", "picnic"].filter(outcome => tab.count(css(".forecast.{outcome}")) == 1)
+}
+
+test "the forecast names a target before you've met the speaker, and the comic bears it out" {
+  tab = open_tab("/")
+  expect forecast(tab) == "As things stand, nobody will say a word."
+  pass_a_stop(tab)
+  expect forecast(tab) == "Otto will tell on Mina about something. The durian stays hidden."
+  expect tab.count(css(".alarm")) == 1 and tab.count(css(".pane[data-seat='5'] .alarm")) == 1
+  expect tab.count(css(".yarn[data-ends='5>2']")) == 0
+  talk(tab, "Otto", "Chat")
+  expect forecast(tab) == "Otto will tell on Mina about something. The durian stays hidden."
+  expect tab.count(css(".yarn.about_to_tell[data-ends='5>2']")) == 1
+
+  tab.click("Face the conductor")
+  expect tab.texts(css(".caption")) == [
+    "A mile from Owl Bridge, the conductor walks through.",
+    "Otto tells on Mina: annoyance 2 beats loyalty 1 + fear 0.",
+    "In all the fuss, nobody mentions the durian.",
+  ]
+  expect tab.texts(css(".outburst .bubble"))
+    == ["Conductor! There's a KITTEN in that hoodie!", "He's under five! He rides free!"]
+
+  tab.click("Drive on")
+  expect tab.count(css(".stamp")) == 1 and tab.count(css(".pane[data-seat='2'] .stamp")) == 1
+  expect forecast(tab) == "Mina will tell on you about the durian. You'll be put off for a picnic."
+  expect everyone.filter(seat => tab.count(css(".pane[data-seat='{seat}'] .alarm")) == 1)
+    == [1, 2, 5, 7]
 }
 
 test "a chain that ends in your picnic is told in full, and looking ahead changes nothing" {

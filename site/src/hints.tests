@@ -1,7 +1,8 @@
+// The Hint button.
 import test_tabs { BrowserTab, css, open_tab }
 import ./helpers/outings { assorted_routes, random_ride }
 import ./helpers/saves { save_of, store_save }
-import ./helpers/steps { follow_the_hints, pass_a_stop, talk }
+import ./helpers/steps { boarded, follow_the_hints, pass_a_stop, talk }
 import ./rules/night { Night }
 import ./rules/ride { Move, Ride }
 
@@ -24,6 +25,24 @@ test "Overripe can still be won in silence after confiding in Priya, and the hin
   tab.click("Timetable")
   tab.click("Board Overripe")
   talk(tab, "Priya", "Confide the durian")
+  follow_the_hints(tab)
+  expect tab.texts(css(".finale h2")) == ["A silent arrival"]
+}
+
+test "following the hints from the start of Pass It On ends in a silent arrival" {
+  set_time_limit(120s)
+  tab = boarded("Pass It On")
+  follow_the_hints(tab)
+  expect tab.texts(css(".finale h2")) == ["A silent arrival"]
+}
+
+test "the hint can suggest keeping it to yourself" {
+  set_time_limit(120s)
+  tab = boarded("Pass It On")
+  talk(tab, "Mr. Tall", "Confide the durian")
+  talk(tab, "Anjali", "Confide the durian")
+  tab.click("Hint")
+  expect tab.texts(css(".hint")) == ["The durian: Go to Anjali, and try “Keep it to yourself”."]
   follow_the_hints(tab)
   expect tab.texts(css(".finale h2")) == ["A silent arrival"]
 }

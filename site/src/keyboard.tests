@@ -1,3 +1,4 @@
+// The keyboard, and where the focus goes.
 import test_tabs { css, open_tab }
 import ./helpers/saves { saved_progress, saved_text }
 import ./helpers/steps { pass_a_stop, scenes, show, talk }

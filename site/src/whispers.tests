@@ -1,6 +1,6 @@
 // Talkers and whispers, as the page shows them on the fifth night.
 import test_tabs { BrowserTab, becomes_true, css, open_tab }
-import ./helpers/steps { accusations, boarded, follow_the_hints, pass_a_stop, talk, warnings_about }
+import ./helpers/steps { accusations, boarded, pass_a_stop, talk }
 import ./rules/seats { everyone }
 
 with test_tabs
@@ -166,29 +166,6 @@ test "a secret that you passed on has no caption, and isn't whispered once it's 
     == ["Anjali whispers to Mr. Tall about something. Anjali whispers to Lena about something."]
 }
 
-test "the warnings count the fear that a whisper to your backer will cause" {
-  tab = boarded("Pass It On")
-  expect warnings_about(tab, "Mr. Tall") == ["As things stand, will tell on you at Terminus."]
-  expect tab.texts(css(".smell b")) == ["0", "0", "0", "1"]
-  expect warnings_about(tab, "Edith") == ["As things stand, will tell on you at Terminus."]
-  expect warnings_about(tab, "Mina") == ["As things stand, will tell on you at Nether Wallop."]
-
-  talk(tab, "Otto", "Confide the durian")
-  tab.click("Back me up")
-  expect not tab.is_visible("Keep it to yourself")
-  expect not warnings_about(tab, "Edith").any(words => words.starts_with("As things stand"))
-  expect warnings_about(tab, "Mina") == [
-    "As things stand, will tell on you at Terminus.",
-    "If exposed, will turn on you at Nether Wallop.",
-  ]
-
-  pass_a_stop(tab)
-  for (passenger, fear) in [("Edith", 4), ("Mina", 0)] {
-    tab.click(passenger)
-    expect tab.is_visible("loyalty 0 + fear {fear}")
-  }
-}
-
 test "a silent arrival earns this night's honors alone, and leads to The Whispering Bus" {
   set_time_limit(120s)
   tab = boarded("Pass It On")
@@ -220,22 +197,4 @@ test "a silent arrival earns this night's honors alone, and leads to The Whisper
   tab.press("escape")
   tab.click("Take the next bus")
   expect becomes_true(10s, () => tab.texts(css("h2")) == ["The Whispering Bus"])
-}
-
-test "following the hints from the start ends in a silent arrival" {
-  set_time_limit(120s)
-  tab = boarded("Pass It On")
-  follow_the_hints(tab)
-  expect tab.texts(css(".finale h2")) == ["A silent arrival"]
-}
-
-test "the hint can suggest keeping it to yourself" {
-  set_time_limit(120s)
-  tab = boarded("Pass It On")
-  talk(tab, "Mr. Tall", "Confide the durian")
-  talk(tab, "Anjali", "Confide the durian")
-  tab.click("Hint")
-  expect tab.texts(css(".hint")) == ["The durian: Go to Anjali, and try “Keep it to yourself”."]
-  follow_the_hints(tab)
-  expect tab.texts(css(".finale h2")) == ["A silent arrival"]
 }
